@@ -1,0 +1,23 @@
+// Builds programs for the other tests.
+import ./arm { Elbow, Side, Spot }
+import ./geometry { Point }
+import ./program { Keyframe, Program }
+
+type Along = Int where -5 <= it <= 5
+type Across = Int where -2 <= it <= 2
+type Brief = Int where 3 <= it <= 12
+type Pause = Int where 0 <= it <= 4
+
+// A keyframe on a coarse grid over the car, so that generated arms often get in each other's way.
+pub data Visit { x: Along, y: Across, travel: Brief, is_seam: Bool, spot_weld: Pause }
+pub data Tour { elbow: Elbow, visits: [Visit; 3] }
+
+pub fn Tour.program(self, side: Side) -> Program {
+  var keyframes = @visits.map(visit => {
+    spot = side.spot_near(Point { x: F64(visit.x * 300), y: F64(visit.y * 300) })
+    Keyframe { spot, travel: visit.travel, is_seam: visit.is_seam, spot_weld: visit.spot_weld }
+  })
+
+  keyframes.push(Keyframe { spot: Spot { x: 0, y: -1050 * side.facing }, travel: 10 })
+  Program { elbow: @elbow, keyframes }
+}

@@ -1,0 +1,57 @@
+// Turns a program's keyframes into a pose for every tick.
+import ./arm { Pose, Shape, Side }
+import ./program { Keyframe, Program }
+import ./route { Route }
+
+// A sample stands for all of the motion that's nearer to it than to the next sample. No part of the
+// arm gets further than `sweep` from `shape` in that time.
+pub data Sample { pose: Pose, shape: Shape, sweep: F64 }
+
+pub type Motion {
+  pub readonly side: Side,
+  pub readonly route: Route,
+  pub readonly samples: List<Sample>,
+}
+  claim @samples.size == @route.last_pose() + 1
+
+pub fn Motion.new(side: Side, program: Program) -> Motion {
+  var poses: List<Pose> = [side.pose_at(program.spot_before(0).point(), program.elbow)]
+  var welds = List<Bool>()
+  for index, keyframe in program.keyframes {
+    for tick in 1..=keyframe.duration() {
+      poses.push(pose_on_the_way(side, program, index, tick))
+      welds.push(keyframe.is_seam or tick > keyframe.travel)
+    }
+  }
+
+  samples = List.filled_by(poses.size, at => sample(side, poses, at))
+  Motion { side, route: Route { welds }, samples }
+}
+
+// The pose at any point in the program, which may be between two samples.
+pub fn Motion.pose_at(self, position: F64) -> Pose {
+  before = position.floor().to_int_clamped(0, @route.last_pose())
+  after = min(before + 1, @route.last_pose())
+  @samples[before].pose.toward(@samples[after].pose, position - F64(before))
+}
+
+// As on a real robot, a seam is a straight line at a steady speed, and any other move turns each
+// joint smoothly from rest to rest.
+fn pose_on_the_way(side: Side, program: Program, index: Int, tick: Int) -> Pose {
+  keyframe = program.keyframes[index]
+  (from, to) = (program.spot_before(index).point(), keyframe.spot.point())
+  fraction = min(F64(tick) / F64(keyframe.travel), 1.0)
+  if keyframe.is_seam {
+    return side.pose_at(from.toward(to, fraction), program.elbow)
+  }
+
+  eased = fraction * fraction * (3.0 - 2.0 * fraction)
+  side.pose_at(from, program.elbow).toward(side.pose_at(to, program.elbow), eased)
+}
+
+fn sample(side: Side, poses: [Pose], at: Int) -> Sample {
+  pose = poses[at]
+  (before, after) = (poses[max(at - 1, 0)], poses[min(at + 1, poses.size - 1)])
+  sweep = max(pose.travel_to(before), pose.travel_to(after)) / 2.0
+  Sample { pose, shape: side.shape(pose), sweep }
+}
