@@ -1,7 +1,9 @@
-// Builds programs for the other tests.
+// Builds programs, routes and zones for the other tests.
 import ./arm { Elbow, Side, Spot }
 import ./geometry { Point }
 import ./program { Keyframe, Program }
+import ./route { Route }
+import ./zones { Stretch, Zone }
 
 type Along = Int where -5 <= it <= 5
 type Across = Int where -2 <= it <= 2
@@ -20,4 +22,14 @@ pub fn Tour.program(self, side: Side) -> Program {
 
   keyframes.push(Keyframe { spot: Spot { x: 0, y: -1050 * side.facing }, travel: 10 })
   Program { elbow: @elbow, keyframes }
+}
+
+// Reads a route such as "..ww.", which has a "w" for each step that welds.
+pub fn route(steps: Str) -> Route { Route { welds: steps.bytes.map(step => step == 'w') } }
+
+pub fn zone(amber: (Int, Int), blue: (Int, Int)) -> Zone {
+  Zone {
+    amber: Stretch { first: amber.0, last: amber.1 },
+    blue: Stretch { first: blue.0, last: blue.1 },
+  }
 }

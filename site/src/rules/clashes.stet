@@ -1,0 +1,33 @@
+// Compares every pose of one arm with every pose of the other. Time plays no part in this, since a
+// delay can bring any two poses together.
+import ./arm { Side }
+import ./motion { Sample }
+
+// How far each arm has got, as the number of the pose that it's in.
+pub data Progress { amber: Int, blue: Int }
+
+pub fn Progress.of(self, side: Side) -> Int {
+  if side == :amber { @amber } else { @blue }
+}
+
+// The sweeps are added so that two arms can't slip through each other between samples.
+pub fn are_too_close(amber: Sample, blue: Sample, clearance: F64) -> Bool {
+  amber.shape.gap_to(blue.shape) <= clearance + amber.sweep + blue.sweep
+}
+
+// There's a row for each of Amber's poses, and a column for each of Blue's.
+pub data Clashes { rows: List<List<Bool>> }
+
+pub fn Clashes.has(self, amber: Int, blue: Int) -> Bool {
+  0 <= amber < @rows.size and 0 <= blue < @rows[amber].size and @rows[amber][blue]
+}
+
+pub fn compare(amber: [Sample], blue: [Sample], clearance: F64) -> Clashes {
+  claim every i in 0..amber.size {
+    every j in 0..blue.size {
+      result.has(i, j) == are_too_close(amber[i], blue[j], clearance)
+    }
+  }
+
+  Clashes { rows: amber.map(one => blue.map(other => are_too_close(one, other, clearance))) }
+}
