@@ -1,0 +1,126 @@
+// The waits that a set of zones calls for, and the search for any way that they could jam.
+import ./arm { Side }
+import ./clashes { Progress }
+import ./route { Route }
+import ./zones { Zone, add, is_free, spares_welds }
+
+// Each arm waits at the gate of a zone for as long as the other is inside it.
+pub data Waits { amber: Route, blue: Route, zones: List<Zone> }
+
+pub fn Waits.route(self, side: Side) -> read Route {
+  if side == :amber { @amber } else { @blue }
+}
+
+pub fn Waits.is_finished(self, amber: Int, blue: Int) -> Bool {
+  amber == @amber.last_pose() and blue == @blue.last_pose()
+}
+
+// There's work left, but neither arm can ever take another step.
+pub fn Waits.is_jammed(self, amber: Int, blue: Int) -> Bool {
+  can_amber_go = amber < @amber.last_pose() and is_free(@zones, amber + 1, blue)
+  can_blue_go = blue < @blue.last_pose() and is_free(@zones, amber, blue + 1)
+  not (can_amber_go or can_blue_go or @is_finished(amber, blue))
+}
+
+// Whether some pattern of delays brings the arms to these two poses at the same time. Either arm
+// may be held for any time, so that's any order of single steps that never shares a zone.
+pub spec fn can_reach(zones: [Zone], amber: Int, blue: Int) -> Bool {
+  decreases max(amber + blue + 1, 0)
+
+  if amber < 0 or blue < 0 or not is_free(zones, amber, blue) { return false }
+  if amber == 0 and blue == 0 { return true }
+  can_reach(zones, amber - 1, blue) or can_reach(zones, amber, blue - 1)
+}
+
+pub spec fn Waits.can_jam(self) -> Bool {
+  any amber in 0..=@amber.last_pose() {
+    any blue in 0..=@blue.last_pose() { can_reach(@zones, amber, blue) and @is_jammed(amber, blue) }
+  }
+}
+
+// Tries every pair of poses that a delay could bring about, and returns the first that's jammed.
+pub fn Waits.find_jam(self) -> Progress? {
+  claim (result is not none) == @can_jam()
+  claim if result is some(jam) {
+    0 <= jam.amber <= @amber.last_pose()
+      and 0 <= jam.blue <= @blue.last_pose()
+      and can_reach(@zones, jam.amber, jam.blue)
+      and @is_jammed(jam.amber, jam.blue)
+  }
+
+  var reached = List.filled(@blue.last_pose() + 1, false)
+  for amber in 0..=@amber.last_pose() {
+    reached = next_row(@zones, amber, reached)
+    for blue, is_reached in reached {
+      if is_reached and @is_jammed(amber, blue) { return Progress { amber, blue } }
+    }
+  }
+
+  none
+}
+
+// Which of Blue's poses can be reached with Amber at this one, given the same for the one before.
+fn next_row(zones: [Zone], amber: Size, previous: [Bool]) -> List<Bool> {
+  proved require every blue in 0..previous.size {
+    previous[blue] == can_reach(zones, amber - 1, blue)
+  }
+
+  claim result.size == previous.size
+  claim every blue in 0..result.size { result[blue] == can_reach(zones, amber, blue) }
+
+  var row = List<Bool>()
+  for blue, from_before in previous {
+    from_beside = if blue == 0 { amber == 0 } else { row[blue - 1] }
+    row.push((from_before or from_beside) and is_free(zones, amber, blue))
+  }
+
+  row
+}
+
+// The position in `zones` of one that keeps this arm from its next pose.
+pub fn Waits.zone_ahead(self, side: Side, at: Progress) -> Int? {
+  (amber, blue) = if side == :amber { (at.amber + 1, at.blue) } else { (at.amber, at.blue + 1) }
+  @zones.find_where(zone => zone.holds_both(amber, blue))
+}
+
+// Wherever each arm could hold a zone that the other needs, this makes those two zones into one.
+// Whichever arm gets there first then has both. It can't help if an arm's home is in the way.
+pub fn Waits.join_tangled_zones(edit self) {
+  proved require spares_welds(@zones, @amber, @blue)
+  claim spares_welds(@zones, @amber, @blue)
+  claim @amber == old @amber and @blue == old @blue
+  claim every amber: Int, blue: Int {
+    if is_free(@zones, amber, blue) { is_free(old @zones, amber, blue) }
+  }
+
+  while @find_jam() is some(jam) {
+    one = @zone_ahead(:amber, jam) else return
+    other = @zone_ahead(:blue, jam) else return
+    add(edit @zones, @zones[one].joined(@zones[other]))
+  }
+}
+
+// Waits that have been checked. These are the only ones that can be run.
+pub type Interlock { pub readonly waits: Waits }
+  claim spares_welds(@waits.zones, @waits.amber, @waits.blue)
+  claim is_free(@waits.zones, 0, 0) and not @waits.can_jam()
+
+pub type Verdict = accepted(Interlock) | rejected(Progress)
+
+// A rejection has the poses at which the arms would be stuck.
+pub fn check(take waits: Waits) -> Verdict {
+  proved require spares_welds(waits.zones, waits.amber, waits.blue)
+  claim (result is :rejected(_)) == (not is_free(waits.zones, 0, 0) or waits.can_jam())
+  claim match result {
+    :accepted(interlock) => interlock.waits == waits
+    :rejected(at) => if is_free(waits.zones, 0, 0) {
+      can_reach(waits.zones, at.amber, at.blue) and waits.is_jammed(at.amber, at.blue)
+    } else {
+      at.amber == 0 and at.blue == 0
+    }
+  }
+
+  if not is_free(waits.zones, 0, 0) { return :rejected(Progress { amber: 0, blue: 0 }) }
+  if waits.find_jam() is some(jam) { return :rejected(jam) }
+  :accepted(Interlock { waits })
+}
