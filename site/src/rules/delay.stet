@@ -1,0 +1,35 @@
+// A hesitation that the engineer adds to one arm, to see what it would cost.
+import json { Json }
+import ./arm { Side }
+import ./route { Route }
+
+pub const longest_delay = 80
+pub type DelayLength = Int where 1 <= it <= longest_delay
+
+// `at` is a tick of the arm's own program, so a delay stays with its move when other things run
+// late.
+pub data Delay { key id: Size, side: Side, at: Size, length: DelayLength }
+pub Delay is Json
+
+// The pose in which the arm stands still. A delay that falls in a weld holds up the start of that
+// weld, and one that's past the end of the program holds up its last step.
+pub fn Delay.pose(self, route: Route) -> Int {
+  claim 0 <= result <= route.last_pose() and not route.is_mid_weld(result)
+
+  route.last_stop(max(min(@at, route.last_pose() - 1), 0))
+}
+
+// For each of an arm's poses, the number of ticks that its delays hold it there.
+pub fn holds(delays: [Delay], side: Side, route: Route) -> List<Size> {
+  claim result.size == route.last_pose() + 1
+  claim every pose in 0..result.size {
+    if route.is_mid_weld(pose) { result[pose] == 0 }
+  }
+
+  var ticks = List.filled(route.last_pose() + 1, Size(0))
+  for delay in delays {
+    if delay.side == side { ticks[delay.pose(route)] += delay.length }
+  }
+
+  ticks
+}
