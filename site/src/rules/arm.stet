@@ -16,11 +16,11 @@ pub type Elbow = left | right
 pub Elbow is Json
 
 // Each arm is two links of this length, with round ends. The gun is the end of the second.
-pub const link_length = 1450.0
+pub const link_length = 1200.0
 pub const link_radius = 100.0
 
 const base_offset = 1700
-pub const longest_reach = 2800
+pub const longest_reach = 2350
 pub const shortest_reach = 650
 
 pub fn Side.other(self) -> Side {

@@ -6,13 +6,13 @@ test "a pose puts the gun where it was asked for" (side: Side, elbow: Elbow, wan
 }
 
 test "a point out of reach gives the edge on the way to it" {
-  expect Side.amber.spot_near(Point { x: 0.0, y: 5000.0 }) == Spot { x: 0, y: 1100 }
+  expect Side.amber.spot_near(Point { x: 0.0, y: 5000.0 }) == Spot { x: 0, y: 650 }
   expect Side.amber.spot_near(Point { x: 300.0, y: -4000.0 }) == Spot { x: 300, y: -1050 }
-  expect Side.blue.spot_near(Point { x: 3000.0, y: -2300.0 }) == Spot { x: 1680, y: -540 }
+  expect Side.blue.spot_near(Point { x: 3000.0, y: -2300.0 }) == Spot { x: 1410, y: -180 }
 }
 
 test "a gun one link away makes a triangle with equal sides" {
-  pose = Side.amber.pose_at(Point { x: 0.0, y: -250.0 }, :right)
+  pose = Side.amber.pose_at(Point { x: 0.0, y: -500.0 }, :right)
   expect pose.shoulder_degrees(:amber).is_near(60.0, 0.001)
   expect pose.elbow_degrees().is_near(-120.0, 0.001)
 
@@ -27,7 +27,7 @@ test "the gap is between the arms' surfaces" {
 }
 
 test "links that cross collide, though the guns are far apart" {
-  amber = Side.amber.shape(Side.amber.pose_at(Point { x: -300.0, y: 900.0 }, :left))
-  blue = Side.blue.shape(Side.blue.pose_at(Point { x: 600.0, y: -900.0 }, :left))
+  amber = Side.amber.shape(Side.amber.pose_at(Point { x: 600.0, y: 500.0 }, :right))
+  blue = Side.blue.shape(Side.blue.pose_at(Point { x: 600.0, y: -500.0 }, :left))
   expect amber.gap_to(blue) == -200.0
 }

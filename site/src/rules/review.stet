@@ -1,0 +1,69 @@
+// Goes all the way from two programs to a verdict, and ties the zones back to the arms themselves.
+import ./arm { Side }
+import ./clashes { Clashes, Progress, are_too_close, compare }
+import ./delay { Delay }
+import ./motion { Motion }
+import ./plan { Cell }
+import ./run { is_safe_tick, run }
+import ./waits { Verdict, Waits, check }
+import ./zones { find_zones, is_free }
+
+pub type Review {
+  pub readonly amber: Motion,
+  pub readonly blue: Motion,
+  pub readonly clearance: F64,
+  pub readonly clashes: Clashes,
+  pub readonly waits: Waits,
+  verdict: Verdict,
+}
+  claim @waits.amber == @amber.route and @waits.blue == @blue.route
+  claim if @verdict is :accepted(interlock) { interlock.waits == @waits }
+
+  // Any two poses that are too close are in the same zone.
+  claim every i in 0..@amber.samples.size {
+    every j in 0..@blue.samples.size {
+      if is_free(@waits.zones, i, j) {
+        not are_too_close(@amber.samples[i], @blue.samples[j], @clearance)
+      }
+    }
+  }
+
+pub fn Review.new(cell: Cell) -> Review {
+  claim identical(result.clearance, F64(cell.clearance))
+  claim (result.jam() is none) == (is_free(result.waits.zones, 0, 0) and not result.waits.can_jam())
+
+  (amber, blue) = (Motion(:amber, cell.amber), Motion(:blue, cell.blue))
+  clearance = F64(cell.clearance)
+  clashes = compare(amber.samples, blue.samples, clearance)
+  zones = find_zones(clashes, amber.route, blue.route)
+  var waits = Waits { amber: amber.route, blue: blue.route, zones }
+  if cell.joins_tangled_zones { waits.join_tangled_zones() }
+  Review { amber, blue, clearance, clashes, waits, verdict: check(waits) }
+}
+
+pub fn Review.motion(self, side: Side) -> read Motion {
+  if side == :amber { @amber } else { @blue }
+}
+
+// Where the arms could be stuck, if the plan is rejected.
+pub fn Review.jam(self) -> Progress? {
+  if @verdict is :rejected(jam) { jam } else { none }
+}
+
+// Where the arms are at each tick of a cycle with these delays. A rejected plan doesn't run.
+pub fn Review.frames(self, delays: [Delay]) -> List<Progress>? {
+  claim (result is none) == (@jam() is not none)
+  claim if result is some(frames) {
+    every tick in 1..frames.size { is_safe_tick(@waits, frames[tick - 1], frames[tick]) }
+  }
+
+  // This is the harm that it's all for, stated with no mention of zones.
+  claim if result is some(frames) {
+    every at in frames {
+      not are_too_close(@amber.samples[at.amber], @blue.samples[at.blue], @clearance)
+    }
+  }
+
+  :accepted(interlock) = @verdict else return none
+  run(interlock, delays)
+}
