@@ -1,0 +1,46 @@
+// The figures that the engineer reads: what the waits and the delays cost, and how each zone went.
+import ./arm { Side }
+import ./delay { Delay }
+import ./film { Film, with_waits }
+import ./review { Review }
+import ./spans { Span }
+import ./zones { Zone }
+
+// A cycle's time in ticks, in three parts. `programs` is the longer of the two as they're written.
+// `delays` can be negative, since a delay can hand a zone to the arm that makes better use of it.
+pub data Costs { programs: Int, waits: Int, delays: Int }
+
+pub fn Costs.total(self) -> Int { @programs + @waits + @delays }
+
+pub fn costs_of(review: Review, delays: [Delay]) -> Costs? {
+  programs = max(review.amber.route.last_pose(), review.blue.route.last_pose())
+  on_time = try cycle_time(review, [])
+  Costs { programs, waits: on_time - programs, delays: (try cycle_time(review, delays)) - on_time }
+}
+
+// How much longer the cycle is with this delay than without it. The other delays stay as they are,
+// and it takes the place of any that has its id.
+pub fn cost_of_delay(review: Review, delays: [Delay], delay: Delay) -> Int? {
+  others = delays.filter(other => other.id != delay.id)
+  (try cycle_time(review, others + [delay])) - (try cycle_time(review, others))
+}
+
+fn cycle_time(review: Review, delays: [Delay]) -> Int? { with_waits(review, delays)?.length() }
+
+// Which arm has a zone first, and for how many ticks it's then empty before the other sets out for
+// it.
+pub data Handover { first: Side, spare: Int }
+
+pub fn handover(film: Film, zone: Zone) -> Handover {
+  (amber_in, amber_out) = film.time_inside(:amber, zone.amber)
+  (blue_in, blue_out) = film.time_inside(:blue, zone.blue)
+  if amber_in < blue_in {
+    Handover { first: :amber, spare: blue_in - amber_out - 1 }
+  } else {
+    Handover { first: :blue, spare: amber_in - blue_out - 1 }
+  }
+}
+
+pub fn time_waited(track: [Span], zone: Int) -> Int {
+  track.sum(span => if span.activity == :waiting(zone) { span.length } else { 0 })
+}
