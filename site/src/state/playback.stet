@@ -1,0 +1,50 @@
+// The playhead, and where it puts the arms.
+import ../rules/arm { Shape, Side }
+import ../rules/program { ticks_a_second }
+import ../rules/spans { Activity }
+import ./document
+
+// This is in ticks. It may be past the end of a cycle that has since got shorter.
+var playhead = 0.0
+var wants_to_play = false
+
+pub live moment = min(@playhead, F64(document.film.length()))
+pub live is_playing = @wants_to_play and document.jam is none
+
+// The poses that the arms are in. Those of a rejected plan stay where they would be stuck.
+pub live progress = document.jam else document.film.frame_at(@moment)
+
+pub fn shape_of(side: Side) -> Shape {
+  motion = document.review.motion(side)
+  if document.jam is some(jam) { return motion.samples[jam.of(side)].shape }
+  document.film.shape_at(motion, @moment)
+}
+
+pub fn activity_of(side: Side) -> Activity? {
+  document.track_of(side).first_where(span => span.has(@moment))?.activity
+}
+
+pub fn seek(moment: F64) {
+  @wants_to_play = false
+  @playhead = moment.clamp(0.0, F64(document.film.length()))
+}
+
+pub fn play_or_pause() {
+  if @is_playing or document.jam is not none { return seek(@moment) }
+  if @moment >= F64(document.film.length()) { @playhead = 0.0 }
+  @wants_to_play = true
+}
+
+task play {
+  run while @is_playing
+
+  var last_frame = await Window.next_frame()
+  loop {
+    now = await Window.next_frame()
+
+    // A hidden tab gets no frames, and shouldn't skip ahead when it's shown again.
+    @playhead += min(now - last_frame, 100.0) / 1000.0 * F64(ticks_a_second)
+    last_frame = now
+    if @playhead >= F64(document.film.length()) { return seek(@playhead) }
+  }
+}

@@ -1,0 +1,31 @@
+.floor {
+  position: relative;
+  overflow: hidden;
+  border: 1px solid var(--line);
+  border-radius: var(--panel-radius);
+  background:
+    radial-gradient(closest-side, #ffffff0d, transparent),
+    repeating-linear-gradient(0deg, #ffffff07 0 1px, transparent 1px 32px),
+    repeating-linear-gradient(90deg, #ffffff07 0 1px, transparent 1px 32px),
+    #10151c;
+  user-select: none;
+}
+
+.floor > svg { position: absolute; inset: 0; width: 100%; height: 100%; }
+.arms { will-change: transform; }
+
+.arm-status {
+  position: absolute;
+  left: 12px;
+  margin: 0;
+  padding: 4px 12px;
+  border: 1px solid var(--line);
+  border-radius: 99px;
+  background: var(--panel);
+  pointer-events: none;
+}
+
+.arm-status.amber { top: 12px; }
+.arm-status.blue { bottom: 12px; }
+.arm-status b { margin-right: 4px; color: var(--arm); }
+.arm-status.held { border-color: var(--zone); }

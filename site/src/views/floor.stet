@@ -1,0 +1,36 @@
+// The cell in plan view.
+import ../rules/arm { Side }
+import ../state/document
+import ../state/playback
+import ../words
+import ./car { Car }
+import ./robot { Robot, Sparks }
+
+// At least this much of the floor is in view, in millimeters, with the car in the middle.
+const width = 4800.0
+const height = 4200.0
+const view_box = "{-width / 2.0} {-height / 2.0} {width} {height}"
+
+// The scenery has a layer of its own, so that it isn't painted again each time that an arm moves.
+pub view Floor() {
+  <section class="floor" aria-label="Plan view">
+    <svg viewBox={view_box} aria-hidden="true"><Car/></svg>
+    <svg class="arms" viewBox={view_box} role="img" aria-label="The two arms over the car">
+      for side in Side.all { <Robot side={side} shape={playback.shape_of(side)}/> }
+      for side in Side.all {
+        if document.jam is none and playback.activity_of(side) is some(:welding) {
+          <Sparks at={playback.shape_of(side).gun} moment={playback.moment}/>
+        }
+      }
+    </svg>
+    for side in Side.all { <Status side={side}/> }
+  </section>
+}
+
+view Status(side: Side) {
+  live activity = playback.activity_of(side)
+
+  <p class="arm-status {side.name}" class.held={@activity is some(:waiting(_))}>
+    <b>{side.label}</b> " " <span>{words.doing(@activity)}</span>
+  </p>
+}

@@ -1,0 +1,27 @@
+// How times and activities are written on the page.
+import ./rules/program { ticks_a_second }
+import ./rules/spans { Activity }
+
+pub fn in_seconds(ticks: Int) -> F64 { F64(ticks) / F64(ticks_a_second) }
+
+pub fn seconds(ticks: Int) -> Text { "{in_seconds(ticks).to_fixed(1)} s" }
+
+pub fn signed_seconds(ticks: Int) -> Text {
+  (if ticks < 0 { "−" } else { "+" }) + seconds(ticks.abs())
+}
+
+// The time of the tick that a moment is in.
+pub fn clock(moment: F64) -> Text { seconds(moment.floor().to_int_clamped()) }
+
+pub fn doing(activity: Activity?) -> Text {
+  match activity {
+    some(:moving) => "Moving"
+    some(:welding) => "Welding"
+    some(:delayed(_)) => "Delayed"
+    some(:waiting(zone)) => "Waiting for zone {zone + 1}"
+    none => "Home"
+  }
+}
+
+expect seconds(125) == "12.5 s" and clock(9.9) == "0.9 s"
+expect signed_seconds(0) == "+0.0 s" and signed_seconds(-3) == "−0.3 s"
