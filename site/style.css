@@ -12,6 +12,7 @@
   --delay: #ff7ab8;
   --crash: #ff6257;
   --safe: #5fdc9a;
+  --wait-stripes: repeating-linear-gradient(135deg, #b79cff55 0 5px, #b79cff1a 5px 10px);
   background: #0b0f14;
 }
 
@@ -21,6 +22,8 @@ body { background: none; }
 .blue { --arm: #45b8ff; --arm-dark: #12578a; }
 
 .app { max-width: 1800px; margin: auto; padding: 0 14px 14px; background: none; }
+
+.panel { border: 1px solid var(--line); border-radius: var(--panel-radius); background: var(--panel); }
 
 .masthead { display: flex; flex-wrap: wrap; align-items: center; gap: 4px 14px; min-height: 54px; }
 .masthead h1 { margin: 0; font-size: 1.25rem; }

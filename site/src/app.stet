@@ -1,6 +1,6 @@
 import widgets/tooltips
 import ./views/floor { Floor }
-import ./views/transport { Transport }
+import ./views/timeline { Timeline }
 
 view Page() {
   <div class="app dark">
@@ -10,7 +10,7 @@ view Page() {
     </header>
     <main class="workbench">
       <Floor/>
-      <Transport/>
+      <Timeline/>
     </main>
     <tooltips.Tooltips/>
   </div>

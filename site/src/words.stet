@@ -1,6 +1,6 @@
 // How times and activities are written on the page.
 import ./rules/program { ticks_a_second }
-import ./rules/spans { Activity }
+import ./rules/spans { Activity, Span }
 
 pub fn in_seconds(ticks: Int) -> F64 { F64(ticks) / F64(ticks_a_second) }
 
@@ -22,6 +22,12 @@ pub fn doing(activity: Activity?) -> Text {
     none => "Home"
   }
 }
+
+pub fn from_to(start: Int, length: Int) -> Text {
+  "from {seconds(start)} to {seconds(start + length)}"
+}
+
+pub fn span(bar: Span) -> Text { "{doing(bar.activity)} {from_to(bar.start, bar.length)}" }
 
 expect seconds(125) == "12.5 s" and clock(9.9) == "0.9 s"
 expect signed_seconds(0) == "+0.0 s" and signed_seconds(-3) == "−0.3 s"

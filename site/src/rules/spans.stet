@@ -50,3 +50,20 @@ fn zone_awaited(film: Film, waits: Waits, side: Side, tick: Int) -> Int {
     else waits.zone_ahead(side, film.frames[tick + 1])
     else panic("an arm that isn't delayed only stands still for a zone")
 }
+
+// The time for which an arm is inside a zone. Bands that overlap are on different rows.
+pub data Band { key zone: Int, start: Int, length: Int, row: Int }
+
+pub fn bands(film: Film, waits: Waits, side: Side) -> List<Band> {
+  var placed = List<Band>()
+  for zone in List
+      .filled_by(waits.zones.size, it => it)
+      .sorted_by(it => waits.zones[it].stretch(side).first) {
+    (start, end) = film.time_inside(side, waits.zones[zone].stretch(side))
+    var row = 0
+    while placed.any(band => band.row == row and band.start + band.length > start) { row += 1 }
+    placed.push(Band { zone, start, length: end - start, row })
+  }
+
+  placed
+}

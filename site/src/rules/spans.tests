@@ -1,3 +1,4 @@
+import ./clashes { Progress }
 import ./film { with_waits }
 import ./helpers { Tour, route, zone }
 import ./plan { Cell }
@@ -56,4 +57,13 @@ test "the bars agree with the film, each delay is served in full, and no wait is
     expect spans.filter(span => span.activity is :delayed(_)).map(span => span.length).sorted()
       == delays.filter(delay => delay.side == side).map(delay => Int(delay.length)).sorted()
   }
+}
+
+test "zones that an arm is in together are on different rows" {
+  zones = [zone((1, 3), (4, 4)), zone((2, 2), (1, 1)), zone((4, 4), (2, 2))]
+  film = Film { frames: List.filled_by(6, tick => Progress { amber: tick, blue: tick }) }
+  waits = Waits { amber: route("....."), blue: route("....."), zones }
+  expect bands(film, waits, :amber).map(band => (band.zone, band.start, band.length, band.row))
+    == [(0, 1, 3, 0), (1, 2, 1, 1), (2, 4, 1, 0)]
+  expect bands(film, waits, :blue).map(band => (band.zone, band.row)) == [(1, 0), (2, 0), (0, 0)]
 }

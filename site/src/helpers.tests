@@ -1,0 +1,25 @@
+// Steps and questions that the page's tests share.
+import test_tabs { BrowserTab, css }
+
+// Puts the pointer on one of the timeline's rows, at a time in seconds. The timeline has to be 15
+// seconds across, as it is for the first example.
+pub fn point_on(tab: BrowserTab, row: Str, seconds: F64) {
+  box = tab.bounding_box(css(row))
+  tab.point_at(css(row), box.width * seconds / 15.0, box.height / 2.0)
+}
+
+pub fn scrub_to(tab: BrowserTab, seconds: F64) {
+  point_on(tab, ".ruler", seconds + 0.05)
+  tab.pointer_down()
+  tab.pointer_up()
+}
+
+// The tooltip of each element that matches, in order.
+pub fn tips(tab: BrowserTab, selector: Str) -> List<Text> {
+  var found = List<Text>()
+  for position in 1..=tab.count(css(selector)) {
+    found.push(tab.attribute(css(":nth-child({position} of {selector})"), "data-tip") else "")
+  }
+
+  found
+}

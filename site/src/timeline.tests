@@ -1,0 +1,38 @@
+import test_tabs { css, open_tab }
+import ./helpers { point_on, scrub_to, tips }
+
+with test_tabs
+
+// Amber's delay of 2.5 s keeps it in zone 1 until 5.6 s, and Blue is at that zone's gate at 4.5 s.
+test "the tracks show the delay, the wait that it causes, and who is in each zone" {
+  tab = open_tab("/")
+  expect tips(tab, "#track-amber .delayed") == ["Delayed from 0.9 s to 3.4 s"]
+  expect tips(tab, "#track-amber .waiting").is_empty()
+  expect tips(tab, "#track-blue .waiting") == ["Waiting for zone 1 from 4.5 s to 5.6 s"]
+  expect tips(tab, "#track-blue .welding")[..3]
+    == ["Welding from 0.9 s to 2.5 s", "Welding from 3.5 s to 4.1 s", "Welding from 6.2 s to 7.8 s"]
+  expect tips(tab, "#track-amber .band")
+    == ["Amber is in zone 1 from 3.5 s to 5.6 s", "Amber is in zone 2 from 7.1 s to 8.7 s"]
+  expect tips(tab, "#track-blue .band")
+    == ["Blue is in zone 2 from 1.0 s to 3.1 s", "Blue is in zone 1 from 5.7 s to 7.3 s"]
+}
+
+test "a bar is drawn under its own time on the ruler" {
+  tab = open_tab("/")
+  (ruler, wait) = (tab.bounding_box(css(".ruler")), tab.bounding_box(css(".waiting")))
+  expect wait.x.is_near(ruler.x + ruler.width * 4.5 / 15.0, 1.0)
+  expect wait.width.is_near(ruler.width * 1.1 / 15.0, 1.0)
+  expect tab.bounding_box(css(".ruler span", text: "14")).x
+    .is_near(ruler.x + ruler.width * 14.0 / 15.0, 1.0)
+}
+
+test "scrubbing follows the pointer while it's down, and stops at the cycle's end" {
+  tab = open_tab("/")
+  scrub_to(tab, 5.0)
+  expect tab.texts(css(".arm-status")) == ["Amber Moving", "Blue Waiting for zone 1"]
+  point_on(tab, ".ruler", 9.0)
+  expect tab.texts(css(".clock")) == ["5.0 s of 13.5 s"]
+  tab.pointer_down()
+  point_on(tab, ".ruler", 14.5)
+  expect tab.texts(css(".clock")) == ["13.5 s of 13.5 s"]
+}

@@ -1,0 +1,35 @@
+.track { display: flex; flex-direction: column; gap: 3px; padding: 2px 0; }
+.track.blue { flex-direction: column-reverse; }
+.bars { position: relative; height: var(--bar-height); border-radius: 5px; background: #ffffff08; }
+.bands { position: relative; }
+
+.bar {
+  position: absolute;
+  top: 0;
+  bottom: 0;
+  display: grid;
+  place-content: center;
+  container-type: inline-size;
+  font-size: 12px;
+  font-weight: 600;
+  white-space: nowrap;
+}
+
+@container (width < 62px) { .bar > span { display: none; } }
+
+.moving { top: 35%; bottom: 35%; background: var(--arm-dark); }
+.welding { top: 4px; bottom: 4px; border-radius: 3px; background: var(--arm); }
+.delayed { border-radius: 5px; background: var(--delay); color: #2b0417; }
+.waiting { border: 1px solid var(--zone); border-radius: 5px; background: var(--wait-stripes); }
+
+.band {
+  position: absolute;
+  height: 14px;
+  border-radius: 3px;
+  background: #b79cff38;
+  color: #dccfff;
+  font-size: 11px;
+  font-weight: 600;
+  line-height: 14px;
+  text-align: center;
+}

@@ -1,0 +1,61 @@
+// One arm's row of the timeline.
+import ../rules/arm { Side }
+import ../rules/spans { Span, bands }
+import ../state/document
+import ../state/scale { percent }
+import ../words
+
+pub view Track(side: Side) {
+  <div
+    class="track {side.name}"
+    id="track-{side.name}"
+    role="group"
+    aria-label="{side.label}'s track"
+  >
+    <div class="bars">
+      for span in document.track_of(side) { <Bar span={span}/> }
+    </div>
+    <Bands side={side}/>
+  </div>
+}
+
+view Bar(span: Span) {
+  <div
+    class="bar"
+    class.moving={span.activity is :moving}
+    class.welding={span.activity is :welding}
+    class.delayed={span.activity is :delayed(_)}
+    class.waiting={span.activity is :waiting(_)}
+    style.left="{percent(span.start)}%"
+    style.width="{percent(span.length)}%"
+    data-tip={words.span(span)}
+  >
+    match span.activity {
+      :delayed(_) => <span>"Delay {words.seconds(span.length)}"</span>
+      :waiting(_) => <span>"Wait {words.seconds(span.length)}"</span>
+      else => {}
+    }
+  </div>
+}
+
+const band_height = 16
+
+// The two arms' bands face each other, so it's easy to see that no number is on both at once.
+view Bands(side: Side) {
+  live all = bands(document.film, document.review.waits, side)
+  live rows = (@all.map(band => band.row).max() else 0) + 1
+
+  <div class="bands" style.height="{@rows * band_height}px">
+    for band in @all {
+      <div
+        class="band"
+        style.left="{percent(band.start)}%"
+        style.width="{percent(band.length)}%"
+        style.top="{(if side == :amber { band.row } else { @rows - 1 - band.row }) * band_height}px"
+        data-tip="{side.label} is in zone {band.zone + 1} {words.from_to(band.start, band.length)}"
+      >
+        "{band.zone + 1}"
+      </div>
+    }
+  </div>
+}
