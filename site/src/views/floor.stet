@@ -4,6 +4,7 @@ import ../state/document
 import ../state/playback
 import ../words
 import ./car { Car }
+import ./markings { Beads, Gates, GunPath, SharedSpace }
 import ./robot { Robot, Sparks }
 
 // At least this much of the floor is in view, in millimeters, with the car in the middle.
@@ -14,8 +15,16 @@ const view_box = "{-width / 2.0} {-height / 2.0} {width} {height}"
 // The scenery has a layer of its own, so that it isn't painted again each time that an arm moves.
 pub view Floor() {
   <section class="floor" aria-label="Plan view">
-    <svg viewBox={view_box} aria-hidden="true"><Car/></svg>
+    <svg viewBox={view_box} aria-hidden="true">
+      <Car/>
+      for index, zone in document.review.waits.zones key index {
+        <SharedSpace index={index} zone={zone}/>
+      }
+      for side in Side.all { <GunPath side={side}/> }
+      for side in Side.all { <Gates side={side}/> }
+    </svg>
     <svg class="arms" viewBox={view_box} role="img" aria-label="The two arms over the car">
+      for side in Side.all { <Beads side={side}/> }
       for side in Side.all { <Robot side={side} shape={playback.shape_of(side)}/> }
       for side in Side.all {
         if document.jam is none and playback.activity_of(side) is some(:welding) {

@@ -11,7 +11,9 @@ pub fn skeleton(shape: Shape) -> Text {
   "M {pair(shape.base)} L {pair(shape.elbow)} L {pair(shape.gun)}"
 }
 
-pub fn pair(point: Point) -> Text { "{point.x.to_int_clamped()} {point.y.to_int_clamped()}" }
+pub fn pair(point: Point) -> Text {
+  "{point.x.round().to_int_clamped()} {point.y.round().to_int_clamped()}"
+}
 
 pub view Robot(side: Side, shape: Shape) {
   <g class="robot {side.name}">

@@ -54,7 +54,7 @@ view Bands(side: Side) {
         style.top="{(if side == :amber { band.row } else { @rows - 1 - band.row }) * band_height}px"
         data-tip="{side.label} is in zone {band.zone + 1} {words.from_to(band.start, band.length)}"
       >
-        "{band.zone + 1}"
+        "Z{band.zone + 1}"
       </div>
     }
   </div>

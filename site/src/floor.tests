@@ -1,0 +1,27 @@
+import test_tabs { css, open_tab }
+import ./helpers { scrub_to }
+
+with test_tabs
+
+test "a shared space takes the color of the arm that's in it" {
+  tab = open_tab("/")
+  expect tab.count(css(".shared.empty-zone")) == 2
+  scrub_to(tab, 2.0)
+  expect tab.attribute(css(".shared.blue"), "mask") == "url(#swept-1)"
+  expect tab.count(css(".shared.amber")) == 0
+  scrub_to(tab, 5.0)
+  expect tab.attribute(css(".shared.amber"), "mask") == "url(#swept-0)"
+  expect tab.count(css(".shared.blue")) == 0
+}
+
+test "the welds are marked where the programs have them" {
+  tab = open_tab("/")
+  expect tab.attribute(css(":nth-child(1 of .amber > .seam)"), "d") == "M -1100 -560 L -1100 0"
+  expect tab.count(css(".amber > .seam")) == 2 and tab.count(css(".blue > .spot")) == 3
+}
+
+test "an arm that can't have a zone until its seam is safe waits at the start of that seam" {
+  tab = open_tab("/")
+  expect tab.texts(css(".gate")) == ["Z1", "Z2", "Z1", "Z2"]
+  expect tab.attribute(css(":nth-child(1 of .gate)"), "transform") == "translate(-1100 -560)"
+}
