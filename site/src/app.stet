@@ -1,17 +1,21 @@
+import widgets/toasts
 import widgets/tooltips
 import ./views/floor { Floor }
 import ./views/timeline { Timeline }
+import ./views/toolbar { Toolbar }
 
 view Page() {
   <div class="app dark">
     <header class="masthead">
       <h1>"Robots Sharing One Car"</h1>
       <p>"Waits that still work when either arm runs late."</p>
+      <Toolbar/>
     </header>
     <main class="workbench">
       <Floor/>
       <Timeline/>
     </main>
+    <toasts.ToastList/>
     <tooltips.Tooltips/>
   </div>
 }

@@ -5,6 +5,7 @@ with test_tabs
 test "the cycle plays in real time, stops at its end, and plays again from the start" {
   tab = open_tab("/")
   tab.set_frame_rate(20)
+  tab.click("Back to the start")
   tab.click("Play")
   wait(2s)
   tab.click("Pause")

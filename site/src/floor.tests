@@ -5,6 +5,7 @@ with test_tabs
 
 test "a shared space takes the color of the arm that's in it" {
   tab = open_tab("/")
+  scrub_to(tab, 0.0)
   expect tab.count(css(".shared.empty-zone")) == 2
   scrub_to(tab, 2.0)
   expect tab.attribute(css(".shared.blue"), "mask") == "url(#swept-1)"

@@ -23,3 +23,8 @@ pub fn tips(tab: BrowserTab, selector: Str) -> List<Text> {
 
   found
 }
+
+pub fn open_example(tab: BrowserTab, title: Str) {
+  tab.click("Examples")
+  tab.click(title)
+}

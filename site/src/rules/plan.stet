@@ -26,5 +26,13 @@ pub fn Cell.program(self, side: Side) -> read Program {
   if side == :amber { @amber } else { @blue }
 }
 
+pub const most_delays = 12
+
 pub data Plan { cell: Cell, delays: List<Delay> = [] }
+  where delays.size <= most_delays and have_own_ids(delays)
+
 pub Plan is Json
+
+fn have_own_ids(delays: [Delay]) -> Bool {
+  delays.all(delay => delays.count(other => other.id == delay.id) == 1)
+}

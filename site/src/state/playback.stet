@@ -5,7 +5,7 @@ import ../rules/spans { Activity }
 import ./document
 
 // This is in ticks. It may be past the end of a cycle that has since got shorter.
-var playhead = 0.0
+var playhead = first_wait()
 var wants_to_play = false
 
 pub live moment = min(@playhead, F64(document.film.length()))
@@ -27,6 +27,15 @@ pub fn activity_of(side: Side) -> Activity? {
 pub fn seek(moment: F64) {
   @wants_to_play = false
   @playhead = moment.clamp(0.0, F64(document.film.length()))
+}
+
+// A plan opens at the moment that's most worth seeing.
+pub fn seek_first_wait() { seek(first_wait()) }
+
+fn first_wait() -> F64 {
+  waits =
+    Side.all.flat_map(side => document.track_of(side)).filter(span => span.activity is :waiting(_))
+  F64(waits.map(span => span.start).min() else 0)
 }
 
 pub fn play_or_pause() {

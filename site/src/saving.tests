@@ -1,0 +1,59 @@
+import json
+import test_tabs { css, open_tab, wait }
+import ./helpers { open_example }
+import ./rules/examples { Example }
+
+with test_tabs
+
+test "the page opens on the first wait" {
+  expect open_tab("/").texts(css(".clock")) == ["4.5 s of 13.5 s"]
+}
+
+test "opening an example can be undone and redone, and lasts through a reload" {
+  tab = open_tab("/")
+  expect tab.is_disabled("Undo") and tab.is_disabled("Redo")
+  open_example(tab, "Empty cell")
+  open_example(tab, "Empty cell")
+  expect tab.texts(css(".clock")) == ["0.0 s of 1.0 s"]
+  tab.click("Undo")
+  expect tab.has_text(css(".clock"), "of 13.5 s") and tab.is_disabled("Undo")
+  tab.click("Redo")
+  tab.reload()
+  expect tab.texts(css(".clock")) == ["0.0 s of 1.0 s"]
+}
+
+test "Undo can't erase what another tab has done" {
+  (one, other) = (open_tab("/"), open_tab("/"))
+  open_example(one, "Crowded roof")
+  open_example(other, "Empty cell")
+  expect one.has_text(css(".clock"), "of 1.0 s") and one.is_disabled("Undo")
+}
+
+test "a plan that's downloaded opens again" {
+  tab = open_tab("/")
+  tab.click("Download the plan")
+  tab.add_file("mine.json", "application/json", tab.downloads()[0].body)
+  open_example(tab, "Empty cell")
+  tab.type(css("input[type=file]"), "mine.json")
+  expect tab.texts(css(".clock")) == ["4.5 s of 13.5 s"]
+}
+
+test "a file that's damaged, or that asks the impossible, is refused" {
+  tab = open_tab("/")
+  good = json.encode(Example.near_miss.plan())
+  delay = `{"id":1,"side":"amber","at":9,"length":25}`
+  bad = [
+    `{}`,
+    good[..50],
+    good.replace(`"x":1550`, `"x":9000`),
+    good.replace(`"travel":9`, `"travel":0`),
+    good.replace(delay, "{delay},{delay}"),
+  ]
+  for index, text in bad {
+    tab.add_file("bad-{index}.json", "application/json", text.bytes)
+    tab.type(css("input[type=file]"), "bad-{index}.json")
+    expect tab.is_visible("bad-{index}.json isn't a plan that this page can open.")
+    expect tab.is_disabled("Undo")
+    wait(10s)
+  }
+}
