@@ -29,4 +29,14 @@ body { background: none; }
 .masthead h1 { margin: 0; font-size: 1.25rem; }
 .masthead > p { margin: 0; color: var(--muted-foreground); }
 
-.workbench { display: grid; grid-template-rows: minmax(400px, calc(100dvh - 280px)) auto; gap: 10px; }
+.panel h2 { margin: 0; font-size: 0.95rem; }
+
+.workbench {
+  display: grid;
+  grid-template: "floor results" minmax(440px, calc(100dvh - 298px)) "timeline timeline" auto / minmax(0, 1fr) 320px;
+  gap: 10px;
+}
+
+.floor { grid-area: floor; }
+.results { grid-area: results; display: grid; grid-template-rows: auto minmax(0, 1fr); gap: 10px; }
+.timeline { grid-area: timeline; }

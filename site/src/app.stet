@@ -3,6 +3,7 @@ import widgets/tooltips
 import ./views/floor { Floor }
 import ./views/timeline { Timeline }
 import ./views/toolbar { Toolbar }
+import ./views/verdict { Verdict }
 
 view Page() {
   <div class="app dark">
@@ -13,6 +14,7 @@ view Page() {
     </header>
     <main class="workbench">
       <Floor/>
+      <div class="results"><Verdict/></div>
       <Timeline/>
     </main>
     <toasts.ToastList/>

@@ -1,5 +1,7 @@
 // Steps and questions that the page's tests share.
-import test_tabs { BrowserTab, css }
+import json
+import test_tabs { BrowserTab, css, open_blank_tab }
+import ./rules/plan { Plan }
 
 // Puts the pointer on one of the timeline's rows, at a time in seconds. The timeline has to be 15
 // seconds across, as it is for the first example.
@@ -27,4 +29,12 @@ pub fn tips(tab: BrowserTab, selector: Str) -> List<Text> {
 pub fn open_example(tab: BrowserTab, title: Str) {
   tab.click("Examples")
   tab.click(title)
+}
+
+// Opens the page with this plan already saved in the browser.
+pub fn open_with(plan: Plan) -> BrowserTab {
+  tab = open_blank_tab()
+  tab.store(:local, "plan", json.encode(plan))
+  tab.visit("/")
+  tab
 }

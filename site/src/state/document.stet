@@ -1,7 +1,7 @@
 // The plan that's open, and all that follows from it.
 import storage
 import extra/undo { History }
-import ../rules/plan { Plan }
+import ../rules/plan { Cell, Plan }
 import ../rules/arm { Side }
 import ../rules/examples { Example }
 import ../rules/film { with_waits, without_waits }
@@ -21,6 +21,7 @@ pub live review = Review(@cell)
 pub live jam = @review.jam()
 
 pub live unguarded = without_waits(@review, @plan.delays)
+pub live unguarded_approach = @unguarded.closest_approach(@review)
 
 // What the timeline shows. A rejected plan has no cycle, so it shows the programs as they're
 // written.
@@ -38,6 +39,12 @@ pub fn change(take next: Plan) {
   if next == @saved.value { return }
   @history.record(@saved.value)
   @saved.set(next)
+}
+
+pub fn change_cell(make_change: fn(edit Cell)) {
+  var next = copy @plan
+  make_change(edit next.cell)
+  change(next)
 }
 
 pub fn undo() {

@@ -29,3 +29,6 @@
 .arm-status.blue { bottom: 12px; }
 .arm-status b { margin-right: 4px; color: var(--arm); }
 .arm-status.held { border-color: var(--zone); }
+
+.options { position: absolute; right: 12px; bottom: 12px; display: grid; justify-items: end; gap: 6px; }
+.options label { margin: 0; color: var(--muted-foreground); font-size: 12px; font-weight: 400; }

@@ -5,7 +5,7 @@ import ../state/playback
 import ../words
 import ./car { Car }
 import ./markings { Beads, Gates, GunPath, SharedSpace }
-import ./robot { Robot, Sparks }
+import ./robot { Outline, Robot, Sparks, Stuck }
 
 // At least this much of the floor is in view, in millimeters, with the car in the middle.
 const width = 4800.0
@@ -25,15 +25,46 @@ pub view Floor() {
     </svg>
     <svg class="arms" viewBox={view_box} role="img" aria-label="The two arms over the car">
       for side in Side.all { <Beads side={side}/> }
-      for side in Side.all { <Robot side={side} shape={playback.shape_of(side)}/> }
-      for side in Side.all {
-        if document.jam is none and playback.activity_of(side) is some(:welding) {
-          <Sparks at={playback.shape_of(side).gun} moment={playback.moment}/>
+      if playback.shows_outlines {
+        for side in Side.all {
+          <Outline
+            side={side}
+            shape={playback.outline_of(side)}
+            has_crashed={playback.crash is not none}
+          />
         }
       }
+      for side in Side.all { <Robot side={side} shape={playback.shape_of(side)}/> }
+      for side in Side.all { <Effects side={side}/> }
     </svg>
     for side in Side.all { <Status side={side}/> }
+    <Options/>
   </section>
+}
+
+view Effects(side: Side) {
+  live gun = playback.shape_of(side).gun
+
+  if document.jam is not none {
+    <Stuck at={@gun}/>
+  } else if playback.activity_of(side) is some(:welding) {
+    <Sparks at={@gun} moment={playback.moment}/>
+  }
+}
+
+view Options() {
+  <div class="options">
+    if document.jam is none {
+      <label>
+        <input
+          type="checkbox"
+          checked={playback.wants_outlines}
+          on.change={playback.set_outlines(checked)}
+        />
+        "Outline the arms without waits"
+      </label>
+    }
+  </div>
 }
 
 view Status(side: Side) {

@@ -11,3 +11,11 @@
 .sparks path { stroke: #ffe9a8; stroke-width: 14; stroke-linecap: round; }
 .glow { fill: #fff3c4; opacity: 0.55; filter: blur(50px); }
 .arc { fill: white; }
+
+.outline { fill: none; stroke: var(--arm); stroke-linecap: round; stroke-linejoin: round; }
+.outline.crashed { stroke: var(--crash); }
+.hull { stroke-width: 200; opacity: 0.3; }
+.crashed .hull { opacity: 0.55; }
+.spine { stroke-width: 18; stroke-dasharray: 50 50; }
+
+.stuck { fill: #ff625726; stroke: var(--crash); stroke-width: 22; }

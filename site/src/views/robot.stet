@@ -56,3 +56,15 @@ pub view Sparks(at: Point, moment: F64) {
     <circle class="arc" r="42"/>
   </g>
 }
+
+pub view Outline(side: Side, shape: Shape, has_crashed: Bool) {
+  <g class="outline {side.name}" class.crashed={has_crashed}>
+    <path class="hull" d={skeleton(shape)}/>
+    <path class="spine" d={skeleton(shape)}/>
+  </g>
+}
+
+// A ring round the gun of an arm that would be stuck.
+pub view Stuck(at: Point) {
+  <circle class="stuck" r="190" transform="translate({pair(at)})"/>
+}

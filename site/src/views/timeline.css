@@ -1,6 +1,8 @@
 .timeline { --bar-height: 34px; --ruler-height: 24px; padding: 10px 14px 12px; user-select: none; }
 .timeline > header { display: flex; flex-wrap: wrap; align-items: center; gap: 8px 18px; margin-bottom: 6px; }
 
+.as-written { color: #ff8c84; font-size: 13px; }
+
 .tracks { display: grid; grid-template-columns: auto minmax(0, 1fr); gap: 12px; }
 .names { display: grid; align-content: space-between; padding: calc(var(--ruler-height) + 2px) 0 2px; }
 .names > * { display: flex; align-items: center; height: var(--bar-height); color: var(--arm); }

@@ -12,6 +12,9 @@ pub view Timeline() {
   <section class="timeline panel" aria-label="Timeline">
     <header>
       <Transport/>
+      if document.jam is not none {
+        <span class="as-written">"The plan can't run. These are its programs with no waits."</span>
+      }
       <Legend/>
     </header>
     <div class="tracks">

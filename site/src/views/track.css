@@ -1,7 +1,7 @@
 .track { display: flex; flex-direction: column; gap: 3px; padding: 2px 0; }
 .track.blue { flex-direction: column-reverse; }
 .bars { position: relative; height: var(--bar-height); border-radius: 5px; background: #ffffff08; }
-.bands { position: relative; }
+.bands { position: relative; height: 30px; }
 
 .bar {
   position: absolute;
@@ -24,12 +24,28 @@
 
 .band {
   position: absolute;
-  height: 14px;
+  display: grid;
+  place-content: center;
+  overflow: hidden;
   border-radius: 3px;
   background: #b79cff38;
   color: #dccfff;
   font-size: 11px;
   font-weight: 600;
-  line-height: 14px;
-  text-align: center;
+}
+
+.stuck-at {
+  position: absolute;
+  top: 0;
+  bottom: 0;
+  display: grid;
+  place-content: center;
+  padding: 0 8px 0 12px;
+  border-radius: 0 5px 5px 0;
+  background: var(--crash);
+  color: #2a0300;
+  font-size: 12px;
+  font-weight: 600;
+  white-space: nowrap;
+  pointer-events: none;
 }

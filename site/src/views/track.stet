@@ -14,6 +14,11 @@ pub view Track(side: Side) {
   >
     <div class="bars">
       for span in document.track_of(side) { <Bar span={span}/> }
+      if document.jam is some(jam) {
+        <div class="stuck-at" style.left="{percent(document.film.arrival(side, jam.of(side)))}%">
+          "Stuck here"
+        </div>
+      }
     </div>
     <Bands side={side}/>
   </div>
@@ -38,20 +43,19 @@ view Bar(span: Span) {
   </div>
 }
 
-const band_height = 16
-
 // The two arms' bands face each other, so it's easy to see that no number is on both at once.
 view Bands(side: Side) {
   live all = bands(document.film, document.review.waits, side)
-  live rows = (@all.map(band => band.row).max() else 0) + 1
+  live rows = max((@all.map(band => band.row).max() else 0) + 1, 2)
 
-  <div class="bands" style.height="{@rows * band_height}px">
+  <div class="bands">
     for band in @all {
       <div
         class="band"
         style.left="{percent(band.start)}%"
         style.width="{percent(band.length)}%"
-        style.top="{(if side == :amber { band.row } else { @rows - 1 - band.row }) * band_height}px"
+        style.top="{(if side == :amber { band.row } else { @rows - 1 - band.row }) * 100 / @rows}%"
+        style.height="{100 / @rows - 5}%"
         data-tip="{side.label} is in zone {band.zone + 1} {words.from_to(band.start, band.length)}"
       >
         "Z{band.zone + 1}"

@@ -1,0 +1,69 @@
+import test_tabs { css, open_tab }
+import ./helpers { open_example, open_with, scrub_to }
+import ./rules/arm { Spot }
+import ./rules/examples { Example }
+
+with test_tabs
+
+test "the cycle time is broken down, and the collision that was avoided can be seen" {
+  tab = open_tab("/")
+  expect tab.texts(css(".total")) == ["13.5 s"]
+  expect tab.texts(css(".figures dd")) == ["11.0 s", "+0.0 s", "+2.5 s"]
+  expect tab.count(css(".outline")) == 0
+  tab.click("Show me")
+  expect tab.is_checked("Outline the arms without waits")
+    and tab.count(css(".outline.crashed")) == 2
+  expect tab.texts(css(".arm-status"))[1] == "Blue Waiting for zone 1"
+  scrub_to(tab, 3.0)
+  expect tab.count(css(".outline")) == 2 and tab.count(css(".outline.crashed")) == 0
+}
+
+test "a deadlock is rejected with its poses shown, and can't be played" {
+  tab = open_tab("/")
+  open_example(tab, "Sunroof standoff")
+  expect tab.is_visible("Plan rejected")
+    and tab.is_disabled("Play")
+    and tab.count(css(".total")) == 0
+  expect tab.texts(css(".verdict li")) == [
+    "Amber, 1.4 s into its program, holds zone 1 and needs zone 2.",
+    "Blue, 1.4 s into its program, holds zone 2 and needs zone 1.",
+  ]
+
+  // Each gun stays at the start of its own seam, wherever the playhead is.
+  scrub_to(tab, 6.0)
+  expect tab.texts(css(".arm-status")) == ["Amber Waiting for zone 2", "Blue Waiting for zone 1"]
+  expect tab.attribute(css(":nth-child(1 of .stuck)"), "transform") == "translate(-850 0)"
+  expect tab.attribute(css(":nth-child(2 of .stuck)"), "transform") == "translate(200 0)"
+  expect tab.attribute(css("#track-blue .stuck-at"), "style") == "left: 14%;"
+}
+
+// Joined, the zone is Amber's poses 9 to 66 and Blue's 8 to 66, so Blue gets there first. Amber
+// waits at 8 until Blue is out at 67, and has 68 ticks of its 76 still to do.
+test "joining the zones gets the plan accepted, at a price" {
+  tab = open_tab("/")
+  open_example(tab, "Sunroof standoff")
+  tab.click("Join the two zones")
+  expect tab.texts(css(".figures dd")) == ["7.6 s", "+5.9 s", "+0.0 s"] and tab.is_enabled("Play")
+  tab.click("Separate them")
+  expect tab.is_visible("Plan rejected")
+}
+
+test "a home that's in the other arm's way is rejected" {
+  var plan = Example.near_miss.plan()
+  plan.cell.blue = Example.empty.plan().cell.blue
+  plan.cell.blue.keyframes[0].spot = Spot { x: -1100, y: 0 }
+  tab = open_with(plan)
+  expect tab.has_text(
+    css(".verdict"),
+    "Blue's home is inside zone 1. If it finishes first, Amber waits for ever, 0.9 s into",
+  )
+  expect tab.texts(css(".arm-status")) == ["Amber Waiting for zone 1", "Blue Home"]
+}
+
+test "arms that start on top of each other are rejected" {
+  var plan = Example.empty.plan()
+  plan.cell.amber.keyframes[0].spot = Spot { x: 0, y: 0 }
+  plan.cell.blue.keyframes[0].spot = Spot { x: 0, y: 0 }
+  tab = open_with(plan)
+  expect tab.has_text(css(".verdict"), "Both arms start inside zone 1") and tab.is_disabled("Play")
+}

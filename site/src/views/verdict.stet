@@ -1,0 +1,111 @@
+// Says whether the plan is accepted, and what its cycle costs or why it can't run.
+import icons { Icon }
+import ../rules/arm { Side }
+import ../rules/clashes { Progress }
+import ../rules/costs { Costs, costs_of }
+import ../state/document
+import ../state/playback
+import ../words { seconds, signed_seconds }
+
+pub view Verdict() {
+  <section class="verdict panel" class.rejected={document.jam is not none} aria-label="Verdict">
+    if document.jam is some(jam) {
+      <Rejection jam={jam}/>
+    } else if costs_of(document.review, document.plan.delays) is some(costs) {
+      <CycleTime costs={costs}/>
+      <WithoutWaits/>
+    }
+    if document.cell.joins_tangled_zones {
+      <p class="note">
+        <span>"Zones that could jam are joined."</span>
+        <button
+          class="link"
+          on.click={document.change_cell(cell => cell.joins_tangled_zones = false)}
+        >
+          "Separate them"
+        </button>
+      </p>
+    }
+  </section>
+}
+
+view CycleTime(costs: Costs) {
+  <header>
+    <h2>"Cycle time"</h2>
+    <span class="accepted"><Icon name={icons.shield_check}/>"Safe for any delay"</span>
+  </header>
+  <div class="figures">
+    <output class="total" aria-label="Cycle time">{seconds(costs.total())}</output>
+    <dl>
+      <div><dt>"Programs"</dt><dd>{seconds(costs.programs)}</dd></div>
+      <div class="of-waits"><dt>"Waits, on time"</dt><dd>{signed_seconds(costs.waits)}</dd></div>
+      <div class="of-delays"><dt>"Delays"</dt><dd>{signed_seconds(costs.delays)}</dd></div>
+    </dl>
+  </div>
+  if costs.delays < 0 {
+    <p class="note">"Running late saves time here, since the other arm gets a zone first."</p>
+  }
+}
+
+view WithoutWaits() {
+  match document.unguarded_approach {
+    :collision(moment) => <p class="note unguarded crash">
+      <span>"With no waits, they'd collide at {words.clock(moment)}."</span>
+      <button class="link" on.click={playback.show_outlines_at(moment)}>"Show me"</button>
+    </p>
+    :miss(gap) => <p class="note unguarded">
+      "With no waits, they'd miss by {gap.floor().to_fixed(0)} mm this time."
+    </p>
+  }
+}
+
+view Rejection(jam: Progress) {
+  live waits = document.review.waits
+  live shared = @waits.zones.find_where(zone => zone.holds_both(jam.amber, jam.blue))
+
+  <h2 role="alert"><Icon name={icons.octagon_x}/>"Plan rejected"</h2>
+  if @shared is some(zone) {
+    <p>
+      "Both arms start inside zone {zone + 1}, so neither has anywhere to wait. Move their homes, or what's next to them, apart."
+    </p>
+  } else {
+    match (@waits.zone_ahead(:amber, jam), @waits.zone_ahead(:blue, jam)) {
+      (some(for_amber), some(for_blue)) => <Deadlock
+        jam={jam}
+        for_amber={for_amber}
+        for_blue={for_blue}
+      />
+      (some(zone), none) => <BlockedByHome jam={jam} waiting={:amber} zone={zone}/>
+      (none, some(zone)) => <BlockedByHome jam={jam} waiting={:blue} zone={zone}/>
+      (none, none) => {}
+    }
+  }
+}
+
+view Deadlock(jam: Progress, for_amber: Int, for_blue: Int) {
+  <p>"Each arm could be left waiting for the other, in the poses shown."</p>
+  <ul>
+    <Stuck side={:amber} jam={jam} holds={for_blue} needs={for_amber}/>
+    <Stuck side={:blue} jam={jam} holds={for_amber} needs={for_blue}/>
+  </ul>
+  <button on.click={document.change_cell(cell => cell.joins_tangled_zones = true)}>
+    <Icon name={icons.combine}/>"Join the two zones"
+  </button>
+}
+
+view Stuck(side: Side, jam: Progress, holds: Int, needs: Int) {
+  <li class={side.name}>
+    <b>{side.label}</b>
+    ", {seconds(jam.of(side))} into its program, holds zone {holds + 1} and needs zone {needs + 1}."
+  </li>
+}
+
+view BlockedByHome(jam: Progress, waiting: Side, zone: Int) {
+  live parked = waiting.other().label
+
+  <p>
+    "{@parked}'s home is inside zone {zone + 1}. If it finishes first, {waiting.label} waits for ever, "
+    "{seconds(jam.of(waiting))} into its program, in the pose shown."
+  </p>
+  <p>"Move {@parked}'s home out of {waiting.label}'s way."</p>
+}
