@@ -1,6 +1,7 @@
 import widgets/toasts
 import widgets/tooltips
 import ./views/floor { Floor }
+import ./views/pose_map { PoseMap }
 import ./views/timeline { Timeline }
 import ./views/toolbar { Toolbar }
 import ./views/verdict { Verdict }
@@ -14,7 +15,7 @@ view Page() {
     </header>
     <main class="workbench">
       <Floor/>
-      <div class="results"><Verdict/></div>
+      <div class="results"><Verdict/><PoseMap/></div>
       <Timeline/>
     </main>
     <toasts.ToastList/>

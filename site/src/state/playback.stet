@@ -7,7 +7,6 @@ import ./document
 // This is in ticks. It may be past the end of a cycle that has since got shorter.
 var playhead = first_wait()
 var wants_to_play = false
-pub var wants_outlines = false
 
 pub live moment = min(@playhead, F64(document.film.length()))
 pub live is_playing = @wants_to_play and document.jam is none
@@ -19,29 +18,6 @@ pub fn shape_of(side: Side) -> Shape {
   motion = document.review.motion(side)
   if document.jam is some(jam) { return motion.samples[jam.of(side)].shape }
   document.film.shape_at(motion, @moment)
-}
-
-// The outlines of the arms as they'd be with no waits stop where they collide. For a rejected plan
-// they carry on, since they're the only way to see its programs.
-pub live crash = if document.jam is none
-    and document.unguarded_approach is :collision(at)
-    and at <= @moment {
-  some(at)
-} else {
-  none
-}
-
-pub live shows_outlines = if document.jam is none { @wants_outlines } else { @moment > 0.0 }
-
-pub fn outline_of(side: Side) -> Shape {
-  document.unguarded.shape_at(document.review.motion(side), @crash else @moment)
-}
-
-pub fn set_outlines(is_on: Bool) { @wants_outlines = is_on }
-
-pub fn show_outlines_at(moment: F64) {
-  @wants_outlines = true
-  seek(moment)
 }
 
 pub fn activity_of(side: Side) -> Activity? {

@@ -1,6 +1,7 @@
 // The cell in plan view.
 import ../rules/arm { Side }
 import ../state/document
+import ../state/outlines
 import ../state/playback
 import ../words
 import ./car { Car }
@@ -25,13 +26,9 @@ pub view Floor() {
     </svg>
     <svg class="arms" viewBox={view_box} role="img" aria-label="The two arms over the car">
       for side in Side.all { <Beads side={side}/> }
-      if playback.shows_outlines {
+      if outlines.are_shown {
         for side in Side.all {
-          <Outline
-            side={side}
-            shape={playback.outline_of(side)}
-            has_crashed={playback.crash is not none}
-          />
+          <Outline side={side} shape={outlines.shape_of(side)} has_crashed={outlines.are_clashing}/>
         }
       }
       for side in Side.all { <Robot side={side} shape={playback.shape_of(side)}/> }
@@ -56,11 +53,7 @@ view Options() {
   <div class="options">
     if document.jam is none {
       <label>
-        <input
-          type="checkbox"
-          checked={playback.wants_outlines}
-          on.change={playback.set_outlines(checked)}
-        />
+        <input type="checkbox" checked={outlines.are_wanted} on.change={outlines.want(checked)}/>
         "Outline the arms without waits"
       </label>
     }

@@ -4,7 +4,7 @@ import ../rules/arm { Side }
 import ../rules/clashes { Progress }
 import ../rules/costs { Costs, costs_of }
 import ../state/document
-import ../state/playback
+import ../state/outlines
 import ../words { seconds, signed_seconds }
 
 pub view Verdict() {
@@ -51,7 +51,7 @@ view WithoutWaits() {
   match document.unguarded_approach {
     :collision(moment) => <p class="note unguarded crash">
       <span>"With no waits, they'd collide at {words.clock(moment)}."</span>
-      <button class="link" on.click={playback.show_outlines_at(moment)}>"Show me"</button>
+      <button class="link" on.click={outlines.show_at(moment)}>"Show me"</button>
     </p>
     :miss(gap) => <p class="note unguarded">
       "With no waits, they'd miss by {gap.floor().to_fixed(0)} mm this time."

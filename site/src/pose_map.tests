@@ -1,0 +1,40 @@
+import test_tabs { BrowserTab, css, open_tab }
+import ./helpers { open_example }
+
+with test_tabs
+
+// The first example's map has 111 poses each way.
+fn point_at_poses(tab: BrowserTab, amber: F64, blue: F64) {
+  box = tab.bounding_box(css(".plot"))
+  tab.point_at(css(".plot"), box.width * (amber + 0.5) / 111.0, box.height * (110.5 - blue) / 111.0)
+}
+
+test "the cycle's line goes along the edge of the zone that Blue waits for" {
+  tab = open_tab("/")
+  expect tab.attribute(css(":nth-child(1 of .plot .zone)"), "d")
+    == "M 9.5 45.5 H 30.5 V 61.5 H 9.5 Z"
+  expect tab.attribute(css(".plot .now"), "d") == "M 20 45 h 0"
+  expect (tab.attribute(css(".plot .cycle"), "d") else "").contains("L 30 45 L 31 45 L 32 46")
+  expect (tab.attribute(css(".plot .unguarded"), "d") else "").contains("L 20 45 L 21 46")
+}
+
+test "pointing at the map outlines those two poses on the floor" {
+  tab = open_tab("/")
+  point_at_poses(tab, 25.0, 51.0)
+  expect tab.texts(css(".pose-map .caption")) == ["Amber at 2.5 s, Blue at 5.1 s: too close"]
+  expect (tab.attribute(css(".outline.crashed.amber .spine"), "d") else "").ends_with("L -1100 0")
+  point_at_poses(tab, 25.0, 25.0)
+  expect tab.texts(css(".pose-map .caption")) == ["Amber at 2.5 s, Blue at 2.5 s: clear"]
+  expect (tab.attribute(css(".outline.blue:not(.crashed) .spine"), "d") else "").ends_with(
+    "L 450 0"
+  )
+  tab.hover(css("h1"))
+  expect tab.count(css(".outline")) == 0
+}
+
+test "a rejected plan has its dead end on the map, and no cycle" {
+  tab = open_tab("/")
+  open_example(tab, "Sunroof standoff")
+  expect tab.attribute(css(".plot .jammed"), "d") == "M 14 14 h 0"
+    and tab.count(css(".plot .cycle")) == 0
+}

@@ -1,0 +1,107 @@
+// A map of every pose of one arm against every pose of the other. A cycle is a line across it from
+// the bottom left to the top right, and the waits are what steer that line round the zones.
+import ../rules/clashes { Clashes, Progress }
+import ../rules/film { Film }
+import ../rules/zones { Zone }
+import ../state/document
+import ../state/outlines
+import ../state/playback
+import ../words { seconds }
+
+live columns = document.review.amber.samples.size
+live rows = document.review.blue.samples.size
+
+pub view PoseMap() {
+  <section class="pose-map panel" aria-label="Every pose against every pose">
+    <h2>"Every pose against every pose"</h2>
+    <span class="axis blue">"Blue's program →"</span>
+    <div
+      class="plot"
+      on.pointermove={outlines.peek_at(poses_under(event))}
+      on.pointerleave={outlines.peek_at(none)}
+    >
+      <Plot/>
+      for index, zone in document.review.waits.zones key index {
+        <span
+          class="zone-name"
+          style.left="{100 * zone.amber.first / @columns}%"
+          style.bottom="{100 * (zone.blue.last + 1) / @rows}%"
+        >
+          "Z{index + 1}"
+        </span>
+      }
+    </div>
+    <span class="axis amber">"Amber's program →"</span>
+    <Caption/>
+  </section>
+}
+
+// Each pair of poses is a square of size 1, with its numbers at its middle.
+view Plot() {
+  <svg
+    viewBox="-0.5 {0.5 - F64(@rows)} {@columns} {@rows}"
+    preserveAspectRatio="none"
+    role="img"
+    aria-label="The clashing poses, their zones, and the cycle's way round them"
+  >
+    <g transform="scale(1 -1)">
+      for index, zone in document.review.waits.zones key index {
+        <path class="zone" d={box(zone)}/>
+      }
+      <path class="clashes" d={squares(document.review.clashes)} transform="translate(-0.5 -0.5)"/>
+      <path class="unguarded" d={line(document.unguarded)}/>
+      if document.jam is none { <path class="cycle" d={line(document.film)}/> }
+      <path class="now" class.jammed={document.jam is not none} d={dot(playback.progress)}/>
+      if outlines.peek is some(peek) { <path class="peek" d={dot(peek)}/> }
+    </g>
+  </svg>
+}
+
+view Caption() {
+  if outlines.peek is some(peek) {
+    verdict = if document.review.clashes.has(peek.amber, peek.blue) { "too close" } else { "clear" }
+    <p class="caption">"Amber at {seconds(peek.amber)}, Blue at {seconds(peek.blue)}: {verdict}"</p>
+  } else {
+    <p class="caption">
+      <span class="clash-key">"Too close"</span>
+      <span class="cycle-key">"This cycle"</span>
+      <span class="unguarded-key">"With no waits"</span>
+    </p>
+  }
+}
+
+fn poses_under(pointer: PointerEvent) -> Progress {
+  Progress {
+    amber: (pointer.x / pointer.width * F64(@columns)).to_int_clamped(0, @columns - 1),
+    blue: ((1.0 - pointer.y / pointer.height) * F64(@rows)).to_int_clamped(0, @rows - 1),
+  }
+}
+
+fn dot(at: Progress) -> Text { "M {at.amber} {at.blue} h 0" }
+
+fn line(film: Film) -> Text {
+  "M " + film.frames.map(at => "{at.amber} {at.blue}").join(" L ")
+}
+
+fn box(zone: Zone) -> Text {
+  (left, right) = (F64(zone.amber.first) - 0.5, F64(zone.amber.last) + 0.5)
+  (bottom, top) = (F64(zone.blue.first) - 0.5, F64(zone.blue.last) + 0.5)
+  "M {left} {bottom} H {right} V {top} H {left} Z"
+}
+
+// Draws each unbroken run of clashes as one rectangle, since there may be many thousands of them.
+fn squares(clashes: Clashes) -> Text {
+  var path = ""
+  for amber, row in clashes.rows {
+    for blue, is_clash in row {
+      if not is_clash { continue }
+      if not clashes.has(amber, blue - 1) { path.add("M {amber} {blue} h 1 ") }
+      if not clashes.has(amber, blue + 1) { path.add("V {blue + 1} h -1 Z ") }
+    }
+  }
+
+  path
+}
+
+expect squares(Clashes { rows: [[false, true, true], [true, false, false]] })
+  == "M 0 1 h 1 V 3 h -1 Z M 1 0 h 1 V 1 h -1 Z "
