@@ -31,6 +31,8 @@ body { background: none; }
 
 .panel h2 { margin: 0; font-size: 0.95rem; }
 
+.toasts { --toasts-inset: 62px auto auto 50%; translate: -50%; }
+
 .workbench {
   display: grid;
   grid-template: "floor results" minmax(440px, calc(100dvh - 298px)) "timeline timeline" auto / minmax(0, 1fr) 320px;

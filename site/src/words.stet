@@ -1,4 +1,5 @@
 // How times and activities are written on the page.
+import ./rules/plan { Refusal, most_delays }
 import ./rules/program { ticks_a_second }
 import ./rules/spans { Activity, Span }
 
@@ -28,6 +29,12 @@ pub fn from_to(start: Int, length: Int) -> Text {
 }
 
 pub fn span(bar: Span) -> Text { "{doing(bar.activity)} {from_to(bar.start, bar.length)}" }
+
+pub fn refusal(reason: Refusal) -> Text {
+  match reason {
+    :too_many_delays => "A plan can have at most {most_delays} delays."
+  }
+}
 
 expect seconds(125) == "12.5 s" and clock(9.9) == "0.9 s"
 expect signed_seconds(0) == "+0.0 s" and signed_seconds(-3) == "−0.3 s"

@@ -36,3 +36,31 @@ pub Plan is Json
 fn have_own_ids(delays: [Delay]) -> Bool {
   delays.all(delay => delays.count(other => other.id == delay.id) == 1)
 }
+
+// A change that would go past a limit fails with one of these.
+pub type Refusal = too_many_delays
+
+pub fn Plan.delay(self, id: Int) -> Delay? { @delays.first_where(delay => delay.id == id) }
+
+pub fn Plan.unused_delay_id(self) -> Size {
+  var id: Size = 1
+  while @delay(id) is not none { id += 1 }
+  id
+}
+
+// Adds a delay, or replaces the one that has its id.
+pub fn Plan.with_delay(self, delay: Delay) -> Plan {
+  if @delay(delay.id) is not none {
+    return Plan {
+      ..self,
+      delays: @delays.map(other => if other.id == delay.id { delay } else { other }),
+    }
+  }
+
+  if @delays.size >= most_delays { fail Refusal.too_many_delays }
+  Plan { ..self, delays: @delays + [delay] }
+}
+
+pub fn Plan.without_delay(self, id: Int) -> Plan {
+  Plan { ..self, delays: @delays.filter(delay => delay.id != id) }
+}

@@ -1,17 +1,25 @@
 // The plan that's open, and all that follows from it.
 import storage
 import extra/undo { History }
-import ../rules/plan { Cell, Plan }
+import widgets/toasts
+import ../words
+import ../rules/plan { Cell, Plan, Refusal }
 import ../rules/arm { Side }
 import ../rules/examples { Example }
 import ../rules/film { with_waits, without_waits }
 import ../rules/review { Review }
 import ../rules/spans { Span, track }
 
-live saved = storage.slot("plan", Example.near_miss.plan(), on.outside_change: @history.clear())
+live saved = storage.slot("plan", Example.near_miss.plan(), on.outside_change: start_afresh())
 var history = History<Plan>.new()
 
-pub live plan = @saved.value
+// What a drag has made of the plan so far, or why it can't go on.
+var draft: Plan? = none
+var refusal: Refusal? = none
+
+pub live settled = @saved.value
+pub live plan = @draft else @settled
+pub live has_draft = @draft is not none
 pub live can_undo = @history.can_undo()
 pub live can_redo = @history.can_redo()
 
@@ -36,23 +44,57 @@ pub fn track_of(side: Side) -> List<Span> {
 
 // Saves a new version of the plan, as one step for Undo.
 pub fn change(take next: Plan) {
-  if next == @saved.value { return }
-  @history.record(@saved.value)
+  drop_draft()
+  if next == @settled { return }
+  @history.record(@settled)
   @saved.set(next)
 }
 
+// Makes a change, or else tells the person why it can't be made and returns false.
+pub fn attempt(changed: fn(Plan) -> Plan fails Refusal) -> ignorable Bool {
+  drop_draft()
+  preview(changed)
+  is_allowed = @has_draft
+  keep_draft()
+  is_allowed
+}
+
 pub fn change_cell(make_change: fn(edit Cell)) {
-  var next = copy @plan
+  var next = copy @settled
   make_change(edit next.cell)
   change(next)
 }
 
+// Shows a change to the saved plan without saving it. If it's refused, the last draft stays.
+pub fn preview(changed: fn(Plan) -> Plan fails Refusal) {
+  @refusal = none
+  @draft = changed(@settled) catch reason {
+    @refusal = reason
+    return
+  }
+}
+
+pub fn keep_draft() {
+  if @refusal is some(reason) { toasts.show(words.refusal(reason), kind: :warning) }
+  change(@plan)
+}
+
+pub fn drop_draft() { (@draft, @refusal) = (none, none) }
+
 pub fn undo() {
-  var version = copy @saved.value
+  drop_draft()
+  var version = copy @settled
   if @history.undo(edit version) { @saved.set(version) }
 }
 
 pub fn redo() {
-  var version = copy @saved.value
+  drop_draft()
+  var version = copy @settled
   if @history.redo(edit version) { @saved.set(version) }
+}
+
+// Another tab has saved the plan, and an Undo here would erase its work.
+fn start_afresh() {
+  drop_draft()
+  @history.clear()
 }

@@ -1,11 +1,18 @@
 .timeline { --bar-height: 34px; --ruler-height: 24px; padding: 10px 14px 12px; user-select: none; }
 .timeline > header { display: flex; flex-wrap: wrap; align-items: center; gap: 8px 18px; margin-bottom: 6px; }
 
+.names button { color: var(--delay); }
+
+.delay-source, .loose { display: flex; align-items: center; gap: 4px; padding: 6px 12px; border-radius: 5px; background: var(--delay); color: #2b0417; font-size: 13px; font-weight: 600; white-space: nowrap; }
+.delay-source { padding-left: 6px; cursor: grab; touch-action: none; }
+.delay-source:active { cursor: grabbing; }
+.loose { position: fixed; z-index: 1; translate: -50% -50%; box-shadow: 0 6px 18px #000a; pointer-events: none; }
+
 .as-written { color: #ff8c84; font-size: 13px; }
 
 .tracks { display: grid; grid-template-columns: auto minmax(0, 1fr); gap: 12px; }
 .names { display: grid; align-content: space-between; padding: calc(var(--ruler-height) + 2px) 0 2px; }
-.names > * { display: flex; align-items: center; height: var(--bar-height); color: var(--arm); }
+.names > * { display: flex; align-items: center; justify-content: space-between; gap: 4px; height: var(--bar-height); color: var(--arm); }
 
 #lanes { position: relative; cursor: col-resize; touch-action: none; }
 

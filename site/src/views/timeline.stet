@@ -1,7 +1,10 @@
 // The two tracks, with the ruler above them and the playhead across them.
+import icons { Icon }
 import ../rules/arm { Side }
 import ../rules/program { ticks_a_second }
+import ../state/delays
 import ../state/document
+import ../state/drag
 import ../state/playback
 import ../state/scale { percent, percent_at }
 import ../words
@@ -12,6 +15,7 @@ pub view Timeline() {
   <section class="timeline panel" aria-label="Timeline">
     <header>
       <Transport/>
+      <DelaySource/>
       if document.jam is not none {
         <span class="as-written">"The plan can't run. These are its programs with no waits."</span>
       }
@@ -19,25 +23,54 @@ pub view Timeline() {
     </header>
     <div class="tracks">
       <div class="names">
-        for side in Side.all { <b class={side.name}>{side.label}</b> }
+        for side in Side.all { <TrackName side={side}/> }
       </div>
       <Lanes/>
     </div>
   </section>
 }
 
-view Lanes() {
-  var is_scrubbing = false
+view TrackName(side: Side) {
+  live label = "Delay {side.label} at the playhead"
 
+  <div class={side.name}>
+    <b>{side.label}</b>
+    <button
+      class="ghost icon small"
+      aria-label={@label}
+      data-tip={@label}
+      on.click={delays.add_at_playhead(side)}
+    >
+      <Icon name={icons.clock_plus}/>
+    </button>
+  </div>
+}
+
+view DelaySource() {
+  <div
+    class="delay-source"
+    on.pointerdown={drag.begin(:new_delay(delays.fresh()), event)}
+    on.pointermove={drag.follow(event)}
+    on.pointerup={drag.release(event)}
+    on.pointercancel={drag.cancel()}
+  >
+    <Icon name={icons.grip_vertical}/>"Drag a delay onto a track"
+  </div>
+  if drag.loose_delay is some(at) {
+    <div class="loose" style.left="{at.x}px" style.top="{at.y}px">
+      "Delay {words.seconds(delays.usual_length)}"
+    </div>
+  }
+}
+
+// This follows the pointer for everything on it, since a bar is drawn afresh if it changes tracks.
+view Lanes() {
   <div
     id="lanes"
-    on.pointerdown={
-      @is_scrubbing = true
-      playback.seek(scale.moment_under(event))
-    }
-    on.pointermove={if @is_scrubbing { playback.seek(scale.moment_under(event)) }}
-    on.pointerup={@is_scrubbing = false}
-    on.pointercancel={@is_scrubbing = false}
+    on.pointerdown={drag.begin(:playhead, event)}
+    on.pointermove={drag.follow(event)}
+    on.pointerup={drag.release(event)}
+    on.pointercancel={drag.cancel()}
   >
     <Ruler/>
     for side in Side.all { <Track side={side}/> }

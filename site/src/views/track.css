@@ -19,7 +19,9 @@
 
 .moving { top: 35%; bottom: 35%; background: var(--arm-dark); }
 .welding { top: 4px; bottom: 4px; border-radius: 3px; background: var(--arm); }
-.delayed { border-radius: 5px; background: var(--delay); color: #2b0417; }
+.delayed { min-width: 8px; padding: 0; border-radius: 5px; background: var(--delay); color: #2b0417; cursor: grab; }
+.delayed[aria-pressed="true"] { box-shadow: 0 0 0 2px white; }
+.grip { position: absolute; inset: 0 0 0 auto; width: min(14px, 40%); border-radius: 0 5px 5px 0; background: #0003; cursor: ew-resize; }
 .waiting { border: 1px solid var(--zone); border-radius: 5px; background: var(--wait-stripes); }
 
 .band {

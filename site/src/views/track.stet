@@ -2,7 +2,9 @@
 import ../rules/arm { Side }
 import ../rules/spans { Span, bands }
 import ../state/document
+import ../state/drag
 import ../state/scale { percent }
+import ../state/selection
 import ../words
 
 pub view Track(side: Side) {
@@ -13,7 +15,14 @@ pub view Track(side: Side) {
     aria-label="{side.label}'s track"
   >
     <div class="bars">
-      for span in document.track_of(side) { <Bar span={span}/> }
+      for span in document.track_of(side)
+          key (if span.activity is :delayed(id) { -1 - id } else { span.start }) {
+        if span.activity is :delayed(id) {
+          <DelayBar id={id} span={span}/>
+        } else {
+          <Bar span={span}/>
+        }
+      }
       if document.jam is some(jam) {
         <div class="stuck-at" style.left="{percent(document.film.arrival(side, jam.of(side)))}%">
           "Stuck here"
@@ -29,18 +38,34 @@ view Bar(span: Span) {
     class="bar"
     class.moving={span.activity is :moving}
     class.welding={span.activity is :welding}
-    class.delayed={span.activity is :delayed(_)}
     class.waiting={span.activity is :waiting(_)}
     style.left="{percent(span.start)}%"
     style.width="{percent(span.length)}%"
     data-tip={words.span(span)}
   >
-    match span.activity {
-      :delayed(_) => <span>"Delay {words.seconds(span.length)}"</span>
-      :waiting(_) => <span>"Wait {words.seconds(span.length)}"</span>
-      else => {}
-    }
+    if span.activity is :waiting(_) { <span>"Wait {words.seconds(span.length)}"</span> }
   </div>
+}
+
+view DelayBar(id: Int, span: Span) {
+  delay = document.plan.delay(id) else return
+
+  <button
+    class="plain bar delayed"
+    style.left="{percent(span.start)}%"
+    style.width="{percent(span.length)}%"
+    aria-label="{delay.side.label}'s delay at {words.seconds(span.start)}"
+    aria-pressed={selection.delay?.id == id}
+    data-tip={words.span(span)}
+    on.click={selection.pick_delay(id)}
+    on.pointerdown={drag.begin(
+      :delay(delay, scale.moment_at(event.client_x) - F64(span.start)),
+      event,
+    )}
+  >
+    <span>"Delay {words.seconds(span.length)}"</span>
+    <i class="grip" on.pointerdown={drag.begin(:end_of_delay(delay), event)}></i>
+  </button>
 }
 
 // The two arms' bands face each other, so it's easy to see that no number is on both at once.

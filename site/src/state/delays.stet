@@ -1,0 +1,26 @@
+// Adding, changing and removing delays.
+import ../rules/arm { Side }
+import ../rules/delay { Delay }
+import ../rules/film { with_waits, without_waits }
+import ./document
+import ./playback
+import ./selection
+
+pub const usual_length = 20
+
+pub fn fresh() -> Delay {
+  Delay { id: document.settled.unused_delay_id(), side: :amber, at: 0, length: usual_length }
+}
+
+// Moves a delay to the pose that an arm would be in at this moment, if it weren't for that delay.
+pub fn placed(delay: Delay, side: Side, moment: F64) -> Delay {
+  others = document.settled.without_delay(delay.id).delays
+  film = with_waits(document.review, others) else without_waits(document.review, others)
+  wanted = Delay { ..delay, side, at: film.frame_at(moment).of(side) }
+  Delay { ..wanted, at: wanted.pose(document.review.waits.route(side)) }
+}
+
+pub fn add_at_playhead(side: Side) {
+  delay = placed(fresh(), side, playback.moment)
+  if document.attempt(plan => plan.with_delay(delay)) { selection.pick_delay(delay.id) }
+}

@@ -1,0 +1,105 @@
+// Follows the pointer through a drag. The plan shows each move at once, but it's only saved, as one
+// step for Undo, when the pointer is let go.
+import page
+import widgets/toasts
+import ../rules/arm { Side }
+import ../rules/delay { Delay, longest_delay }
+import ../rules/geometry { Point }
+import ./delays
+import ./document
+import ./playback
+import ./scale
+import ./selection
+
+// `grip` is how far into the delay's bar it was picked up, in ticks.
+pub type Held = playhead | new_delay(Delay) | delay(Delay, grip: F64) | end_of_delay(Delay)
+
+data Drag { held: Held, pointer_id: Int, from: Point, at: Point, has_moved: Bool = false }
+
+// A press that moves fewer pixels than this is a click, and changes nothing.
+const slop = 4.0
+
+var drag: Drag? = none
+
+pub live is_active = @drag is not none
+
+// Where the pointer is, while it has a new delay that isn't over a track.
+pub live loose_delay = if @drag is some(it)
+    and it.held is :new_delay(_)
+    and it.has_moved
+    and not document.has_draft {
+  some(it.at)
+} else {
+  none
+}
+
+// The innermost element hears a press first, so it's the one that gets the drag.
+pub fn begin(held: Held, pointer: PointerEvent) {
+  if @is_active or pointer.button != 0 { return }
+  @drag = Drag { held, pointer_id: pointer.id, from: place_of(pointer), at: place_of(pointer) }
+  scale.hold()
+  match held {
+    :playhead => playback.seek(scale.moment_at(pointer.client_x))
+    :new_delay(delay) | :delay(delay, _) | :end_of_delay(delay) => selection.pick_delay(delay.id)
+  }
+}
+
+pub fn follow(pointer: PointerEvent) {
+  var moved = @drag else return
+  if pointer.id != moved.pointer_id { return }
+  moved.at = place_of(pointer)
+  moved.has_moved =
+    moved.has_moved or moved.held is :playhead or moved.from.distance_to(moved.at) >= slop
+  @drag = moved
+  if not moved.has_moved { return }
+
+  moment = scale.moment_at(moved.at.x)
+  ticks_moved = (moment - scale.moment_at(moved.from.x)).round().to_int_clamped()
+  match moved.held {
+    :playhead => playback.seek(moment)
+    :new_delay(delay) => carry(delay, moment - F64(delay.length) / 2.0, moved.at)
+    :delay(delay, grip) => carry(delay, moment - grip, moved.at)
+    :end_of_delay(delay) => {
+      length = (delay.length + ticks_moved).clamp(1, longest_delay)
+      document.preview(plan => plan.with_delay(Delay { ..delay, length }))
+    }
+  }
+}
+
+pub fn release(pointer: PointerEvent) {
+  ended = @drag else return
+  if pointer.id != ended.pointer_id { return }
+  if ended.held is :new_delay(_) and track_under(ended.at) is none {
+    toasts.show("Drag the delay onto Amber's track or Blue's.")
+  }
+
+  document.keep_draft()
+  cancel()
+}
+
+pub fn cancel() {
+  @drag = none
+  document.drop_draft()
+  scale.let_go()
+}
+
+fn carry(delay: Delay, start: F64, pointer: Point) {
+  side = track_under(pointer) else return document.drop_draft()
+  placed = delays.placed(delay, side, start.round())
+  document.preview(plan => plan.with_delay(placed))
+}
+
+fn track_under(pointer: Point) -> Side? {
+  for side in Side.all {
+    track = page.rect("#track-{side.name}") else continue
+    if track.y - 12.0
+        <= pointer.y
+        <= track.y + track.height + (if side == :blue { 24.0 } else { 0.0 }) {
+      return side
+    }
+  }
+
+  none
+}
+
+fn place_of(pointer: PointerEvent) -> Point { Point { x: pointer.client_x, y: pointer.client_y } }
