@@ -35,10 +35,11 @@ body { background: none; }
 
 .workbench {
   display: grid;
-  grid-template: "floor results" minmax(440px, calc(100dvh - 298px)) "timeline timeline" auto / minmax(0, 1fr) 320px;
+  grid-template: "sidebar floor results" minmax(440px, calc(100dvh - 298px)) "timeline timeline timeline" auto / 280px minmax(0, 1fr) 320px;
   gap: 10px;
 }
 
+.sidebar { grid-area: sidebar; display: grid; grid-template-rows: minmax(0, 1fr) auto; gap: 10px; }
 .floor { grid-area: floor; }
 .results { grid-area: results; display: grid; grid-template-rows: auto minmax(0, 1fr); gap: 10px; }
 .timeline { grid-area: timeline; }

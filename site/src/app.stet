@@ -1,5 +1,6 @@
 import widgets/toasts
 import widgets/tooltips
+import ./views/editor { Editor }
 import ./views/floor { Floor }
 import ./views/pose_map { PoseMap }
 import ./views/timeline { Timeline }
@@ -14,6 +15,7 @@ view Page() {
       <Toolbar/>
     </header>
     <main class="workbench">
+      <div class="sidebar"><Editor/></div>
       <Floor/>
       <div class="results"><Verdict/><PoseMap/></div>
       <Timeline/>

@@ -88,3 +88,21 @@ test "a button adds a delay at the playhead, until there are twelve" {
   for _ in 0..11 { tab.click("Delay Blue at the playhead") }
   expect tab.count(css(".delayed")) == 12 and tab.is_visible("A plan can have at most 12 delays.")
 }
+
+test "a delay's editor gives its own cost, and changes or removes it" {
+  tab = open_tab("/")
+  scrub_to(tab, 10.0)
+  tab.click("Delay Blue at the playhead")
+
+  // Blue would have been home 1.4 s before Amber.
+  expect tab.texts(css(".cost")) == ["It changes the cycle by +0.6 s."]
+  expect tab.texts(css(".free")) == ["Its cost at each length. Up to 1.4 s is free."]
+  expect tab.attribute(css(".editor .marker"), "d") == "M 20 -6 h 0"
+  tab.type("Lasts", "30")
+  expect tab.texts(css(".total")) == ["15.1 s"]
+  tab.type("Comes at", "15")
+  expect tips(tab, "#track-blue .delayed") == ["Delayed from 0.9 s to 3.9 s"]
+  expect tab.texts(css(".editor .slider b")) == ["0.9 s", "3.0 s"]
+  tab.click("Remove the delay")
+  expect tab.texts(css(".total")) == ["13.5 s"] and tab.count(css(".cost")) == 0
+}

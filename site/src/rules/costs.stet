@@ -1,6 +1,6 @@
 // The figures that the engineer reads: what the waits and the delays cost, and how each zone went.
 import ./arm { Side }
-import ./delay { Delay }
+import ./delay { Delay, longest_delay }
 import ./film { Film, with_waits }
 import ./review { Review }
 import ./spans { Span }
@@ -18,11 +18,21 @@ pub fn costs_of(review: Review, delays: [Delay]) -> Costs? {
   Costs { programs, waits: on_time - programs, delays: (try cycle_time(review, delays)) - on_time }
 }
 
-// How much longer the cycle is with this delay than without it. The other delays stay as they are,
-// and it takes the place of any that has its id.
-pub fn cost_of_delay(review: Review, delays: [Delay], delay: Delay) -> Int? {
+// What a delay would add to the cycle at each length from 0 up, with the other delays as they are.
+pub fn cost_by_length(review: Review, delays: [Delay], delay: Delay) -> List<Int>? {
   others = delays.filter(other => other.id != delay.id)
-  (try cycle_time(review, others + [delay])) - (try cycle_time(review, others))
+  without = try cycle_time(review, others)
+  var costs: List<Int> = [0]
+  for length in 1..=longest_delay {
+    costs.push((try cycle_time(review, others + [Delay { ..delay, length }])) - without)
+  }
+
+  costs
+}
+
+// How long a delay can get before it first costs anything.
+pub fn longest_free(costs: [Int]) -> Int {
+  (costs.find_where(cost => cost > 0) else costs.size) - 1
 }
 
 fn cycle_time(review: Review, delays: [Delay]) -> Int? { with_waits(review, delays)?.length() }

@@ -29,9 +29,10 @@ test "a hesitation that would be a crash without the waits only costs time with 
 test "a delay is free while the other arm is later still" {
   review = near_miss()
   delays = [late(1, :amber, 100, 20), late(2, :blue, 100, 5)]
-  expect cost_of_delay(review, delays, delays[0]) == 15
-  expect cost_of_delay(review, delays, delays[1]) == 0
-  expect cost_of_delay(review, delays, late(2, :blue, 100, 23)) == 3
+  amber = cost_by_length(review, delays, delays[0]) else panic("the plan was rejected")
+  blue = cost_by_length(review, delays, delays[1]) else panic("the plan was rejected")
+  expect amber[20] == 15 and blue[5] == 0 and blue[23] == 3
+  expect longest_free(amber) == 5 and longest_free(blue) == 20
 }
 
 test "a rejected plan has no cycle time" {

@@ -1,0 +1,29 @@
+// The controls that the editors share.
+import ../state/document
+
+// The plan follows the slider as it moves, through `on.slide`, and is saved when it's let go.
+pub view Slider(
+  label: Str,
+  amount: Int,
+  shown: Str,
+  least: Int,
+  most: Int,
+  step: Int = 1,
+  on.slide: Int,
+) {
+  <div class="slider">
+    <span aria-hidden="true">{label}</span>
+    <input
+      type="range"
+      aria-label={label}
+      aria-valuetext={shown}
+      min={least}
+      max={most}
+      step={step}
+      value={amount}
+      on.input={on.slide(value)}
+      on.change={document.keep_draft()}
+    />
+    <b aria-hidden="true">{shown}</b>
+  </div>
+}
