@@ -1,6 +1,6 @@
 // How times and activities are written on the page.
 import ./rules/plan { Refusal, most_delays }
-import ./rules/program { ticks_a_second }
+import ./rules/program { Program, longest_program, most_keyframes, ticks_a_second }
 import ./rules/spans { Activity, Span }
 
 pub fn in_seconds(ticks: Int) -> F64 { F64(ticks) / F64(ticks_a_second) }
@@ -30,9 +30,15 @@ pub fn from_to(start: Int, length: Int) -> Text {
 
 pub fn span(bar: Span) -> Text { "{doing(bar.activity)} {from_to(bar.start, bar.length)}" }
 
+pub fn keyframe_name(program: Program, index: Int) -> Text {
+  if index == program.home() { "Home" } else { "Keyframe {index + 1}" }
+}
+
 pub fn refusal(reason: Refusal) -> Text {
   match reason {
     :too_many_delays => "A plan can have at most {most_delays} delays."
+    :too_many_keyframes => "An arm can have at most {most_keyframes} keyframes."
+    :too_long => "An arm's program can take at most {seconds(longest_program)}."
   }
 }
 

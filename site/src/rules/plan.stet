@@ -2,7 +2,7 @@
 import json { Json }
 import ./arm { Side }
 import ./delay { Delay }
-import ./program { Program }
+import ./program { Keyframe, Program, fits, most_keyframes }
 
 // The air to keep between the arms, in millimeters.
 pub const widest_clearance = 400
@@ -38,7 +38,7 @@ fn have_own_ids(delays: [Delay]) -> Bool {
 }
 
 // A change that would go past a limit fails with one of these.
-pub type Refusal = too_many_delays
+pub type Refusal = too_many_delays | too_many_keyframes | too_long
 
 pub fn Plan.delay(self, id: Int) -> Delay? { @delays.first_where(delay => delay.id == id) }
 
@@ -63,4 +63,38 @@ pub fn Plan.with_delay(self, delay: Delay) -> Plan {
 
 pub fn Plan.without_delay(self, id: Int) -> Plan {
   Plan { ..self, delays: @delays.filter(delay => delay.id != id) }
+}
+
+pub fn Plan.with_keyframe(self, side: Side, index: Int, keyframe: Keyframe) -> Plan {
+  var keyframes = copy @cell.program(side).keyframes
+  keyframes[index] = keyframe
+  @with_keyframes(side, keyframes)
+}
+
+pub fn Plan.with_new_keyframe(self, side: Side, index: Int, keyframe: Keyframe) -> Plan {
+  var keyframes = copy @cell.program(side).keyframes
+  keyframes.insert(index, keyframe)
+  @with_keyframes(side, keyframes)
+}
+
+pub fn Plan.without_keyframe(self, side: Side, index: Int) -> Plan {
+  var keyframes = copy @cell.program(side).keyframes
+  _ = keyframes.remove(index)
+  @with_program(side, Program { ..@cell.program(side), keyframes })
+}
+
+fn Plan.with_keyframes(self, side: Side, take keyframes: List<Keyframe>) -> Plan {
+  if keyframes.size > most_keyframes { fail Refusal.too_many_keyframes }
+  if not fits(keyframes) { fail Refusal.too_long }
+  @with_program(side, Program { ..@cell.program(side), keyframes })
+}
+
+fn Plan.with_program(self, side: Side, take program: Program) -> Plan {
+  cell = if side == :amber {
+    Cell { ..@cell, amber: program }
+  } else {
+    Cell { ..@cell, blue: program }
+  }
+
+  Plan { ..self, cell }
 }

@@ -24,6 +24,12 @@ pub Keyframe is Json
 
 pub fn Keyframe.duration(self) -> Int { @travel + @spot_weld }
 
+// A plain move, with a comfortable time for its length: half a second, and one more for each 2 m.
+pub fn keyframe_between(from: Spot, to: Spot) -> Keyframe {
+  ticks = 5.0 + from.point().distance_to(to.point()) / 200.0
+  Keyframe { spot: to, travel: ticks.round().to_int_clamped(shortest_travel, longest_travel) }
+}
+
 // A program is a cycle. Its last keyframe is the arm's home, so that's where it starts too.
 pub data Program { elbow: Elbow, keyframes: List<Keyframe> } where fits(keyframes)
 pub Program is Json

@@ -5,14 +5,24 @@ import widgets/toasts
 import ../rules/arm { Side }
 import ../rules/delay { Delay, longest_delay }
 import ../rules/geometry { Point }
+import ../rules/program { Keyframe, longest_travel, shortest_travel }
 import ./delays
 import ./document
+import ./keyframes
 import ./playback
 import ./scale
 import ./selection
+import ./viewport { place_of }
 
-// `grip` is how far into the delay's bar it was picked up, in ticks.
-pub type Held = playhead | new_delay(Delay) | delay(Delay, grip: F64) | end_of_delay(Delay)
+// Each case has the thing as it was when it was picked up. `grip` is how many ticks into its bar a
+// delay is held. A keyframe is held by its `spot` on the floor, or by its `time` on a track.
+pub type Held =
+  | playhead
+  | new_delay(Delay)
+  | delay(Delay, grip: F64)
+  | end_of_delay(Delay)
+  | spot(Side, index: Int, Keyframe)
+  | time(Side, index: Int, Keyframe)
 
 data Drag { held: Held, pointer_id: Int, from: Point, at: Point, has_moved: Bool = false }
 
@@ -41,6 +51,7 @@ pub fn begin(held: Held, pointer: PointerEvent) {
   match held {
     :playhead => playback.seek(scale.moment_at(pointer.client_x))
     :new_delay(delay) | :delay(delay, _) | :end_of_delay(delay) => selection.pick_delay(delay.id)
+    :spot(side, index, _) | :time(side, index, _) => keyframes.pick(side, index)
   }
 }
 
@@ -51,8 +62,10 @@ pub fn follow(pointer: PointerEvent) {
   moved.has_moved =
     moved.has_moved or moved.held is :playhead or moved.from.distance_to(moved.at) >= slop
   @drag = moved
-  if not moved.has_moved { return }
+  if moved.has_moved { apply(moved) }
+}
 
+fn apply(moved: Drag) {
   moment = scale.moment_at(moved.at.x)
   ticks_moved = (moment - scale.moment_at(moved.from.x)).round().to_int_clamped()
   match moved.held {
@@ -62,6 +75,17 @@ pub fn follow(pointer: PointerEvent) {
     :end_of_delay(delay) => {
       length = (delay.length + ticks_moved).clamp(1, longest_delay)
       document.preview(plan => plan.with_delay(Delay { ..delay, length }))
+    }
+    :spot(side, index, keyframe) => {
+      wanted = keyframe.spot.point() + viewport.point_at(moved.at) - viewport.point_at(moved.from)
+      keyframes.preview(side, index, Keyframe {
+        ..keyframe,
+        spot: side.spot_near(to_centimeter(wanted)),
+      })
+    }
+    :time(side, index, keyframe) => {
+      travel = (keyframe.travel + ticks_moved).clamp(shortest_travel, longest_travel)
+      keyframes.preview(side, index, Keyframe { ..keyframe, travel })
     }
   }
 }
@@ -102,4 +126,6 @@ fn track_under(pointer: Point) -> Side? {
   none
 }
 
-fn place_of(pointer: PointerEvent) -> Point { Point { x: pointer.client_x, y: pointer.client_y } }
+fn to_centimeter(point: Point) -> Point {
+  Point { x: (point.x / 10.0).round(), y: (point.y / 10.0).round() } * 10.0
+}

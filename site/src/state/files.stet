@@ -6,6 +6,7 @@ import ../rules/examples { Example }
 import ../rules/plan { Plan }
 import ./document
 import ./playback
+import ./selection
 
 pub fn open_example(example: Example) { open(example.plan(), example.title) }
 
@@ -30,5 +31,6 @@ fn open(take plan: Plan, name: Str) {
   }
 
   document.change(plan)
+  selection.clear()
   playback.seek_first_wait()
 }

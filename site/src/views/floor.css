@@ -11,7 +11,10 @@
   user-select: none;
 }
 
-.floor > svg { position: absolute; inset: 0; width: 100%; height: 100%; }
+#floor, #floor > svg { position: absolute; inset: 0; width: 100%; height: 100%; }
+#floor { isolation: isolate; }
+.handles { pointer-events: none; }
+.on-top { z-index: 1; }
 .arms { will-change: transform; }
 
 .arm-status {

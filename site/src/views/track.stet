@@ -3,6 +3,7 @@ import ../rules/arm { Side }
 import ../rules/spans { Span, bands }
 import ../state/document
 import ../state/drag
+import ../state/keyframes
 import ../state/scale { percent }
 import ../state/selection
 import ../words
@@ -23,6 +24,7 @@ pub view Track(side: Side) {
           <Bar span={span}/>
         }
       }
+      <Diamonds side={side}/>
       if document.jam is some(jam) {
         <div class="stuck-at" style.left="{percent(document.film.arrival(side, jam.of(side)))}%">
           "Stuck here"
@@ -66,6 +68,20 @@ view DelayBar(id: Int, span: Span) {
     <span>"Delay {words.seconds(span.length)}"</span>
     <i class="grip" on.pointerdown={drag.begin(:end_of_delay(delay), event)}></i>
   </button>
+}
+
+view Diamonds(side: Side) {
+  live program = document.cell.program(side)
+
+  for index, keyframe in @program.keyframes key index {
+    <div
+      class="diamond"
+      class.picked={selection.is_keyframe(side, index)}
+      style.left="{percent(keyframes.arrival(side, index))}%"
+      data-tip="{words.keyframe_name(@program, index)}: drag to change its time"
+      on.pointerdown={drag.begin(:time(side, index, keyframe), event)}
+    ></div>
+  }
 }
 
 // The two arms' bands face each other, so it's easy to see that no number is on both at once.

@@ -1,0 +1,42 @@
+// The keyframes on the floor, which are dragged to pose an arm.
+import ../rules/arm { Side, longest_reach, shortest_reach }
+import ../state/document
+import ../state/drag
+import ../state/selection
+
+pub view Handles(side: Side) {
+  live program = document.cell.program(side)
+
+  if selection.side == side and selection.keyframe is not none { <Reach side={side}/> }
+  for index, keyframe in @program.keyframes key index {
+    <g
+      class="handle"
+      class.picked={selection.is_keyframe(side, index)}
+      id="handle-{side.name}-{index}"
+      transform="translate({keyframe.spot.x} {keyframe.spot.y})"
+      on.pointerdown={drag.begin(:spot(side, index, keyframe), event)}
+      on.pointermove={drag.follow(event)}
+      on.pointerup={drag.release(event)}
+      on.pointercancel={drag.cancel()}
+      on.dblclick={event.stop_propagation()}
+    >
+      <circle class="target" r="135"/>
+      <circle class="dot" r="76"/>
+      <text>
+        if index == @program.home() { "H" } else { "{index + 1}" }
+      </text>
+    </g>
+  }
+}
+
+// The edge of the area that a gun can be put in.
+view Reach(side: Side) {
+  live half_width = F64(longest_reach * longest_reach - shortest_reach * shortest_reach).sqrt()
+  live y = side.base().y + F64(shortest_reach * side.facing)
+  live way_round = if side == :amber { 0 } else { 1 }
+
+  <path
+    class="reach"
+    d="M {-@half_width} {@y} A {longest_reach} {longest_reach} 0 0 {@way_round} {@half_width} {@y} Z"
+  />
+}
