@@ -3,6 +3,7 @@ import widgets/tooltips
 import ./views/editor { Editor }
 import ./views/floor { Floor }
 import ./views/pose_map { PoseMap }
+import ./views/program_list { ProgramList }
 import ./views/timeline { Timeline }
 import ./views/toolbar { Toolbar }
 import ./views/verdict { Verdict }
@@ -15,7 +16,7 @@ view Page() {
       <Toolbar/>
     </header>
     <main class="workbench">
-      <div class="sidebar"><Editor/></div>
+      <div class="sidebar"><ProgramList/><Editor/></div>
       <Floor/>
       <div class="results"><Verdict/><PoseMap/></div>
       <Timeline/>

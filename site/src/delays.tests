@@ -98,6 +98,7 @@ test "a delay's editor gives its own cost, and changes or removes it" {
   expect tab.texts(css(".cost")) == ["It changes the cycle by +0.6 s."]
   expect tab.texts(css(".free")) == ["Its cost at each length. Up to 1.4 s is free."]
   expect tab.attribute(css(".editor .marker"), "d") == "M 20 -6 h 0"
+  expect tab.texts(css(".editor .slider b")) == ["10.0 s", "2.0 s"]
   tab.type("Lasts", "30")
   expect tab.texts(css(".total")) == ["15.1 s"]
   tab.type("Comes at", "15")

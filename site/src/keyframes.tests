@@ -1,8 +1,10 @@
 import json
-import test_tabs { BrowserTab, css, open_tab }
-import ./helpers { open_example, point_on, tips }
+import test_tabs { BrowserTab, css, open_tab, role }
+import ./helpers { open_example, open_with, point_on, tips }
 import ./rules/arm { Spot }
+import ./rules/examples { Example }
 import ./rules/plan { Cell, Plan }
+import ./rules/program { Keyframe }
 
 with test_tabs
 
@@ -72,4 +74,85 @@ test "dragging a keyframe along its track changes how long its move takes" {
   point_on(tab, "#track-blue .bars", 0.1)
   tab.pointer_up()
   expect saved_cell(tab).blue.keyframes[2].travel == 3
+}
+
+test "a plan can be built from nothing, with no dragging" {
+  tab = open_tab("/")
+  open_example(tab, "Empty cell")
+  for arm in ["Amber", "Blue"] {
+    tab.click(role(:tab, arm))
+    tab.click("Add keyframe")
+    tab.type("x in mm", "0")
+    tab.type("y in mm", "0")
+    tab.press("enter")
+    tab.type("Travel", "10")
+    tab.type("Spot weld", "15")
+  }
+
+  expect tab.texts(css(".keyframe")) == ["1 Spot weld 2.5 s", "H Back home 1.0 s"]
+  expect tab.texts(css(".joints")) == ["Shoulder 45°, elbow −90°"]
+  expect tab.texts(css(".figures dd"))[0] == "3.5 s"
+  expect tab.count(css(".shared")) == 1 and tab.count(css("#track-blue .waiting")) == 1
+  tab.click("Weld a seam on the way here")
+  expect tab.texts(css(".keyframe"))[0] == "1 Seam and spot weld 2.5 s"
+  tab.click("Remove the keyframe")
+  expect tab.count(css(".shared")) == 0 and tab.is_visible("Things to try")
+}
+
+test "a new keyframe goes after the one that's picked, and home stays last and can't be removed" {
+  tab = open_tab("/")
+  tab.click("Keyframe 2")
+  tab.click("Add keyframe")
+  expect tab.texts(css(".keyframe span"))[..4] == ["Move", "Seam", "Move", "Spot weld"]
+  expect tab.is_visible("Remove the keyframe")
+  tab.click("Home")
+  expect not tab.is_visible("Remove the keyframe")
+  tab.click("Add keyframe")
+  expect tab.texts(css(".keyframe span"))[7..] == ["Spot weld", "Move", "Back home"]
+  tab.click("Home")
+  tab.click("Undo")
+  expect tab.is_visible("Things to try")
+}
+
+test "a place that's typed is brought within reach, and one that's left blank is ignored" {
+  tab = open_tab("/")
+  tab.click("Home")
+  tab.type("y in mm", "999999999999")
+  tab.press("enter")
+  expect tab.value("y in mm") == "650"
+  tab.type("y in mm", "")
+  tab.click("Keyframe 1")
+  expect tab.value("y in mm") == "-560" and saved_cell(tab).amber.keyframes[7].spot.y == 650
+}
+
+test "a place that's half typed goes to its own keyframe when another is pressed" {
+  tab = open_tab("/")
+  tab.click("Keyframe 1")
+  tab.type("x in mm", "-1200")
+  tab.click(css("#handle-amber-6"))
+  expect saved_cell(tab).amber.keyframes.map(it => it.spot.x)[..7]
+    == [-1200, -1100, -350, 450, 450, 950, 1550]
+  expect tab.value("x in mm") == "1550"
+}
+
+test "keyframes can be put in another order, and the elbow flipped" {
+  tab = open_tab("/")
+  tab.press_in(css(".rows li:nth-child(3) button:not(.keyframe)"), "space")
+  for key in ["up", "up", "space"] { tab.press(key) }
+  expect tab.texts(css(".keyframe span"))[..3] == ["Spot weld", "Move", "Seam"]
+  tab.click("Flip elbow")
+  expect saved_cell(tab).amber.elbow == :left and saved_cell(tab).blue.elbow == :right
+}
+
+test "a program can't grow past its limits, and the page says so" {
+  var plan = Example.empty.plan()
+  home = plan.cell.amber.keyframes[0]
+  plan.cell.amber.keyframes = List.filled(30, Keyframe { ..home, travel: 20 })
+  tab = open_with(plan)
+  tab.click("Add keyframe")
+  expect tab.is_visible("An arm can have at most 30 keyframes.")
+  tab.click("Keyframe 1")
+  tab.type("Travel", "21")
+  expect tab.value("Travel") == "20" and tab.is_visible("An arm's program can take at most 60.0 s.")
+  expect tab.texts(css(".total")) == ["60.0 s"] and tab.is_disabled("Undo")
 }

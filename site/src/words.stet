@@ -34,6 +34,23 @@ pub fn keyframe_name(program: Program, index: Int) -> Text {
   if index == program.home() { "Home" } else { "Keyframe {index + 1}" }
 }
 
+// What's written in a keyframe's circle.
+pub fn keyframe_mark(program: Program, index: Int) -> Text {
+  if index == program.home() { "H" } else { "{index + 1}" }
+}
+
+pub fn job(program: Program, index: Int) -> Text {
+  keyframe = program.keyframes[index]
+  match (keyframe.is_seam, keyframe.spot_weld > 0) {
+    (true, true) => "Seam and spot weld"
+    (true, false) => "Seam"
+    (false, true) => "Spot weld"
+    (false, false) => if index == program.home() { "Back home" } else { "Move" }
+  }
+}
+
+pub fn degrees(angle: F64) -> Text { "{angle.round().to_int_clamped()}°".replace("-", "−") }
+
 pub fn refusal(reason: Refusal) -> Text {
   match reason {
     :too_many_delays => "A plan can have at most {most_delays} delays."

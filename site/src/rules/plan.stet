@@ -83,6 +83,20 @@ pub fn Plan.without_keyframe(self, side: Side, index: Int) -> Plan {
   @with_program(side, Program { ..@cell.program(side), keyframes })
 }
 
+pub fn Plan.with_keyframe_moved(self, side: Side, from: Int, to: Int) -> Plan {
+  var keyframes = copy @cell.program(side).keyframes
+  keyframes.insert(to, keyframes.remove(from))
+  @with_program(side, Program { ..@cell.program(side), keyframes })
+}
+
+pub fn Plan.with_elbow_flipped(self, side: Side) -> Plan {
+  program = @cell.program(side)
+  @with_program(side, Program {
+    ..program,
+    elbow: if program.elbow == :left { :right } else { :left },
+  })
+}
+
 fn Plan.with_keyframes(self, side: Side, take keyframes: List<Keyframe>) -> Plan {
   if keyframes.size > most_keyframes { fail Refusal.too_many_keyframes }
   if not fits(keyframes) { fail Refusal.too_long }

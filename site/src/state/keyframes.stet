@@ -38,3 +38,31 @@ pub fn add_at(point: Point) {
   keyframe = keyframe_between(@program.spot_before(index), side.spot_near(point))
   if document.attempt(plan => plan.with_new_keyframe(side, index, keyframe)) { pick(side, index) }
 }
+
+// Adds one a little way on from the last, toward the middle of the car, ready to be dragged.
+pub fn add_nearby() {
+  last = @program.spot_before(@next_index).point()
+  add_at(
+    last + Point {
+      x: if last.x > 0.0 { -300.0 } else { 300.0 },
+      y: 200.0 * F64(selection.side.facing),
+    }
+  )
+}
+
+pub fn remove_picked() {
+  index = selection.keyframe else return
+  if index == @program.home() { return }
+  document.change(document.settled.without_keyframe(selection.side, index))
+  selection.clear()
+}
+
+pub fn reorder(from: Int, to: Int) {
+  side = selection.side
+  document.change(document.settled.with_keyframe_moved(side, from, to))
+  pick(side, to)
+}
+
+pub fn flip_elbow() {
+  document.change(document.settled.with_elbow_flipped(selection.side))
+}

@@ -8,6 +8,7 @@ import ./fields { Slider }
 
 pub view DelayEditor(delay: Delay) {
   live route = document.review.waits.route(delay.side)
+  live bar = document.track_of(delay.side).first_where(span => span.activity == :delayed(delay.id))
 
   fn preview(changed: Delay) { document.preview(plan => plan.with_delay(changed)) }
 
@@ -25,7 +26,7 @@ pub view DelayEditor(delay: Delay) {
   <Slider
     label="Comes at"
     amount={delay.at}
-    shown={seconds(delay.pose(@route))}
+    shown={seconds(@bar?.start else 0)}
     least={0}
     most={@route.last_pose() - 1}
     on.slide={preview(Delay { ..delay, at: value })}

@@ -1,4 +1,9 @@
-.editor { display: grid; align-content: start; gap: 6px; padding: 8px 14px 12px; outline: none; }
+.editor { display: grid; align-content: start; gap: 6px; min-height: 206px; padding: 8px 14px 12px; outline: none; }
 .editor :global(header) { display: flex; align-items: center; justify-content: space-between; min-height: 30px; }
 .editor :global(h2) { color: var(--arm); }
-.editor > p { margin: 0; font-size: 13px; }
+
+ul { display: grid; gap: 8px; margin: 0; padding: 0; color: var(--muted-foreground); font-size: 13px; list-style: none; }
+li { margin: 0; }
+.delay { color: var(--delay); }
+.zone { color: var(--zone); }
+.arm { color: var(--arm); }

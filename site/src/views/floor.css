@@ -13,7 +13,8 @@
 
 #floor, #floor > svg { position: absolute; inset: 0; width: 100%; height: 100%; }
 #floor { isolation: isolate; }
-.handles { pointer-events: none; }
+.handles { pointer-events: none; transition: opacity 0.25s; }
+.faded { opacity: 0.15; }
 .on-top { z-index: 1; }
 .arms { will-change: transform; }
 

@@ -21,6 +21,7 @@ pub view Floor() {
       for side in Side.all {
         <svg
           class="handles {side.name}"
+          class.faded={playback.is_playing}
           class.on-top={selection.side == side}
           viewBox={view_box}
           aria-hidden="true"

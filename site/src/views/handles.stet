@@ -3,6 +3,7 @@ import ../rules/arm { Side, longest_reach, shortest_reach }
 import ../state/document
 import ../state/drag
 import ../state/selection
+import ../words
 
 pub view Handles(side: Side) {
   live program = document.cell.program(side)
@@ -22,9 +23,7 @@ pub view Handles(side: Side) {
     >
       <circle class="target" r="135"/>
       <circle class="dot" r="76"/>
-      <text>
-        if index == @program.home() { "H" } else { "{index + 1}" }
-      </text>
+      <text>{words.keyframe_mark(@program, index)}</text>
     </g>
   }
 }
