@@ -43,3 +43,4 @@ body { background: none; }
 .floor { grid-area: floor; }
 .results { grid-area: results; display: grid; grid-template-rows: auto minmax(0, 1fr); gap: 10px; }
 .timeline { grid-area: timeline; }
+.zones { grid-column: 1 / -1; }

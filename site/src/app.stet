@@ -7,6 +7,7 @@ import ./views/program_list { ProgramList }
 import ./views/timeline { Timeline }
 import ./views/toolbar { Toolbar }
 import ./views/verdict { Verdict }
+import ./views/zone_table { ZoneTable }
 
 view Page() {
   <div class="app dark">
@@ -20,6 +21,7 @@ view Page() {
       <Floor/>
       <div class="results"><Verdict/><PoseMap/></div>
       <Timeline/>
+      <ZoneTable/>
     </main>
     <toasts.ToastList/>
     <tooltips.Tooltips/>

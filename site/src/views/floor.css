@@ -34,5 +34,5 @@
 .arm-status b { margin-right: 4px; color: var(--arm); }
 .arm-status.held { border-color: var(--zone); }
 
-.options { position: absolute; right: 12px; bottom: 12px; display: grid; justify-items: end; gap: 6px; }
-.options label { margin: 0; color: var(--muted-foreground); font-size: 12px; font-weight: 400; }
+.options { position: absolute; right: 12px; bottom: 12px; display: grid; width: 230px; gap: 2px; }
+.options label { margin: 0; color: var(--muted-foreground); font-size: 13px; font-weight: 400; }

@@ -1,5 +1,6 @@
 // The cell in plan view.
 import ../rules/arm { Side }
+import ../rules/plan { Cell, Plan, widest_clearance }
 import ../state/document
 import ../state/keyframes
 import ../state/outlines
@@ -8,6 +9,7 @@ import ../state/selection
 import ../state/viewport { place_of, view_box }
 import ../words
 import ./car { Car }
+import ./fields { Slider }
 import ./handles { Handles }
 import ./markings { Beads, Gates, GunPath, SharedSpace }
 import ./robot { Outline, Robot, Sparks, Stuck }
@@ -71,6 +73,18 @@ view Effects(side: Side) {
 
 view Options() {
   <div class="options">
+    <Slider
+      label="Clearance"
+      amount={document.cell.clearance}
+      shown="{document.cell.clearance} mm"
+      least={0}
+      most={widest_clearance}
+      step={10}
+      on.slide={document.preview(plan => Plan {
+        ..plan,
+        cell: Cell { ..plan.cell, clearance: value },
+      })}
+    />
     if document.jam is none {
       <label>
         <input type="checkbox" checked={outlines.are_wanted} on.change={outlines.want(checked)}/>

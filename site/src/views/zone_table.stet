@@ -1,0 +1,73 @@
+// The waits as a sheet, for whoever has to type them into the robots.
+import fields
+import extra/data_table
+import ../rules/costs { handover, time_waited }
+import ../rules/zones { Stretch }
+import ../state/document
+import ../words { seconds }
+
+// Times are in ticks, so that the columns sort by them. The last three are none in a rejected plan.
+data Row {
+  zone: Int,
+  amber: Size,
+  blue: Size,
+  first: Text? = none,
+  waited: Int? = none,
+  spare: Int? = none,
+}
+
+Row is fields.Fields
+
+fn row_for(index: Int) -> Row {
+  zone = document.review.waits.zones[index]
+  row = Row { zone: index, amber: zone.amber.first, blue: zone.blue.first }
+  if document.jam is not none { return row }
+  turn = handover(document.film, zone)
+  waited =
+    time_waited(document.track_of(:amber), index) + time_waited(document.track_of(:blue), index)
+  Row { ..row, first: turn.first.label, waited, spare: turn.spare }
+}
+
+fn reservation(stretch: Stretch) -> Text {
+  "{if stretch.first == 0 { "The start" } else { seconds(stretch.gate()) }} to {seconds(stretch.last + 1)}"
+}
+
+fn cell_text(row: Row, field: Str) -> Text {
+  zone = document.review.waits.zones.get(row.zone) else return ""
+  match field {
+    "zone" => "Z{row.zone + 1}"
+    "amber" => reservation(zone.amber)
+    "blue" => reservation(zone.blue)
+    "first" => row.first else "–"
+    "waited" => row.waited.map(seconds) else "–"
+    else => row.spare.map(seconds) else "–"
+  }
+}
+
+pub view ZoneTable() {
+  live rows = List.filled_by(document.review.waits.zones.size, row_for)
+  live columns = [
+    data_table.column("zone", "Zone"),
+    data_table.column("amber", "Amber reserves it"),
+    data_table.column("blue", "Blue reserves it"),
+    data_table.column("first", "First in"),
+    data_table.column("waited", "Waited", numeric: true),
+    data_table.column("spare", "Time to spare", numeric: true),
+  ]
+  live table = data_table.table(@rows, row => "{row.zone}", @columns, is_paged: false)
+
+  <section class="zones panel">
+    <h2>"Zones and waits"</h2>
+    <p>
+      "Each arm asks for a zone at the first time, counted in its own program, and waits there if the other has it. "
+      "It gives the zone back at the second. The last three columns are for this cycle, with its delays."
+    </p>
+    <data_table.Table
+      table={@table}
+      label="Zones and waits"
+      empty="The arms never come near each other, so they need no waits."
+    >
+      view cell(row, field) { {cell_text(row, field)} }
+    </data_table.Table>
+  </section>
+}
