@@ -1,7 +1,9 @@
 import widgets/toasts
 import widgets/tooltips
+import ./state/commands
 import ./views/editor { Editor }
 import ./views/floor { Floor }
+import ./views/help { Help }
 import ./views/pose_map { PoseMap }
 import ./views/program_list { ProgramList }
 import ./views/timeline { Timeline }
@@ -10,7 +12,7 @@ import ./views/verdict { Verdict }
 import ./views/zone_table { ZoneTable }
 
 view Page() {
-  <div class="app dark">
+  <div class="app dark" on.keydown={commands.press(event)}>
     <header class="masthead">
       <h1>"Robots Sharing One Car"</h1>
       <p>"Waits that still work when either arm runs late."</p>
@@ -23,6 +25,7 @@ view Page() {
       <Timeline/>
       <ZoneTable/>
     </main>
+    if commands.shows_help { <Help/> }
     <toasts.ToastList/>
     <tooltips.Tooltips/>
   </div>

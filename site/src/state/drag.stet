@@ -107,6 +107,14 @@ pub fn cancel() {
   scale.let_go()
 }
 
+// A button that's let go in another window is never reported.
+task cancel_on_leaving {
+  run while @is_active
+
+  await Window.wait_for(["blur"])
+  cancel()
+}
+
 fn carry(delay: Delay, start: F64, pointer: Point) {
   side = track_under(pointer) else return document.drop_draft()
   placed = delays.placed(delay, side, start.round())

@@ -6,10 +6,9 @@ import ./document
 
 // This is in ticks. It may be past the end of a cycle that has since got shorter.
 var playhead = first_wait()
-var wants_to_play = false
+pub var is_playing = false
 
 pub live moment = min(@playhead, F64(document.film.length()))
-pub live is_playing = @wants_to_play and document.jam is none
 
 // The poses that the arms are in. Those of a rejected plan stay where they would be stuck.
 pub live progress = document.jam else document.film.frame_at(@moment)
@@ -29,7 +28,7 @@ pub fn activity_of(side: Side) -> Activity? {
 }
 
 pub fn seek(moment: F64) {
-  @wants_to_play = false
+  @is_playing = false
   @playhead = moment.clamp(0.0, F64(document.film.length()))
 }
 
@@ -45,7 +44,7 @@ fn first_wait() -> F64 {
 pub fn play_or_pause() {
   if @is_playing or document.jam is not none { return seek(@moment) }
   if @moment >= F64(document.film.length()) { @playhead = 0.0 }
-  @wants_to_play = true
+  @is_playing = true
 }
 
 task play {
@@ -60,4 +59,10 @@ task play {
     last_frame = now
     if @playhead >= F64(document.film.length()) { return seek(@playhead) }
   }
+}
+
+task stop_when_rejected {
+  run while document.jam is not none
+
+  @is_playing = false
 }

@@ -3,6 +3,7 @@ import icons { Icon }
 import uploads
 import widgets/menus
 import ../rules/examples { Example }
+import ../state/commands
 import ../state/document
 import ../state/files
 
@@ -51,6 +52,14 @@ pub view Toolbar() {
       on.click={files.download()}
     >
       <Icon name={icons.download}/>
+    </button>
+    <button
+      class="ghost icon"
+      aria-label="Help"
+      data-tip="Help"
+      on.click={commands.show_help(true)}
+    >
+      <Icon name={icons.circle_question_mark}/>
     </button>
   </div>
 }
