@@ -35,7 +35,7 @@ body { background: none; }
 
 .workbench {
   display: grid;
-  grid-template: "sidebar floor results" minmax(440px, calc(100dvh - 298px)) "timeline timeline timeline" auto / 280px minmax(0, 1fr) 320px;
+  grid-template: "sidebar floor results" minmax(420px, calc(100dvh - 298px)) "timeline timeline timeline" auto / 280px minmax(0, 1fr) 320px;
   gap: 10px;
 }
 
@@ -44,3 +44,28 @@ body { background: none; }
 .results { grid-area: results; display: grid; grid-template-rows: auto minmax(0, 1fr); gap: 10px; }
 .timeline { grid-area: timeline; }
 .zones { grid-column: 1 / -1; }
+
+@media (width < 1180px) {
+  .workbench {
+    grid-template:
+      "floor results" 500px
+      "timeline timeline" auto
+      "sidebar sidebar" auto
+      / minmax(0, 1fr) 310px;
+  }
+
+  .sidebar { grid-template: minmax(0, 350px) / 1fr 1fr; }
+}
+
+@media (width < 800px) {
+  .app { padding: 0 8px 8px; }
+  .masthead { padding: 8px 0; }
+  .masthead > p { display: none; }
+  .workbench { display: flex; flex-direction: column; }
+  .sidebar, .results { display: contents; }
+  .floor, .timeline { order: -1; }
+  .editor { order: 1; }
+  .program { order: 2; }
+  .pose-map { order: 3; height: 360px; }
+  .zones { order: 4; }
+}

@@ -1,4 +1,5 @@
 import test_tabs { css, open_tab, wait }
+import ./helpers { open_example }
 
 with test_tabs
 
@@ -18,4 +19,20 @@ test "the cycle plays in real time, stops at its end, and plays again from the s
   tab.click("Play")
   wait(500ms)
   expect tab.texts(css(".arm-status")) == ["Amber Moving", "Blue Moving"]
+}
+
+test "the page fits a phone, a tablet and a laptop" {
+  tab = open_tab("/")
+  for title in ["Crowded roof", "Sunroof standoff"] {
+    open_example(tab, title)
+    for width in [360, 820, 1280] {
+      tab.resize(width, 720)
+      expect not tab.overflows_horizontally(css("html"))
+    }
+  }
+}
+
+test "nothing that's clicked or typed at random breaks the page" {
+  set_time_limit(120s)
+  open_tab("/").run_random_steps(150)
 }

@@ -2,6 +2,8 @@
 .editor :global(header) { display: flex; align-items: center; justify-content: space-between; min-height: 30px; }
 .editor :global(h2) { color: var(--arm); }
 
+@media (width < 800px) { .editor { min-height: 0; } }
+
 ul { display: grid; gap: 8px; margin: 0; padding: 0; color: var(--muted-foreground); font-size: 13px; list-style: none; }
 li { margin: 0; }
 .delay { color: var(--delay); }

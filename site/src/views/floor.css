@@ -36,3 +36,11 @@
 
 .options { position: absolute; right: 12px; bottom: 12px; display: grid; width: 230px; gap: 2px; }
 .options label { margin: 0; color: var(--muted-foreground); font-size: 13px; font-weight: 400; }
+
+@media (width < 800px) {
+  #floor { position: relative; height: auto; aspect-ratio: 8 / 7; overflow: hidden; }
+  .arm-status { left: 6px; max-width: 42%; padding: 2px 8px; border-radius: 10px; font-size: 11px; }
+  .arm-status.amber { top: 6px; }
+  .arm-status.blue { bottom: 70px; }
+  .options { position: static; align-content: center; width: auto; height: 64px; padding: 0 12px; background: var(--panel); }
+}

@@ -39,4 +39,6 @@
 .wait-key { border: 1px solid var(--zone); background: var(--wait-stripes); }
 .zone-key { background: #b79cff38; }
 
-@media (width < 640px) { .legend { display: none; } }
+@media (width < 800px) {
+  .legend, .ruler span:nth-child(even) { display: none; }
+}

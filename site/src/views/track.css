@@ -54,3 +54,5 @@
   white-space: nowrap;
   pointer-events: none;
 }
+
+@media (width < 800px) { .diamond { width: 10px; height: 10px; border-width: 1px; } }
