@@ -1,5 +1,5 @@
 import test_tabs { css, open_tab }
-import ./helpers { scrub_to }
+import ./helpers { open_example, scrub_to }
 
 with test_tabs
 
@@ -25,4 +25,10 @@ test "an arm that can't have a zone until its seam is safe waits at the start of
   tab = open_tab("/")
   expect tab.texts(css(".gate")) == ["Z1", "Z2", "Z1", "Z2"]
   expect tab.attribute(css(":nth-child(1 of .gate)"), "transform") == "translate(-1100 -560)"
+}
+
+test "zones that start at the same pose share a tag" {
+  tab = open_tab("/")
+  open_example(tab, "Crowded roof")
+  expect tab.texts(css(".gate"))[..2] == ["Z1 Z2", "Z3"]
 }

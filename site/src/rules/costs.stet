@@ -20,11 +20,13 @@ pub fn costs_of(review: Review, delays: [Delay]) -> Costs? {
 
 // What a delay would add to the cycle at each length from 0 up, with the other delays as they are.
 pub fn cost_by_length(review: Review, delays: [Delay], delay: Delay) -> List<Int>? {
-  others = delays.filter(other => other.id != delay.id)
-  without = try cycle_time(review, others)
+  var trial = delays.filter(other => other.id != delay.id)
+  without = try cycle_time(review, trial)
+  trial.push(delay)
   var costs: List<Int> = [0]
   for length in 1..=longest_delay {
-    costs.push((try cycle_time(review, others + [Delay { ..delay, length }])) - without)
+    trial[trial.size - 1].length = length
+    costs.push((try cycle_time(review, trial)) - without)
   }
 
   costs

@@ -7,7 +7,7 @@ import ./waits { Waits }
 // A wait names its zone by its position in the list of zones.
 pub type Activity = moving | welding | delayed(id: Int) | waiting(zone: Int)
 
-pub data Span { activity: Activity, key start: Int, length: Int }
+pub data Span { activity: Activity, start: Int, length: Int }
 
 pub fn Span.has(self, moment: F64) -> Bool { F64(@start) <= moment < F64(@start + @length) }
 

@@ -44,7 +44,6 @@ view Scenery() {
       <SharedSpace index={index} zone={zone}/>
     }
     for side in Side.all { <GunPath side={side}/> }
-    for side in Side.all { <Gates side={side}/> }
   </svg>
 }
 
@@ -58,6 +57,7 @@ view Arms() {
     }
     for side in Side.all { <Robot side={side} shape={playback.shape_of(side)}/> }
     for side in Side.all { <Effects side={side}/> }
+    for side in Side.all { <Gates side={side}/> }
   </svg>
 }
 

@@ -75,14 +75,25 @@ fn beads(side: Side, progress: Int) -> Text {
   path
 }
 
-// A tag at each place where an arm stops if the zone ahead of it is taken.
+// A tag at each place where an arm stops if a zone ahead of it is taken.
 pub view Gates(side: Side) {
-  for index, zone in document.review.waits.zones key index {
-    sample = document.review.motion(side).samples.get(zone.stretch(side).gate()) else continue
+  for pose, names in zones_by_gate(side) key pose {
+    sample = document.review.motion(side).samples.get(pose) else continue
+    label = names.join(" ")
+    width = 60 + 50 * label.size
     <g class="gate" transform="translate({pair(sample.shape.gun)})">
-      <path d="M 0 0 L 130 {-110 * side.facing}"/>
-      <rect x="100" y={-140 * side.facing - 62} width="160" height="124" rx="26"/>
-      <text x="180" y={-140 * side.facing}>"Z{index + 1}"</text>
+      <path d="M 0 0 L 150 {-130 * side.facing}"/>
+      <rect x="120" y={-160 * side.facing - 62} width={width} height="124" rx="26"/>
+      <text x={120 + width / 2} y={-160 * side.facing}>{label}</text>
     </g>
   }
+}
+
+fn zones_by_gate(side: Side) -> Map<Int, List<Text>> {
+  var names = Map<Int, List<Text>>()
+  for index, zone in document.review.waits.zones {
+    names.get_or_insert(zone.stretch(side).gate(), []).push("Z{index + 1}")
+  }
+
+  names
 }

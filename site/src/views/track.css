@@ -15,7 +15,8 @@
   white-space: nowrap;
 }
 
-@container (width < 62px) { .bar > span { display: none; } }
+@container (width < 68px) { .word { display: none; } }
+@container (width < 32px) { .caption { display: none; } }
 
 .moving { top: 35%; bottom: 35%; background: var(--arm-dark); }
 .welding { top: 4px; bottom: 4px; border-radius: 3px; background: var(--arm); }
@@ -45,7 +46,7 @@
   bottom: 0;
   display: grid;
   place-content: center;
-  padding: 0 8px 0 12px;
+  padding: 0 8px 0 14px;
   border-radius: 0 5px 5px 0;
   background: var(--crash);
   color: #2a0300;

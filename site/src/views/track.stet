@@ -16,23 +16,27 @@ pub view Track(side: Side) {
     aria-label="{side.label}'s track"
   >
     <div class="bars">
-      for span in document.track_of(side)
-          key (if span.activity is :delayed(id) { -1 - id } else { span.start }) {
+      for span in document.track_of(side) key identity(span) {
         if span.activity is :delayed(id) {
           <DelayBar id={id} span={span}/>
         } else {
           <Bar span={span}/>
         }
       }
-      <Diamonds side={side}/>
       if document.jam is some(jam) {
         <div class="stuck-at" style.left="{percent(document.film.arrival(side, jam.of(side)))}%">
           "Stuck here"
         </div>
       }
+      <Diamonds side={side}/>
     </div>
     <Bands side={side}/>
   </div>
+}
+
+// A delay is known by its id, so that it keeps the focus as it moves.
+fn identity(span: Span) -> Text {
+  if span.activity is :delayed(id) { "delay {id}" } else { "{span.start}" }
 }
 
 view Bar(span: Span) {
@@ -45,7 +49,7 @@ view Bar(span: Span) {
     style.width="{percent(span.length)}%"
     data-tip={words.span(span)}
   >
-    if span.activity is :waiting(_) { <span>"Wait {words.seconds(span.length)}"</span> }
+    if span.activity is :waiting(_) { <Caption word="Wait" ticks={span.length}/> }
   </div>
 }
 
@@ -65,9 +69,14 @@ view DelayBar(id: Int, span: Span) {
       event,
     )}
   >
-    <span>"Delay {words.seconds(span.length)}"</span>
+    <Caption word="Delay" ticks={span.length}/>
     <i class="grip" on.pointerdown={drag.begin(:end_of_delay(delay), event)}></i>
   </button>
+}
+
+// A narrow bar drops the word, and a very narrow one the time as well.
+view Caption(word: Str, ticks: Int) {
+  <span class="caption"><span class="word">"{word} "</span>{words.seconds(ticks)}</span>
 }
 
 view Diamonds(side: Side) {
@@ -96,7 +105,7 @@ view Bands(side: Side) {
         style.left="{percent(band.start)}%"
         style.width="{percent(band.length)}%"
         style.top="{(if side == :amber { band.row } else { @rows - 1 - band.row }) * 100 / @rows}%"
-        style.height="{100 / @rows - 5}%"
+        style.height="{90.0 / F64(@rows)}%"
         data-tip="{side.label} is in zone {band.zone + 1} {words.from_to(band.start, band.length)}"
       >
         "Z{band.zone + 1}"
