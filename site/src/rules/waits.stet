@@ -52,7 +52,9 @@ pub fn Waits.find_jam(self) -> Progress? {
   for amber in 0..=@amber.last_pose() {
     reached = next_row(@zones, amber, reached)
     for blue, is_reached in reached {
-      if is_reached and @is_jammed(amber, blue) { return Progress { amber, blue } }
+      // If Blue's next pose can be reached too, this is no jam, and the zones needn't be searched.
+      is_last_reached = is_reached and (blue + 1 == reached.size or not reached[blue + 1])
+      if is_last_reached and @is_jammed(amber, blue) { return Progress { amber, blue } }
     }
   }
 
@@ -68,10 +70,11 @@ fn next_row(zones: [Zone], amber: Size, previous: [Bool]) -> List<Bool> {
   claim result.size == previous.size
   claim every blue in 0..result.size { result[blue] == can_reach(zones, amber, blue) }
 
+  held = zones.filter(zone => zone.amber.has(amber))
   var row = List<Bool>()
   for blue, from_before in previous {
     from_beside = if blue == 0 { amber == 0 } else { row[blue - 1] }
-    row.push((from_before or from_beside) and is_free(zones, amber, blue))
+    row.push((from_before or from_beside) and is_free(held, amber, blue))
   }
 
   row

@@ -8,6 +8,7 @@ import ../state/outlines
 import ../state/playback
 import ../words { seconds }
 
+live clashes = squares(document.review.clashes)
 live columns = document.review.amber.samples.size
 live rows = document.review.blue.samples.size
 
@@ -48,7 +49,7 @@ view Plot() {
       for index, zone in document.review.waits.zones key index {
         <path class="zone" d={box(zone)}/>
       }
-      <path class="clashes" d={squares(document.review.clashes)} transform="translate(-0.5 -0.5)"/>
+      <path class="clashes" d={@clashes} transform="translate(-0.5 -0.5)"/>
       <path class="unguarded" d={line(document.unguarded)}/>
       if document.jam is none { <path class="cycle" d={line(document.film)}/> }
       <path class="now" class.jammed={document.jam is not none} d={dot(playback.progress)}/>
@@ -90,13 +91,13 @@ fn box(zone: Zone) -> Text {
 }
 
 // Draws each unbroken run of clashes as one rectangle, since there may be many thousands of them.
-fn squares(clashes: Clashes) -> Text {
+fn squares(pairs: Clashes) -> Text {
   var path = ""
-  for amber, row in clashes.rows {
+  for amber, row in pairs.rows {
     for blue, is_clash in row {
       if not is_clash { continue }
-      if not clashes.has(amber, blue - 1) { path.add("M {amber} {blue} h 1 ") }
-      if not clashes.has(amber, blue + 1) { path.add("V {blue + 1} h -1 Z ") }
+      if not pairs.has(amber, blue - 1) { path.add("M {amber} {blue} h 1 ") }
+      if not pairs.has(amber, blue + 1) { path.add("V {blue + 1} h -1 Z ") }
     }
   }
 
