@@ -5,7 +5,7 @@ import ./delay { Delay }
 import ./motion { Motion }
 import ./plan { Cell }
 import ./run { is_safe_tick, run }
-import ./waits { Verdict, Waits, check }
+import ./waits { Verdict, Waits, can_reach, check }
 import ./zones { find_zones, is_free }
 
 pub type Review {
@@ -31,6 +31,9 @@ pub type Review {
 pub fn Review.new(cell: Cell) -> Review {
   claim identical(result.clearance, F64(cell.clearance))
   claim (result.jam() is none) == (is_free(result.waits.zones, 0, 0) and not result.waits.can_jam())
+  claim if result.jam() is some(jam) and is_free(result.waits.zones, 0, 0) {
+    can_reach(result.waits.zones, jam.amber, jam.blue) and result.waits.is_jammed(jam.amber, jam.blue)
+  }
 
   (amber, blue) = (Motion(:amber, cell.amber), Motion(:blue, cell.blue))
   clearance = F64(cell.clearance)
@@ -55,6 +58,10 @@ pub fn Review.frames(self, delays: [Delay]) -> List<Progress>? {
   claim (result is none) == (@jam() is not none)
   claim if result is some(frames) {
     every tick in 1..frames.size { is_safe_tick(@waits, frames[tick - 1], frames[tick]) }
+  }
+
+  claim if result is some(frames) {
+    frames.size >= 1 and @waits.is_finished(frames[frames.size - 1].amber, frames[frames.size - 1].blue)
   }
 
   // This is the harm that it's all for, stated with no mention of zones.

@@ -1,4 +1,6 @@
 import ./helpers { route, zone }
+import ./clashes { Clashes }
+import ./zones { find_zones }
 
 fn with_zones(zones: List<Zone>) -> Waits {
   Waits { amber: route("........"), blue: route("........"), zones }
@@ -41,4 +43,54 @@ test "joining gives up on a home that's in the way" {
   var waits = with_zones([zone((7, 8), (3, 4))])
   waits.join_tangled_zones()
   expect waits.zones == [zone((7, 8), (3, 4))]
+}
+
+// Plays out every choice of who hesitates, from the start. Unlike `can_reach`, it only lets an arm
+// hesitate between welds, as a real delay does. Returns each pair of poses where both are stuck.
+fn dead_ends(waits: Waits) -> List<(Int, Int)> {
+  var found = List<(Int, Int)>(), seen = Set<(Int, Int)>()
+  var pending: List<(Int, Int)> = [(0, 0)]
+  while pending.pop() is some((amber, blue)) {
+    if seen.has((amber, blue)) { continue }
+    seen.add((amber, blue))
+    moves = [(amber + 1, blue), (amber, blue + 1), (amber + 1, blue + 1)].filter(
+      ((a, b)) => a <= waits.amber.welds.size
+        and b <= waits.blue.welds.size
+        and not (a == amber and waits.amber.is_mid_weld(a))
+        and not (b == blue and waits.blue.is_mid_weld(b))
+        and not shares(waits, a, b)
+        and not shares(waits, a, blue)
+        and not shares(waits, amber, b)
+    )
+    if moves.is_empty() and (amber, blue) != (waits.amber.welds.size, waits.blue.welds.size) {
+      found.push((amber, blue))
+    }
+
+    pending.extend(moves)
+  }
+
+  found
+}
+
+fn shares(waits: Waits, amber: Int, blue: Int) -> Bool {
+  waits.zones.any(
+    it => it.amber.first <= amber <= it.amber.last and it.blue.first <= blue <= it.blue.last
+  )
+}
+
+type Inner = Int where 1 <= it <= 8
+
+test "a plan is rejected just when real delays could leave it stuck" (
+  amber_welds: [Bool; 9],
+  blue_welds: [Bool; 9],
+  clashing: [(Inner, Inner); 4],
+) {
+  (amber, blue) = (Route { welds: amber_welds }, Route { welds: blue_welds })
+  rows =
+    List.filled_by(10, i => List.filled_by(10, j => clashing.any(((a, b)) => a == i and b == j)))
+  waits = Waits { amber, blue, zones: find_zones(Clashes { rows }, amber, blue) }
+  match check(waits) {
+    :accepted(_) => expect dead_ends(waits).is_empty()
+    :rejected(at) => expect dead_ends(waits).has((at.amber, at.blue))
+  }
 }
