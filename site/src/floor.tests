@@ -1,4 +1,4 @@
-import test_tabs { css, open_tab }
+import test_tabs { BrowserTab, css, open_tab }
 import ./helpers { open_example, scrub_to }
 
 with test_tabs
@@ -31,4 +31,23 @@ test "zones that start at the same pose share a tag" {
   tab = open_tab("/")
   open_example(tab, "Crowded roof")
   expect tab.texts(css(".gate"))[..2] == ["Z1 Z2", "Z3"]
+}
+
+test "the arms are drawn where the waits and delays have left them" {
+  tab = open_tab("/")
+  waiting = links(tab, "blue")
+  scrub_to(tab, 5.5)
+  expect links(tab, "blue") == waiting
+
+  // Blue's spot weld is from 8.5 s to 9.1 s, and Amber's from 10.0 s to 10.6 s.
+  scrub_to(tab, 8.9)
+  expect links(tab, "blue").starts_with("M 0 1700 L")
+    and links(tab, "blue").ends_with("L -1500 800")
+  scrub_to(tab, 10.3)
+  expect links(tab, "amber").starts_with("M 0 -1700 L")
+    and links(tab, "amber").ends_with("L 950 -800")
+}
+
+fn links(tab: BrowserTab, side: Str) -> Text {
+  tab.attribute(css(".robot.{side} .shadow"), "d") else ""
 }

@@ -2,6 +2,7 @@ import test_tabs { css, open_tab }
 import ./helpers { open_example, open_with, scrub_to }
 import ./rules/arm { Spot }
 import ./rules/examples { Example }
+import ./rules/program { Keyframe }
 
 with test_tabs
 
@@ -66,4 +67,22 @@ test "arms that start on top of each other are rejected" {
   plan.cell.blue.keyframes[0].spot = Spot { x: 0, y: 0 }
   tab = open_with(plan)
   expect tab.has_text(css(".verdict"), "Both arms start inside zone 1") and tab.is_disabled("Play")
+}
+
+// Amber wins the tie for the middle, and keeps Blue waiting through a long weld. If Amber is a
+// little late, Blue goes straight through, and takes just the 10 s of its own program.
+test "a delay that saves time is shown as a saving" {
+  var plan = Example.empty.plan()
+  visit = Keyframe { spot: Spot { x: 0, y: 0 }, travel: 10 }
+  plan.cell.amber.keyframes.insert(0, Keyframe { ..visit, spot_weld: 30 })
+  home = plan.cell.blue.keyframes[0]
+  plan.cell.blue.keyframes = [visit, home, Keyframe { ..home, travel: 80 }]
+  tab = open_with(plan)
+  waits = tab.texts(css(".figures dd"))[1]
+  expect waits != "+0.0 s"
+  tab.click("Back to the start")
+  tab.click("Delay Amber at the playhead")
+  expect tab.texts(css(".total")) == ["10.0 s"]
+  expect tab.texts(css(".figures dd")) == ["10.0 s", waits, waits.replace("+", "−")]
+  expect tab.has_text(css(".verdict"), "Running late saves time here")
 }

@@ -31,3 +31,19 @@ test "links that cross collide, though the guns are far apart" {
   blue = Side.blue.shape(Side.blue.pose_at(Point { x: 600.0, y: -500.0 }, :left))
   expect amber.gap_to(blue) == -200.0
 }
+
+test "a gun can be too near the other arm's upper link, while the forearms are far apart" {
+  straight = Shape {
+    base: Point { x: 0.0, y: 0.0 },
+    elbow: Point { x: 1200.0, y: 0.0 },
+    gun: Point { x: 2400.0, y: 0.0 },
+  }
+
+  poking = Shape {
+    base: Point { x: 300.0, y: 2650.0 },
+    elbow: Point { x: 300.0, y: 1450.0 },
+    gun: Point { x: 300.0, y: 250.0 },
+  }
+
+  expect straight.gap_to(poking) == 50.0 and poking.gap_to(straight) == 50.0
+}

@@ -32,7 +32,8 @@ pub fn Review.new(cell: Cell) -> Review {
   claim identical(result.clearance, F64(cell.clearance))
   claim (result.jam() is none) == (is_free(result.waits.zones, 0, 0) and not result.waits.can_jam())
   claim if result.jam() is some(jam) and is_free(result.waits.zones, 0, 0) {
-    can_reach(result.waits.zones, jam.amber, jam.blue) and result.waits.is_jammed(jam.amber, jam.blue)
+    can_reach(result.waits.zones, jam.amber, jam.blue)
+      and result.waits.is_jammed(jam.amber, jam.blue)
   }
 
   (amber, blue) = (Motion(:amber, cell.amber), Motion(:blue, cell.blue))
@@ -61,7 +62,8 @@ pub fn Review.frames(self, delays: [Delay]) -> List<Progress>? {
   }
 
   claim if result is some(frames) {
-    frames.size >= 1 and @waits.is_finished(frames[frames.size - 1].amber, frames[frames.size - 1].blue)
+    frames.size >= 1
+      and @waits.is_finished(frames[frames.size - 1].amber, frames[frames.size - 1].blue)
   }
 
   // This is the harm that it's all for, stated with no mention of zones.
