@@ -1,5 +1,5 @@
 import json
-import test_tabs { css, open_tab, wait }
+import test_tabs { css, open_blank_tab, open_tab, wait }
 import ./helpers { open_example }
 import ./rules/examples { Example }
 
@@ -56,4 +56,14 @@ test "a file that's damaged, or that asks the impossible, is refused" {
     expect tab.is_disabled("Undo")
     wait(10s)
   }
+}
+
+test "a saved plan that's damaged gives way to the example, and the page says so" {
+  tab = open_blank_tab()
+  tab.store(:local, "plan", "nonsense")
+  tab.visit("/")
+  expect tab.texts(css(".total")) == ["13.5 s"]
+  expect tab.is_visible(
+    "The plan that this browser had saved can't be read, so this is an example."
+  )
 }

@@ -93,6 +93,12 @@ pub fn redo() {
   if @history.redo(edit version) { @saved.set(version) }
 }
 
+task warn_if_unreadable {
+  run while @saved.is_unreadable
+
+  toasts.show("The plan that this browser had saved can't be read, so this is an example.", kind: :error)
+}
+
 // Another tab has saved the plan, and an Undo here would erase its work.
 fn start_afresh() {
   drop_draft()
