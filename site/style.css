@@ -23,7 +23,11 @@ body { background: none; }
 
 .app { max-width: 1800px; margin: auto; padding: 0 14px 14px; background: none; }
 
-.panel { border: 1px solid var(--line); border-radius: var(--panel-radius); background: var(--panel); }
+.panel {
+  border: 1px solid var(--line);
+  border-radius: var(--panel-radius);
+  background: var(--panel);
+}
 
 .masthead { display: flex; flex-wrap: wrap; align-items: center; gap: 4px 14px; min-height: 54px; }
 .masthead h1 { margin: 0; font-size: 1.25rem; }
@@ -35,7 +39,10 @@ body { background: none; }
 
 .workbench {
   display: grid;
-  grid-template: "sidebar floor results" minmax(420px, calc(100dvh - 298px)) "timeline timeline timeline" auto / 280px minmax(0, 1fr) 320px;
+  grid-template:
+    "sidebar floor results" minmax(420px, calc(100dvh - 298px))
+    "timeline timeline timeline" auto
+    / 280px minmax(0, 1fr) 320px;
   gap: 10px;
 }
 

@@ -2,13 +2,13 @@
 import storage
 import extra/undo { History }
 import widgets/toasts
-import ../words
-import ../rules/plan { Cell, Plan, Refusal }
 import ../rules/arm { Side }
 import ../rules/examples { Example }
 import ../rules/film { with_waits, without_waits }
+import ../rules/plan { Cell, Plan, Refusal }
 import ../rules/review { Review }
 import ../rules/spans { Span, track }
+import ../words
 
 live saved = storage.slot("plan", Example.near_miss.plan(), on.outside_change: start_afresh())
 var history = History<Plan>.new()
@@ -96,7 +96,10 @@ pub fn redo() {
 task warn_if_unreadable {
   run while @saved.is_unreadable
 
-  toasts.show("The plan that this browser had saved can't be read, so this is an example.", kind: :error)
+  toasts.show(
+    "The plan that this browser had saved can't be read, so this is an example.",
+    kind: :error,
+  )
 }
 
 // Another tab has saved the plan, and an Undo here would erase its work.

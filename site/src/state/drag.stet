@@ -28,19 +28,16 @@ data Drag { held: Held, pointer_id: Int, from: Point, at: Point, has_moved: Bool
 
 // A press that moves fewer pixels than this is a click, and changes nothing.
 const slop = 4.0
+const drop_margin = 20.0
 
 var drag: Drag? = none
 
 pub live is_active = @drag is not none
 
 // Where the pointer is, while it has a new delay that isn't over a track.
-pub live loose_delay = if @drag is some(it)
-    and it.held is :new_delay(_)
-    and it.has_moved
-    and not document.has_draft {
-  some(it.at)
-} else {
-  none
+pub live loose_delay = match @drag {
+  some(it) if it.held is :new_delay(_) and it.has_moved and not document.has_draft => some(it.at)
+  else => none
 }
 
 // The innermost element hears a press first, so it's the one that gets the drag.
@@ -62,10 +59,10 @@ pub fn follow(pointer: PointerEvent) {
   moved.has_moved =
     moved.has_moved or moved.held is :playhead or moved.from.distance_to(moved.at) >= slop
   @drag = moved
-  if moved.has_moved { apply(moved) }
+  if moved.has_moved { show_move(moved) }
 }
 
-fn apply(moved: Drag) {
+fn show_move(moved: Drag) {
   moment = scale.moment_at(moved.at.x)
   ticks_moved = (moment - scale.moment_at(moved.from.x)).round().to_int_clamped()
   match moved.held {
@@ -121,17 +118,14 @@ fn carry(delay: Delay, start: F64, pointer: Point) {
   document.preview(plan => plan.with_delay(placed))
 }
 
+// A drop that's a little above or below the tracks still counts.
 fn track_under(pointer: Point) -> Side? {
-  for side in Side.all {
-    track = page.rect("#track-{side.name}") else continue
-    if track.y - 12.0
-        <= pointer.y
-        <= track.y + track.height + (if side == :blue { 24.0 } else { 0.0 }) {
-      return side
-    }
+  (amber, blue) = (try page.rect("#track-amber"), try page.rect("#track-blue"))
+  if pointer.y < amber.y - drop_margin or pointer.y > blue.y + blue.height + drop_margin {
+    return none
   }
 
-  none
+  if pointer.y < blue.y { Side.amber } else { Side.blue }
 }
 
 fn to_centimeter(point: Point) -> Point {

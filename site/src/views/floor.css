@@ -42,5 +42,13 @@
   .arm-status { left: 6px; max-width: 42%; padding: 2px 8px; border-radius: 10px; font-size: 11px; }
   .arm-status.amber { top: 6px; }
   .arm-status.blue { bottom: 70px; }
-  .options { position: static; align-content: center; width: auto; height: 64px; padding: 0 12px; background: var(--panel); }
+
+  .options {
+    position: static;
+    align-content: center;
+    width: auto;
+    height: 64px;
+    padding: 0 12px;
+    background: var(--panel);
+  }
 }

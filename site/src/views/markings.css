@@ -10,4 +10,11 @@
 
 .gate path { stroke: var(--zone); stroke-width: 12; }
 .gate rect { fill: var(--zone); }
-.gate text { fill: #1a1040; font-size: 92px; font-weight: 700; text-anchor: middle; dominant-baseline: central; }
+
+.gate text {
+  fill: #1a1040;
+  font-size: 92px;
+  font-weight: 700;
+  text-anchor: middle;
+  dominant-baseline: central;
+}

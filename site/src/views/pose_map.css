@@ -1,6 +1,11 @@
 .pose-map {
   display: grid;
-  grid-template: "title title" auto "up plot" minmax(0, 1fr) ". across" auto "caption caption" auto / auto minmax(0, 1fr);
+  grid-template:
+    "title title" auto
+    "up plot" minmax(0, 1fr)
+    ". across" auto
+    "caption caption" auto
+    / auto minmax(0, 1fr);
   gap: 3px;
   padding: 12px 14px 10px;
 }
@@ -10,9 +15,22 @@
 .axis.amber { grid-area: across; }
 .axis.blue { grid-area: up; overflow: hidden; writing-mode: vertical-rl; rotate: 180deg; }
 
-.plot { grid-area: plot; position: relative; background: #0e131a; box-shadow: -1px 0 #45b8ff, 0 1px #ffab2e; cursor: crosshair; }
+.plot {
+  grid-area: plot;
+  position: relative;
+  background: #0e131a;
+  box-shadow: -1px 0 #45b8ff, 0 1px #ffab2e;
+  cursor: crosshair;
+}
+
 svg { position: absolute; inset: 0; width: 100%; height: 100%; overflow: visible; }
-path { fill: none; vector-effect: non-scaling-stroke; stroke-linecap: round; stroke-linejoin: round; }
+
+path {
+  fill: none;
+  vector-effect: non-scaling-stroke;
+  stroke-linecap: round;
+  stroke-linejoin: round;
+}
 
 .zone { fill: #b79cff30; stroke: var(--zone); }
 .clashes { fill: var(--crash); shape-rendering: crispEdges; }
@@ -21,10 +39,34 @@ path { fill: none; vector-effect: non-scaling-stroke; stroke-linecap: round; str
 .now { stroke: white; stroke-width: 10; }
 .now.jammed { stroke: #ffd9d6; stroke-width: 12; filter: drop-shadow(0 0 2px var(--crash)); }
 .peek { stroke: var(--safe); stroke-width: 7; }
-.zone-name { position: absolute; color: var(--zone); font-size: 11px; font-weight: 600; line-height: 1.2; pointer-events: none; }
 
-.caption { grid-area: caption; display: flex; gap: 12px; margin: 2px 0 0; color: var(--muted-foreground); font-size: 12px; white-space: nowrap; }
-.caption span::before { content: ""; display: inline-block; width: 12px; margin-right: 5px; vertical-align: middle; }
+.zone-name {
+  position: absolute;
+  color: var(--zone);
+  font-size: 11px;
+  font-weight: 600;
+  line-height: 1.2;
+  pointer-events: none;
+}
+
+.caption {
+  grid-area: caption;
+  display: flex;
+  gap: 12px;
+  margin: 2px 0 0;
+  color: var(--muted-foreground);
+  font-size: 12px;
+  white-space: nowrap;
+}
+
+.caption span::before {
+  content: "";
+  display: inline-block;
+  width: 12px;
+  margin-right: 5px;
+  vertical-align: middle;
+}
+
 .clash-key::before { height: 10px; background: var(--crash); }
 .cycle-key::before { border-top: 2px solid white; }
 .unguarded-key::before { border-top: 2px dotted #9aa6b5; }

@@ -6,12 +6,38 @@
 .rows :global(li) { min-height: 0; margin: 0; padding: 0; border: 0; background: none; gap: 0; }
 .home { padding-left: 32px; }
 
-.keyframe { display: flex; flex: 1; align-items: center; gap: 8px; width: 100%; min-height: 28px; padding: 0 8px 0 4px; border-radius: 6px; }
+.keyframe {
+  display: flex;
+  flex: 1;
+  align-items: center;
+  gap: 8px;
+  width: 100%;
+  min-height: 28px;
+  padding: 0 8px 0 4px;
+  border-radius: 6px;
+}
+
 .keyframe:hover { background: #ffffff0d; }
 .keyframe[aria-pressed="true"] { background: color-mix(in srgb, var(--arm) 20%, transparent); }
-.keyframe b { display: grid; place-content: center; width: 20px; height: 20px; border: 1px solid; border-radius: 50%; color: var(--arm); font-size: 11px; }
+
+.keyframe b {
+  display: grid;
+  place-content: center;
+  width: 20px;
+  height: 20px;
+  border: 1px solid;
+  border-radius: 50%;
+  color: var(--arm);
+  font-size: 11px;
+}
+
 .keyframe span { color: var(--muted-foreground); }
 .keyframe .welds { color: var(--foreground); }
 .keyframe small { margin-left: auto; font-variant-numeric: tabular-nums; }
 
-footer { display: flex; justify-content: space-between; padding: 8px 10px; border-top: 1px solid var(--line); }
+footer {
+  display: flex;
+  justify-content: space-between;
+  padding: 8px 10px;
+  border-top: 1px solid var(--line);
+}

@@ -1,7 +1,15 @@
 .plate { fill: #232b36; stroke: #39434f; stroke-width: 12; }
 .bolts { stroke: #667382; stroke-width: 46; stroke-linecap: round; }
 .turret { fill: var(--arm-dark); stroke: #0b0f14; stroke-width: 12; }
-.shadow { fill: none; stroke: #0005; stroke-width: 170; stroke-linecap: round; stroke-linejoin: round; }
+
+.shadow {
+  fill: none;
+  stroke: #0005;
+  stroke-width: 170;
+  stroke-linecap: round;
+  stroke-linejoin: round;
+}
+
 .link { fill: var(--arm); stroke: #0b0f14; stroke-width: 12; }
 .groove { stroke: var(--arm-dark); stroke-width: 40; stroke-linecap: round; opacity: 0.55; }
 .joint { fill: #1b222c; stroke: var(--arm-dark); stroke-width: 22; }

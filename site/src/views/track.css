@@ -20,12 +20,42 @@
 
 .moving { top: 35%; bottom: 35%; background: var(--arm-dark); }
 .welding { top: 4px; bottom: 4px; border-radius: 3px; background: var(--arm); }
-.delayed { min-width: 8px; padding: 0; border-radius: 5px; background: var(--delay); color: #2b0417; cursor: grab; }
+
+.delayed {
+  min-width: 8px;
+  padding: 0;
+  border-radius: 5px;
+  background: var(--delay);
+  color: #2b0417;
+  cursor: grab;
+}
+
 .delayed[aria-pressed="true"] { box-shadow: 0 0 0 2px white; }
-.grip { position: absolute; inset: 0 0 0 auto; width: min(14px, 40%); border-radius: 0 5px 5px 0; background: #0003; cursor: ew-resize; }
+
+.grip {
+  position: absolute;
+  inset: 0 0 0 auto;
+  width: min(14px, 40%);
+  border-radius: 0 5px 5px 0;
+  background: #0003;
+  cursor: ew-resize;
+}
+
 .waiting { border: 1px solid var(--zone); border-radius: 5px; background: var(--wait-stripes); }
 
-.diamond { position: absolute; top: 50%; width: 14px; height: 14px; border: 2px solid var(--panel); border-radius: 3px; background: #e9eef5; translate: -50% -50%; rotate: 45deg; cursor: ew-resize; }
+.diamond {
+  position: absolute;
+  top: 50%;
+  width: 14px;
+  height: 14px;
+  border: 2px solid var(--panel);
+  border-radius: 3px;
+  background: #e9eef5;
+  translate: -50% -50%;
+  rotate: 45deg;
+  cursor: ew-resize;
+}
+
 .diamond.picked { background: var(--arm); box-shadow: 0 0 0 2px white; }
 
 .band {

@@ -1,4 +1,12 @@
-.zones { display: grid; grid-template-columns: 252px minmax(0, 1fr); grid-template-rows: auto 1fr; gap: 6px 24px; padding: 14px; --background: var(--panel); }
+.zones {
+  display: grid;
+  grid-template-columns: 252px minmax(0, 1fr);
+  grid-template-rows: auto 1fr;
+  gap: 6px 24px;
+  padding: 14px;
+  --background: var(--panel);
+}
+
 .zones > p { margin: 0; color: var(--muted-foreground); font-size: 13px; }
 .zones > :global(div) { grid-area: 1 / 2 / 3; align-self: start; }
 

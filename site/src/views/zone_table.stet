@@ -29,7 +29,8 @@ fn row_for(index: Int) -> Row {
 }
 
 fn reservation(stretch: Stretch) -> Text {
-  "{if stretch.first == 0 { "The start" } else { seconds(stretch.gate()) }} to {seconds(stretch.last + 1)}"
+  from = if stretch.first == 0 { "The start" } else { seconds(stretch.gate()) }
+  "{from} to {seconds(stretch.last + 1)}"
 }
 
 fn cell_text(row: Row, field: Str) -> Text {
