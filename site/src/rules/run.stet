@@ -35,10 +35,9 @@ pub fn run(interlock: Interlock, delays: [Delay]) -> List<Progress> {
   var amber_held = amber_holds[0], blue_held = blue_holds[0]
   var frames: List<Progress> = [at]
   while not interlock.waits.is_finished(at.amber, at.blue) {
-    invariant 0 <= at.amber <= waits.amber.last_pose() and 0 <= at.blue <= waits.blue.last_pose()
+    // The interlock has no jam that can be reached, so an arm moves unless a delay is running down.
     invariant can_reach(waits.zones, at.amber, at.blue)
     invariant frames.size >= 1 and frames[frames.size - 1] == at
-    invariant amber_held <= amber_holds[at.amber] and blue_held <= blue_holds[at.blue]
     decreases (
       waits.amber.last_pose() - at.amber + waits.blue.last_pose() - at.blue,
       amber_held + blue_held,

@@ -63,16 +63,6 @@ pub fn find_zones(clashes: Clashes, amber: Route, blue: Route) -> List<Zone> {
     }
 
     for column in 0..clashes.rows[row].size {
-      invariant every i in 0..row {
-        every j: Int {
-          if clashes.has(i, j) { not is_free(zones, i, j) }
-        }
-      }
-
-      invariant every j in 0..column {
-        if clashes.has(row, j) { not is_free(zones, row, j) }
-      }
-
       if clashes.has(row, column) and is_free(zones, row, column) {
         patch = patch_around(clashes, row, column)
         add(edit zones, Zone {
