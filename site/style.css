@@ -35,7 +35,7 @@ body { background: none; }
 
 .panel h2 { margin: 0; font-size: 0.95rem; }
 
-.toasts { --toasts-inset: 62px auto auto 50%; translate: -50%; }
+.toasts { --toasts-inset: 4px auto auto 50%; width: min(30rem, 94vw); translate: -50%; }
 
 .workbench {
   display: grid;

@@ -7,12 +7,13 @@ header { display: flex; align-items: center; justify-content: space-between; }
   display: flex;
   align-items: center;
   justify-content: space-between;
-  gap: 14px;
+  flex-wrap: wrap;
+  gap: 6px 14px;
   font-variant-numeric: tabular-nums;
 }
 
 .total {
-  font-size: 38px;
+  font-size: 36px;
   font-weight: 700;
   letter-spacing: -0.03em;
   line-height: 1;

@@ -41,7 +41,7 @@ view CycleTime(costs: Costs) {
         <dt>"Programs"</dt><dd>{seconds(costs.programs)}</dd>
       </div>
       <div class="of-waits" data-tip="What the waits add when nobody is late">
-        <dt>"Waits"</dt><dd>{signed_seconds(costs.waits)}</dd>
+        <dt>"Rehearsal waits"</dt><dd>{signed_seconds(costs.waits)}</dd>
       </div>
       <div class="of-delays" data-tip="What the delays add, with any waits that they cause">
         <dt>"Delays"</dt><dd>{signed_seconds(costs.delays)}</dd>

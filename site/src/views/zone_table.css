@@ -4,11 +4,11 @@
   grid-template-rows: auto 1fr;
   gap: 6px 24px;
   padding: 14px;
-  --background: var(--panel);
 }
 
 .zones > p { margin: 0; color: var(--muted-foreground); font-size: 13px; }
 .zones > :global(div) { grid-area: 1 / 2 / 3; align-self: start; }
+.zones :global(:is(div, table, thead, tr, th, td)) { background-color: var(--panel); }
 
 @media (width < 1180px) {
   .zones { display: flex; flex-direction: column; }
