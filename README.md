@@ -24,7 +24,7 @@ These are proved for every plan and any delays. The claims are in site/src/rules
 
 - **The arms are never inside the same zone at once** (run.stet). Every pair of sampled poses that's judged too close is in a zone, so a cycle never has such a pair (review.stet).
 - **Nothing stops an arm in the middle of a weld,** neither a wait nor a delay (run.stet).
-- **A plan is rejected exactly when its waits could leave the arms stuck,** or they start in the same zone. A rejection gives poses that can be reached, and from which neither arm can move (waits.stet, review.stet). A rejected plan has no cycle, and an accepted one always ends with both arms home (run.stet).
+- **A plan is rejected exactly when its waits could leave the arms stuck,** or they start in the same zone. A rejection gives those starting poses, or else poses that can be reached and from which neither arm can move (waits.stet, review.stet). A rejected plan has no cycle, and an accepted one always ends with both arms home (run.stet).
 
 The proofs are about numbered poses. The rest is only tested:
 
@@ -38,7 +38,7 @@ The model is flat, and an arm stops and starts at once. It knows nothing of heig
 ## What the brief left open
 
 - A pose is sampled every 0.1 s. Two poses are too close if the gap is within the clearance, plus as far as each arm can move in half a sample.
-- Each patch of such pairs is one zone. It goes to whichever arm gets there first, and to Amber in a tie. So a delay can change the order, and sometimes shortens the cycle.
+- Each patch of such pairs is one zone, unless it lies inside another's. A zone goes to whichever arm gets there first, and to Amber in a tie. So a delay can change the order, and sometimes shortens the cycle.
 - Welds with no move between them count as one. A wait or a delay that would fall in a weld moves to its start.
 - A delay is tied to a time in its arm's own program. It stays at that time if the keyframes change.
 - A home that's in the other arm's way is rejected too, since that arm could wait for ever.

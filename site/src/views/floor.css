@@ -34,7 +34,7 @@
 .arm-status b { margin-right: 4px; color: var(--arm); }
 .arm-status.held { border-color: var(--zone); }
 
-.options { position: absolute; right: 12px; bottom: 12px; display: grid; width: 230px; gap: 2px; }
+.options { position: absolute; right: 12px; top: 12px; display: grid; width: 230px; gap: 2px; }
 .options label { margin: 0; color: var(--muted-foreground); font-size: 13px; font-weight: 400; }
 
 @media (width < 800px) {
