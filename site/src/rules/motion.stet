@@ -9,12 +9,25 @@ pub data Sample { pose: Pose, shape: Shape, sweep: F64 }
 
 pub type Motion {
   pub readonly side: Side,
+  pub readonly program: Program,
   pub readonly route: Route,
   pub readonly samples: List<Sample>,
 }
   claim @samples.size == @route.last_pose() + 1
+  claim @route.last_pose() == @program.duration()
+  claim every index in 0..@program.keyframes.size { welds_as_marked(@route.welds, @program, index) }
+
+// The gun is on all the way to a keyframe just if it's a seam, and then for all of any spot weld.
+pub spec fn welds_as_marked(welds: [Bool], program: Program, index: Int) -> Bool {
+  (start, end) = (program.departure(index), program.departure(index + 1))
+  0 <= start and end <= welds.size and every step in start..end {
+    welds[step] == (program.keyframes[index].is_seam or step >= program.arrival(index))
+  }
+}
 
 pub fn Motion.new(side: Side, program: Program) -> Motion {
+  claim result.side == side and result.program == program
+
   var poses: List<Pose> = [side.pose_at(program.spot_before(0).point(), program.elbow)]
   var welds = List<Bool>()
   for index, keyframe in program.keyframes {
@@ -25,7 +38,7 @@ pub fn Motion.new(side: Side, program: Program) -> Motion {
   }
 
   samples = List.filled_by(poses.size, at => sample(side, poses, at))
-  Motion { side, route: Route { welds }, samples }
+  Motion { side, program, route: Route { welds }, samples }
 }
 
 // The pose at any point in the program, which may be between two samples.

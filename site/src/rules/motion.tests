@@ -15,14 +15,29 @@ fn is_gun_at(motion: Motion, pose: Int, x: F64, y: F64) -> Bool {
   motion.samples[pose].shape.gun.distance_to(Point { x, y }) < 0.001
 }
 
+// Has a "w" for each step that welds.
+fn steps(motion: Motion) -> Text {
+  motion.route.welds.map(is_on => if is_on { "w" } else { "." }).join("")
+}
+
 test "the gun leaves home, welds a spot and a straight seam, and goes back" {
   motion = Motion(:amber, sill)
-  expect motion.route.welds.map(is_on => if is_on { "w" } else { "." }).join("") == "...wwwwww..."
+  expect steps(motion) == "...wwwwww..."
   expect (sill.arrival(0), sill.arrival(1), sill.duration()) == (3, 9, 12)
   expect is_gun_at(motion, 0, 0.0, -1000.0)
   expect is_gun_at(motion, 3, -1000.0, -500.0) and is_gun_at(motion, 5, -1000.0, -500.0)
   expect is_gun_at(motion, 6, -500.0, -500.0) and is_gun_at(motion, 8, 500.0, -500.0)
   expect is_gun_at(motion, 12, 0.0, -1000.0)
+}
+
+test "a seam can start from home or lead back to it, and home can have a spot weld" {
+  var program = copy sill
+  program.keyframes[0].is_seam = true
+  program.keyframes[1].is_seam = false
+  program.keyframes[2].spot_weld = 2
+  expect steps(Motion(:amber, program)) == "wwwww.......ww"
+  program.keyframes[2].is_seam = true
+  expect steps(Motion(:amber, program)) == "wwwww....wwwww"
 }
 
 test "between samples, an arm stays within the sweep of the nearer one" (side: Side, tour: Tour) {

@@ -44,10 +44,18 @@ pub fn Program.duration(self) -> Int { @departure(@keyframes.size) }
 
 // The tick at which the arm sets out for a keyframe, and the one at which it gets there.
 pub fn Program.departure(self, index: Int) -> Int {
+  require 0 <= index <= @keyframes.size
+  claim never panics
+
   @keyframes[..index].sum(keyframe => keyframe.duration())
 }
 
-pub fn Program.arrival(self, index: Int) -> Int { @departure(index) + @keyframes[index].travel }
+pub fn Program.arrival(self, index: Int) -> Int {
+  require 0 <= index < @keyframes.size
+  claim never panics
+
+  @departure(index) + @keyframes[index].travel
+}
 
 // Where the arm comes from, on its way to a keyframe.
 pub fn Program.spot_before(self, index: Int) -> Spot {

@@ -4,6 +4,7 @@ import ./clashes { Clashes, Progress, are_too_close, compare }
 import ./delay { Delay }
 import ./motion { Motion }
 import ./plan { Cell }
+import ./program { Program }
 import ./run { is_safe_tick, run }
 import ./waits { Verdict, Waits, can_reach, check }
 import ./zones { find_zones, is_free }
@@ -16,6 +17,7 @@ pub type Review {
   pub readonly waits: Waits,
   verdict: Verdict,
 }
+  claim @amber.side == :amber and @blue.side == :blue
   claim @waits.amber == @amber.route and @waits.blue == @blue.route
   claim if @verdict is :accepted(interlock) { interlock.waits == @waits }
 
@@ -29,6 +31,7 @@ pub type Review {
   }
 
 pub fn Review.new(cell: Cell) -> Review {
+  claim result.amber.program == cell.amber and result.blue.program == cell.blue
   claim identical(result.clearance, F64(cell.clearance))
   claim (result.jam() is none) == (is_free(result.waits.zones, 0, 0) and not result.waits.can_jam())
   claim if result.jam() is some(jam) and is_free(result.waits.zones, 0, 0) {
@@ -54,6 +57,18 @@ pub fn Review.jam(self) -> Progress? {
   if @verdict is :rejected(jam) { jam } else { none }
 }
 
+// This is in terms of keyframes, and knows nothing of routes. Once an arm has begun a keyframe's
+// seam or spot weld, it takes a step at every tick until it's done with that keyframe.
+spec fn never_stops_in_a_weld(frames: [Progress], side: Side, program: Program) -> Bool {
+  every index, keyframe in program.keyframes {
+    start = if keyframe.is_seam { program.departure(index) } else { program.arrival(index) }
+    every tick in 1..frames.size {
+      pose = frames[tick - 1].of(side)
+      if start < pose < program.departure(index + 1) { frames[tick].of(side) == pose + 1 }
+    }
+  }
+}
+
 // Where the arms are at each tick of a cycle with these delays. A rejected plan doesn't run.
 pub fn Review.frames(self, delays: [Delay]) -> List<Progress>? {
   claim (result is none) == (@jam() is not none)
@@ -64,6 +79,11 @@ pub fn Review.frames(self, delays: [Delay]) -> List<Progress>? {
   claim if result is some(frames) {
     frames.size >= 1
       and @waits.is_finished(frames[frames.size - 1].amber, frames[frames.size - 1].blue)
+  }
+
+  // Every weld that the engineer marked is made in one go.
+  claim if result is some(frames) {
+    every side: Side { never_stops_in_a_weld(frames, side, @motion(side).program) }
   }
 
   // This is the harm that it's all for, stated with no mention of zones.
