@@ -16,6 +16,27 @@ pub type Motion {
   claim @samples.size == @route.last_pose() + 1
   claim @route.last_pose() == @program.duration()
   claim every index in 0..@program.keyframes.size { welds_as_marked(@route.welds, @program, index) }
+  claim every sample in @samples { identical(sample.shape, @side.shape(sample.pose)) }
+
+  // The arm starts at home. It's at each keyframe from when it arrives until it sets out again, so
+  // it ends at home too.
+  claim is_at(@samples[0].pose, @side, @program, @program.home())
+  claim every index in 0..@program.keyframes.size {
+    every at in @program.arrival(index)..=@program.departure(index + 1) {
+      is_at(@samples[at].pose, @side, @program, index)
+    }
+  }
+
+pub spec fn is_at(pose: Pose, side: Side, program: Program, index: Int) -> Bool {
+  identical(pose, side.pose_at(program.keyframes[index].spot.point(), program.elbow))
+}
+
+spec fn stays_at(poses: [Pose], side: Side, program: Program, index: Int) -> Bool {
+  program.departure(index + 1) < poses.size
+    and every at in program.arrival(index)..=program.departure(index + 1) {
+      is_at(poses[at], side, program, index)
+    }
+}
 
 // The gun is on all the way to a keyframe just if it's a seam, and then for all of any spot weld.
 pub spec fn welds_as_marked(welds: [Bool], program: Program, index: Int) -> Bool {
@@ -31,7 +52,16 @@ pub fn Motion.new(side: Side, program: Program) -> Motion {
   var poses: List<Pose> = [side.pose_at(program.spot_before(0).point(), program.elbow)]
   var welds = List<Bool>()
   for index, keyframe in program.keyframes {
+    invariant poses.size == program.departure(index) + 1
+    invariant every done in 0..index { stays_at(poses, side, program, done) }
+
     for tick in 1..=keyframe.duration() {
+      invariant poses.size == program.departure(index) + tick
+      invariant every done in 0..index { stays_at(poses, side, program, done) }
+      invariant every at in program.arrival(index)..poses.size {
+        is_at(poses[at], side, program, index)
+      }
+
       poses.push(pose_on_the_way(side, program, index, tick))
       welds.push(keyframe.is_seam or tick > keyframe.travel)
     }
@@ -51,9 +81,13 @@ pub fn Motion.pose_at(self, position: F64) -> Pose {
 // As on a real robot, a seam is a straight line at a steady speed, and any other move turns each
 // joint smoothly from rest to rest.
 fn pose_on_the_way(side: Side, program: Program, index: Int, tick: Int) -> Pose {
+  claim if tick >= program.keyframes[index].travel { is_at(result, side, program, index) }
+
   keyframe = program.keyframes[index]
   (from, to) = (program.spot_before(index).point(), keyframe.spot.point())
-  fraction = min(F64(tick) / F64(keyframe.travel), 1.0)
+  if tick >= keyframe.travel { return side.pose_at(to, program.elbow) }
+
+  fraction = F64(tick) / F64(keyframe.travel)
   if keyframe.is_seam {
     return side.pose_at(from.toward(to, fraction), program.elbow)
   }

@@ -2,7 +2,7 @@
 import ./arm { Side }
 import ./clashes { Clashes, Progress, are_too_close, compare }
 import ./delay { Delay }
-import ./motion { Motion }
+import ./motion { Motion, is_at }
 import ./plan { Cell }
 import ./program { Program }
 import ./run { is_safe_tick, run }
@@ -57,6 +57,11 @@ pub fn Review.jam(self) -> Progress? {
   if @verdict is :rejected(jam) { jam } else { none }
 }
 
+spec fn Review.are_home(self, at: Progress) -> Bool {
+  is_at(@amber.samples[at.amber].pose, :amber, @amber.program, @amber.program.home())
+    and is_at(@blue.samples[at.blue].pose, :blue, @blue.program, @blue.program.home())
+}
+
 // This is in terms of keyframes, and knows nothing of routes. Once an arm has begun a keyframe's
 // seam or spot weld, it takes a step at every tick until it's done with that keyframe.
 spec fn never_stops_in_a_weld(frames: [Progress], side: Side, program: Program) -> Bool {
@@ -76,10 +81,14 @@ pub fn Review.frames(self, delays: [Delay]) -> List<Progress>? {
     every tick in 1..frames.size { is_safe_tick(@waits, frames[tick - 1], frames[tick]) }
   }
 
+  // Each arm goes through the whole of its program, from its home to its home.
   claim if result is some(frames) {
     frames.size >= 1
+      and frames[0] == Progress { amber: 0, blue: 0 }
       and @waits.is_finished(frames[frames.size - 1].amber, frames[frames.size - 1].blue)
   }
+
+  claim if result is some(frames) { @are_home(frames[0]) and @are_home(frames[frames.size - 1]) }
 
   // Every weld that the engineer marked is made in one go.
   claim if result is some(frames) {
