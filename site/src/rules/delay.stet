@@ -14,14 +14,32 @@ pub Delay is Json
 // The pose in which the arm stands still. A delay that falls in a weld holds up the start of that
 // weld, and one that's past the end of the program holds up its last step.
 pub fn Delay.pose(self, route: Route) -> Int {
-  claim 0 <= result <= route.last_pose() and not route.is_mid_weld(result)
+  spec asked = if @at < route.last_pose() { @at } else { max(route.last_pose() - 1, 0) }
+  claim 0 <= result <= asked and not route.is_mid_weld(result)
+  claim every later in result + 1..=asked { route.is_mid_weld(later) }
 
   route.last_stop(max(min(@at, route.last_pose() - 1), 0))
+}
+
+// Delays in the same place add up.
+pub spec fn total_delay(delays: [Delay], side: Side, route: Route, pose: Int) -> Int {
+  delays.sum(delay => if delay.side == side and delay.pose(route) == pose {
+    delay.length
+  } else {
+    0
+  })
+}
+
+pub spec fn time_lost(delays: [Delay], side: Side) -> Int {
+  delays.sum(delay => if delay.side == side { delay.length } else { 0 })
 }
 
 // For each of an arm's poses, the number of ticks that its delays hold it there.
 pub fn holds(delays: [Delay], side: Side, route: Route) -> List<Size> {
   claim result.size == route.last_pose() + 1
+  claim every pose in 0..result.size { result[pose] == total_delay(delays, side, route, pose) }
+  claim result.sum() == time_lost(delays, side)
+  claim route.last_pose() == 0 or result[route.last_pose()] == 0
   claim every pose in 0..result.size {
     if route.is_mid_weld(pose) { result[pose] == 0 }
   }

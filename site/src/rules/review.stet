@@ -1,11 +1,11 @@
 // Goes all the way from two programs to a verdict, and ties the zones back to the arms themselves.
 import ./arm { Side }
 import ./clashes { Clashes, Progress, are_too_close, compare }
-import ./delay { Delay }
+import ./delay { Delay, time_lost }
 import ./motion { Motion, is_at }
 import ./plan { Cell }
 import ./program { Program }
-import ./run { is_safe_tick, run }
+import ./run { is_prompt_tick, is_safe_tick, run }
 import ./waits { Verdict, Waits, can_reach, check }
 import ./zones { find_zones, is_free }
 
@@ -79,6 +79,18 @@ pub fn Review.frames(self, delays: [Delay]) -> List<Progress>? {
   claim (result is none) == (@jam() is not none)
   claim if result is some(frames) {
     every tick in 1..frames.size { is_safe_tick(@waits, frames[tick - 1], frames[tick]) }
+  }
+
+  claim if result is some(frames) {
+    every tick in 1..frames.size { is_prompt_tick(frames, tick, @waits, delays) }
+  }
+
+  // No delay goes missing, wherever it's put. The cycle has time for each program and all its
+  // delays.
+  claim if result is some(frames) {
+    every side: Side {
+      frames.size - 1 >= @motion(side).program.duration() + time_lost(delays, side)
+    }
   }
 
   // Each arm goes through the whole of its program, from its home to its home.
