@@ -10,9 +10,15 @@ pub fn Progress.of(self, side: Side) -> Int {
   if side == :amber { @amber } else { @blue }
 }
 
-// The sweeps are added so that two arms can't slip through each other between samples.
+// The sweeps are added so that two arms can't slip through each other between samples. A gap that
+// isn't a number counts as too close.
 pub fn are_too_close(amber: Sample, blue: Sample, clearance: F64) -> Bool {
-  amber.shape.gap_to(blue.shape) <= clearance + amber.sweep + blue.sweep
+  spec gap = amber.shape.gap_to(blue.shape)
+  claim if gap <= clearance + amber.sweep + blue.sweep { result }
+  claim if gap > clearance + amber.sweep + blue.sweep { not result }
+  claim if not result { gap > clearance }
+
+  not (amber.shape.gap_to(blue.shape) > clearance + amber.sweep + blue.sweep)
 }
 
 // There's a row for each of Amber's poses, and a column for each of Blue's.

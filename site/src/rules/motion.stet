@@ -5,7 +5,8 @@ import ./route { Route }
 
 // A sample stands for all of the motion that's nearer to it than to the next sample. No part of the
 // arm gets further than `sweep` from `shape` in that time.
-pub data Sample { pose: Pose, shape: Shape, sweep: F64 }
+pub type Sample { pub readonly pose: Pose, pub readonly shape: Shape, pub readonly sweep: F64 }
+  claim not (@sweep < 0.0)
 
 pub type Motion {
   pub readonly side: Side,
@@ -18,9 +19,9 @@ pub type Motion {
   claim every index in 0..@program.keyframes.size { welds_as_marked(@route.welds, @program, index) }
   claim every sample in @samples { identical(sample.shape, @side.shape(sample.pose)) }
 
-  // The arm starts at home. It's at each keyframe from when it arrives until it sets out again, so
-  // it ends at home too.
+  // The arm starts and ends at home, and is at each keyframe from when it arrives until it sets out.
   claim is_at(@samples[0].pose, @side, @program, @program.home())
+  claim is_at(@samples[@route.last_pose()].pose, @side, @program, @program.home())
   claim every index in 0..@program.keyframes.size {
     every at in @program.arrival(index)..=@program.departure(index + 1) {
       is_at(@samples[at].pose, @side, @program, index)

@@ -114,6 +114,13 @@ pub fn Review.frames(self, delays: [Delay]) -> List<Progress>? {
     }
   }
 
+  // The same again, with no mention of sweeps either.
+  claim if result is some(frames) {
+    every at in frames {
+      @amber.samples[at.amber].shape.gap_to(@blue.samples[at.blue].shape) > @clearance
+    }
+  }
+
   :accepted(interlock) = @verdict else return none
   run(interlock, delays)
 }

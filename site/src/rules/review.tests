@@ -1,5 +1,8 @@
+import ./arm { Spot }
 import ./examples { Example }
 import ./helpers { Tour }
+import ./plan { widest_clearance }
+import ./program { Keyframe }
 
 type Early = Int where 0 <= it <= 60
 type Short = Int where 1 <= it <= 25
@@ -11,6 +14,22 @@ test "only the standoff is rejected, until its zones are joined" {
 
   joined = Review(Cell { ..Example.standoff.plan().cell, joins_tangled_zones: true })
   expect joined.jam() is none and joined.waits.zones.size == 1
+}
+
+// Both arms stand still, so they have no sweep, with their guns facing each other.
+test "a gap is accepted just when it's wider than the clearance, whatever that's set to" {
+  for clearance in 0..=widest_clearance {
+    for spare in [-1, 1] {
+      review =
+        Review(Cell { amber: parked_at(-100), blue: parked_at(100 + clearance + spare), clearance })
+
+      expect (review.jam() is none) == (spare > 0)
+    }
+  }
+}
+
+fn parked_at(y: Int) -> Program {
+  Program { elbow: :right, keyframes: [Keyframe { spot: Spot { x: 0, y }, travel: 3 }] }
 }
 
 // This measures the arms themselves, between samples as well, and knows nothing of zones.
