@@ -1,7 +1,7 @@
 // Builds programs, routes and zones for the other tests.
 import ./arm { Elbow, Side, Spot }
 import ./geometry { Point }
-import ./program { Keyframe, Program }
+import ./program { Keyframe, Program, SpotWeld, Travel, fits }
 import ./route { Route }
 import ./zones { Stretch, Zone }
 
@@ -22,6 +22,30 @@ pub fn Tour.program(self, side: Side) -> Program {
 
   keyframes.push(Keyframe { spot: Spot { x: 0, y: -1050 * side.facing }, travel: 10 })
   Program { elbow: @elbow, keyframes }
+}
+
+type Sideways = Int where -2350 <= it <= 2350
+type Ahead = Int where 0 <= it <= 1700
+
+// A keyframe anywhere within reach, with any times. `ahead` starts at the nearest that a gun can be.
+pub data Stop { x: Sideways, ahead: Ahead, travel: Travel, is_seam: Bool, spot_weld: SpotWeld }
+
+// Any program that the page allows. A Tour is likelier to be in the other arm's way.
+pub data Sketch { elbow: Elbow, stops: List<Stop>, home: Stop }
+
+pub fn Sketch.program(self, side: Side) -> Program {
+  var keyframes: List<Keyframe> = [@home.keyframe(side)]
+  for stop in @stops {
+    longer = [stop.keyframe(side)] + keyframes
+    if fits(longer) { keyframes = longer }
+  }
+
+  Program { elbow: @elbow, keyframes }
+}
+
+fn Stop.keyframe(self, side: Side) -> Keyframe {
+  spot = side.spot_near(Point { x: F64(@x), y: F64((@ahead - 1050) * side.facing) })
+  Keyframe { spot, travel: @travel, is_seam: @is_seam, spot_weld: @spot_weld }
 }
 
 // Reads a route such as "..ww.", which has a "w" for each step that welds.

@@ -3,8 +3,9 @@ import ./arm { Pose, Shape, Side }
 import ./program { Keyframe, Program }
 import ./route { Route }
 
-// A sample stands for all of the motion that's nearer to it than to the next sample. No part of the
-// arm gets further than `sweep` from `shape` in that time.
+// `sweep` is half as far as the arm can travel in the step before a sample or the one after it. So
+// during a step, each part of the arm is within the sweep of one end or the other. That needn't be
+// the end that's nearer in time, since an arm's speed changes.
 pub type Sample { pub readonly pose: Pose, pub readonly shape: Shape, pub readonly sweep: F64 }
   claim not (@sweep < 0.0)
 
@@ -19,7 +20,8 @@ pub type Motion {
   claim every index in 0..@program.keyframes.size { welds_as_marked(@route.welds, @program, index) }
   claim every sample in @samples { identical(sample.shape, @side.shape(sample.pose)) }
 
-  // The arm starts and ends at home, and is at each keyframe from when it arrives until it sets out.
+  // The arm starts and ends at home, and is at each keyframe from when it arrives until it sets
+  // out.
   claim is_at(@samples[0].pose, @side, @program, @program.home())
   claim is_at(@samples[@route.last_pose()].pose, @side, @program, @program.home())
   claim every index in 0..@program.keyframes.size {

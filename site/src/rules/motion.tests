@@ -1,6 +1,7 @@
 import ./arm { Spot }
+import ./as_written { shape_as_written }
 import ./geometry { Point }
-import ./helpers { Tour }
+import ./helpers { Sketch, Tour }
 
 const sill = Program {
   elbow: :left,
@@ -40,7 +41,86 @@ test "a seam can start from home or lead back to it, and home can have a spot we
   expect steps(Motion(:amber, program)) == "wwwww....wwwww"
 }
 
-test "between samples, an arm stays within the sweep of the nearer one" (side: Side, tour: Tour) {
+test "the samples are on the motion that the keyframes describe, and weld where they say" (
+  side: Side,
+  sketch: Sketch,
+) {
+  program = sketch.program(side)
+  motion = Motion(side, program)
+  marks = program.keyframes.map(
+    it => (if it.is_seam { "w" } else { "." }).repeat(it.travel) + "w".repeat(it.spot_weld)
+  )
+
+  expect steps(motion) == marks.join("")
+  for tick, sampled in motion.samples {
+    shape = shape_as_written(side, program, F64(tick))
+    expect sampled.shape.base == shape.base
+    expect sampled.shape.elbow.distance_to(shape.elbow) < 0.001
+    expect sampled.shape.gun.distance_to(shape.gun) < 0.001
+  }
+}
+
+// On its way through a step, each joint's distances from its two sampled places add up to no more
+// than the two sweeps. That then holds for every point of the straight links between the joints, so
+// each point is within one sample's sweep or the other's.
+fn is_within_sweeps(side: Side, program: Program) -> Bool {
+  samples = Motion(side, program).samples
+  for tick in 1..samples.size {
+    (from, to) = (samples[tick - 1], samples[tick])
+    for eighths in 1..8 {
+      shape = shape_as_written(side, program, F64(tick - 1) + F64(eighths) / 8.0)
+      detour = max(
+        shape.elbow.distance_to(from.shape.elbow) + shape.elbow.distance_to(to.shape.elbow),
+        shape.gun.distance_to(from.shape.gun) + shape.gun.distance_to(to.shape.gun),
+      )
+
+      if not (detour <= from.sweep + to.sweep + 0.001) { return false }
+    }
+  }
+
+  true
+}
+
+test "the sweeps cover the straight seams and eased moves themselves" (side: Side, sketch: Sketch) {
+  expect is_within_sweeps(side, sketch.program(side))
+}
+
+// A seam's joints turn most unevenly when it's quick, and passes the base or ends at full stretch.
+test "the sweeps cover the quickest seams and moves between the edges of an arm's reach" {
+  side = Side.amber
+  edges = [-2300.0, -1100.0, 0.0, 700.0, 2300.0].flat_map(
+    x => [-1050.0, 0.0, 2000.0].map(y => side.spot_near(Point { x, y }))
+  )
+
+  for home in edges {
+    for spot in edges {
+      for travel in 3..=6 {
+        keyframes: List<Keyframe> = [
+          Keyframe { spot, travel, is_seam: true },
+          Keyframe { spot: home, travel },
+        ]
+        expect is_within_sweeps(side, Program { elbow: :left, keyframes })
+      }
+    }
+  }
+}
+
+// The gun stays one link from the base, so the arm swings without bending. It turns both links by
+// 60°, and an eased move of three steps makes 7, 13 and 7 twenty-sevenths of that.
+test "a sweep is half of the longer step beside it, and an arm that stands still has none" {
+  keyframes: List<Keyframe> = [
+    Keyframe { spot: Spot { x: 600, y: -661 }, travel: 3, spot_weld: 2 },
+    Keyframe { spot: Spot { x: -600, y: -661 }, travel: 3 },
+  ]
+
+  sweeps = Motion(:amber, Program { elbow: :left, keyframes }).samples.map(it => it.sweep.round())
+  expect sweeps == [326.0, 605.0, 605.0, 326.0, 0.0, 326.0, 605.0, 605.0, 326.0]
+}
+
+test "between samples, the arm that's drawn stays within the sweep of the nearer one" (
+  side: Side,
+  tour: Tour,
+) {
   motion = Motion(side, tour.program(side))
   for eighths in 0..=8 * motion.route.last_pose() {
     shape = side.shape(motion.pose_at(F64(eighths) / 8.0))
