@@ -47,3 +47,30 @@ test "a gun can be too near the other arm's upper link, while the forearms are f
 
   expect straight.gap_to(poking) == 50.0 and poking.gap_to(straight) == 50.0
 }
+
+test "the gap agrees with a search along all four links" (
+  amber_gun: Spot,
+  blue_gun: Spot,
+  amber_elbow: Elbow,
+  blue_elbow: Elbow,
+) {
+  amber = reaching_for(:amber, amber_gun, amber_elbow)
+  blue = reaching_for(:blue, blue_gun, blue_elbow)
+  others = points_along(blue)
+  var nearest = F64.infinity()
+  for here in points_along(amber) {
+    for there in others { nearest = min(nearest, here.distance_to(there)) }
+  }
+
+  // The points are 20 mm apart, and each arm is 100 mm thick on either side of them.
+  expect nearest - 220.0 <= amber.gap_to(blue) <= nearest - 199.999
+}
+
+fn reaching_for(side: Side, wanted: Spot, elbow: Elbow) -> Shape {
+  side.shape(side.pose_at(side.spot_near(wanted.point()).point(), elbow))
+}
+
+fn points_along(shape: Shape) -> List<Point> {
+  List.filled_by(61, i => shape.base.toward(shape.elbow, F64(i) / 60.0))
+    + List.filled_by(61, i => shape.elbow.toward(shape.gun, F64(i) / 60.0))
+}

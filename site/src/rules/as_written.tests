@@ -14,7 +14,10 @@ pub fn shape_as_written(side: Side, program: Program, moment: F64) -> Shape {
     to = keyframe.spot.point()
     if left < F64(keyframe.travel) {
       part = left / F64(keyframe.travel)
-      if keyframe.is_seam { return reaching(side, program.elbow, from + (to - from) * part) }
+      if keyframe.is_seam {
+        return reaching(side, program.elbow, from + (to - from) * part)
+      }
+
       eased = 3.0 * part * part - 2.0 * part * part * part
       return turning(reaching(side, program.elbow, from), reaching(side, program.elbow, to), eased)
     }
@@ -33,7 +36,11 @@ fn reaching(side: Side, elbow: Elbow, gun: Point) -> Shape {
   half = (gun - base) * 0.5
   to_the_right = Point { x: -half.y, y: half.x } * (1.0 / half.length())
   aside = (link * link - half.length() * half.length()).sqrt()
-  Shape { base, elbow: base + half + to_the_right * if elbow == :right { aside } else { -aside }, gun }
+  Shape {
+    base,
+    elbow: base + half + to_the_right * if elbow == :right { aside } else { -aside },
+    gun,
+  }
 }
 
 fn turning(from: Shape, to: Shape, part: F64) -> Shape {

@@ -27,7 +27,8 @@ pub fn Tour.program(self, side: Side) -> Program {
 type Sideways = Int where -2350 <= it <= 2350
 type Ahead = Int where 0 <= it <= 1700
 
-// A keyframe anywhere within reach, with any times. `ahead` starts at the nearest that a gun can be.
+// A keyframe anywhere within reach, with any times. `ahead` starts at the nearest that a gun can
+// be.
 pub data Stop { x: Sideways, ahead: Ahead, travel: Travel, is_seam: Bool, spot_weld: SpotWeld }
 
 // Any program that the page allows. A Tour is likelier to be in the other arm's way.

@@ -1,10 +1,14 @@
 import ./arm { Spot }
+import ./as_written { shape_as_written }
+import ./delay { DelayLength }
 import ./examples { Example }
-import ./helpers { Tour }
-import ./plan { widest_clearance }
+import ./film { Film }
+import ./helpers { Sketch, Tour }
+import ./plan { Clearance, widest_clearance }
 import ./program { Keyframe }
 
 type Early = Int where 0 <= it <= 60
+type AnyTime = Int where 0 <= it <= 610
 type Short = Int where 1 <= it <= 25
 
 test "only the standoff is rejected, until its zones are joined" {
@@ -32,24 +36,48 @@ fn parked_at(y: Int) -> Program {
   Program { elbow: :right, keyframes: [Keyframe { spot: Spot { x: 0, y }, travel: 3 }] }
 }
 
-// This measures the arms themselves, between samples as well, and knows nothing of zones.
+// These measure the arms themselves, between samples as well, and know nothing of zones.
 test "whatever the delays, the arms keep their clearance and finish each weld in one go" (
   one: Tour,
   other: Tour,
+  clearance: Clearance,
   late: List<(Side, Early, Short)>,
 ) {
-  cell = Cell { amber: one.program(:amber), blue: other.program(:blue), joins_tangled_zones: true }
-  review = Review(cell)
+  (amber, blue) = (one.program(:amber), other.program(:blue))
   delays = late.map(((side, at, length)) => Delay { id: 0, side, at, length })
+  expect_a_safe_cycle(Cell { amber, blue, clearance, joins_tangled_zones: true }, delays)
+}
+
+test "so do any programs that the page allows, with any clearance and any delays" (
+  one: Sketch,
+  other: Sketch,
+  clearance: Clearance,
+  joins_tangled_zones: Bool,
+  late: List<(Side, AnyTime, DelayLength)>,
+) {
+  (amber, blue) = (one.program(:amber), other.program(:blue))
+  delays = late.map(((side, at, length)) => Delay { id: 0, side, at, length })
+  expect_a_safe_cycle(Cell { amber, blue, clearance, joins_tangled_zones }, delays)
+}
+
+fn expect_a_safe_cycle(cell: Cell, delays: [Delay]) {
+  review = Review(cell)
+  trace(
+    "STAT {cell.amber.keyframes.size} {cell.amber.duration()} {review.waits.zones.size} {review.jam() is none}"
+  )
   frames = review.frames(delays) else return
+  film = Film { frames }
   for tick in 1..frames.size {
     for quarter in 0..=4 {
-      shapes = Side.all.map(side => {
+      written = Side.all.map(side => {
         (from, to) = (frames[tick - 1].of(side), frames[tick].of(side))
-        side.shape(review.motion(side).pose_at(F64(from) + F64((to - from) * quarter) / 4.0))
+        shape_as_written(side, cell.program(side), F64(from) + F64((to - from) * quarter) / 4.0)
       })
 
-      expect shapes[0].gap_to(shapes[1]) >= 100.0
+      drawn =
+        Side.all.map(side => film.shape_at(review.motion(side), F64(tick - 1) + F64(quarter) / 4.0))
+      expect written[0].gap_to(written[1]) >= F64(cell.clearance)
+      expect drawn[0].gap_to(drawn[1]) >= F64(cell.clearance)
     }
   }
 
