@@ -4,7 +4,7 @@ import ./clashes { Clashes, Progress }
 import ./route { Route }
 
 // The poses from `first` to `last`, including both.
-pub data Stretch { first: Size, last: Size }
+pub data Stretch { first: Size, last: Size } where first <= last
 
 pub fn Stretch.has(self, pose: Int) -> Bool { @first <= pose <= @last }
 
