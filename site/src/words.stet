@@ -1,7 +1,10 @@
 // How times and activities are written on the page.
+import ./rules/arm { Side }
 import ./rules/plan { Refusal, most_delays }
 import ./rules/program { Program, longest_program, most_keyframes, ticks_a_second }
+import ./rules/sheet { reservation, taken_with }
 import ./rules/spans { Activity, Span }
+import ./rules/waits { Waits }
 
 pub fn in_seconds(ticks: Int) -> F64 { F64(ticks) / F64(ticks_a_second) }
 
@@ -29,6 +32,20 @@ pub fn from_to(start: Int, length: Int) -> Text {
 }
 
 pub fn span(bar: Span) -> Text { "{doing(bar.activity)} {from_to(bar.start, bar.length)}" }
+
+// When an arm has a zone, as in "1.0 s to 3.1 s, with Z3 and Z4".
+pub fn reserved(waits: Waits, side: Side, zone: Int) -> Text {
+  times = reservation(waits, side, waits.zones[zone])
+  from = times.asks_at.map(seconds) else "The start"
+  to = times.gives_back_at.map(seconds) else "the end"
+  others = taken_with(waits, side, zone).map(other => "Z{other + 1}")
+  if others.is_empty() { "{from} to {to}" } else { "{from} to {to}, with {listed(others)}" }
+}
+
+fn listed(names: [Text]) -> Text {
+  last = names.size - 1
+  if last == 0 { names[0] } else { "{names[..last].join(", ")} and {names[last]}" }
+}
 
 pub fn keyframe_name(program: Program, index: Int) -> Text {
   if index == program.home() { "Home" } else { "Keyframe {index + 1}" }
@@ -61,3 +78,4 @@ pub fn refusal(reason: Refusal) -> Text {
 
 expect seconds(125) == "12.5 s" and clock(9.9) == "0.9 s"
 expect signed_seconds(0) == "+0.0 s" and signed_seconds(-3) == "−0.3 s"
+expect listed(["Z1"]) == "Z1" and listed(["Z1", "Z2", "Z5"]) == "Z1, Z2 and Z5"

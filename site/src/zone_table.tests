@@ -1,5 +1,10 @@
 import test_tabs { css, open_tab }
-import ./helpers { open_example }
+import ./by_the_table { follow }
+import ./helpers { open_example, open_with }
+import ./rules/arm { Spot }
+import ./rules/plan { Cell, Plan }
+import ./rules/program { Keyframe, Program }
+import ./rules/review { Review }
 
 with test_tabs
 
@@ -18,6 +23,53 @@ test "a rejected plan's zones have no figures, and an empty cell has no zones" {
     == ["Z1", "0.8 s to 2.3 s", "1.4 s to 6.7 s", "–", "–", "–"]
   open_example(tab, "Empty cell")
   expect tab.is_visible("The arms never come near each other, so they need no waits.")
+}
+
+test "the table warns against using a rejected plan's waits" {
+  warning = "This plan is rejected, so don't give these waits to the robots."
+  tab = open_tab("/")
+  open_example(tab, "Sunroof standoff")
+  expect tab.is_visible(warning)
+  tab.click("Join the two zones")
+  expect not tab.is_visible(warning)
+}
+
+fn move(x: Int, y: Int) -> Keyframe { Keyframe { spot: Spot { x, y }, travel: 10 } }
+fn seam(x: Int, y: Int) -> Keyframe { Keyframe { ..move(x, y), travel: 20, is_seam: true } }
+
+// Blue takes Z4 and then Z3. If Amber kept Z3 while it waited for Z4, neither could go on.
+test "the table says which zones are taken together, and robots need that not to get stuck" {
+  cell = Cell {
+    amber: Program {
+      elbow: :right,
+      keyframes: [move(1200, 0), seam(900, -600), seam(0, -300), move(0, -1050)],
+    },
+    blue: Program {
+      elbow: :right,
+      keyframes: [move(-900, -300), move(0, 0), seam(-1200, 300), move(0, 1050)],
+    },
+  }
+
+  tab = open_with(Plan { cell })
+  expect tab.is_visible("Safe for any delay")
+  expect tab.is_visible(
+    "Zones that an arm asks for at the same time are taken all together or not at all."
+  )
+
+  cells: List<(Text, Text)> = tab.texts(css(".zones td")).chunks(6).map(row => (row[1], row[2]))
+  expect cells == [
+    ("0.3 s to 0.9 s", "0.5 s to 2.3 s, with Z4"),
+    ("1.0 s to 5.4 s, with Z3 and Z4", "1.2 s to 2.3 s"),
+    ("1.0 s to 3.9 s, with Z2 and Z4", "0.6 s to 0.9 s"),
+    ("1.0 s to 5.1 s, with Z2 and Z3", "0.5 s to 0.7 s, with Z1"),
+  ]
+
+  waits = Review(cell).waits
+  expect follow(waits, cells) == :safe
+
+  one_at_a_time: List<(Text, Text)> =
+    cells.map(((amber, blue)) => (amber.cut(',').0, blue.cut(',').0))
+  expect follow(waits, one_at_a_time) == :stuck
 }
 
 test "more clearance makes the arms reserve more, and is one step to undo" {

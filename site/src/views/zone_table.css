@@ -6,7 +6,10 @@
   padding: 14px;
 }
 
-.zones > p { margin: 0; color: var(--muted-foreground); font-size: 13px; }
+aside { display: grid; gap: 6px; align-content: start; }
+aside p { margin: 0; color: var(--muted-foreground); font-size: 13px; }
+aside b { color: var(--foreground); font-weight: 600; }
+aside .unsafe { color: var(--crash); }
 .zones > :global(div) { grid-area: 1 / 2 / 3; align-self: start; }
 .zones :global(:is(div, table, thead, tr, th, td)) { background-color: var(--panel); }
 

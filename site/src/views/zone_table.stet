@@ -2,9 +2,8 @@
 import fields
 import extra/data_table
 import ../rules/costs { handover, time_waited }
-import ../rules/zones { Stretch }
 import ../state/document
-import ../words { seconds }
+import ../words { reserved, seconds }
 
 // Times are in ticks, so that the columns sort by them. The last three are none in a rejected plan.
 data Row {
@@ -28,17 +27,12 @@ fn row_for(index: Int) -> Row {
   Row { ..row, first: turn.first.label, waited, spare: turn.spare }
 }
 
-fn reservation(stretch: Stretch) -> Text {
-  from = if stretch.first == 0 { "The start" } else { seconds(stretch.gate()) }
-  "{from} to {seconds(stretch.last + 1)}"
-}
-
 fn cell_text(row: Row, field: Str) -> Text {
-  zone = document.review.waits.zones.get(row.zone) else return ""
+  if row.zone >= document.review.waits.zones.size { return "" }
   match field {
     "zone" => "Z{row.zone + 1}"
-    "amber" => reservation(zone.amber)
-    "blue" => reservation(zone.blue)
+    "amber" => reserved(document.review.waits, :amber, row.zone)
+    "blue" => reserved(document.review.waits, :blue, row.zone)
     "first" => row.first else "–"
     "waited" => row.waited.map(seconds) else "–"
     else => row.spare.map(seconds) else "–"
@@ -59,10 +53,7 @@ pub view ZoneTable() {
 
   <section class="zones panel">
     <h2>"Zones and waits"</h2>
-    <p>
-      "Each arm asks for a zone at the first time, counted in its own program, and waits there if the other has it. "
-      "It gives the zone back at the second. The last three columns are for this cycle, with its delays."
-    </p>
+    <Instructions/>
     <data_table.Table
       table={@table}
       label="Zones and waits"
@@ -71,4 +62,25 @@ pub view ZoneTable() {
       view cell(row, field) { {cell_text(row, field)} }
     </data_table.Table>
   </section>
+}
+
+// These are the rules of the robots in rules/sheet.stet, which are proved safe. Change both
+// together.
+view Instructions() {
+  <aside>
+    if document.jam is not none {
+      <p class="unsafe">"This plan is rejected, so don't give these waits to the robots."</p>
+    }
+    <p>
+      "Each arm asks for a zone at the first time, counted in its own program, and waits there if the other has it. "
+      "It gives the zone back at the second, before it asks for any more."
+    </p>
+    <p>
+      <b>"Zones that an arm asks for at the same time are taken all together or not at all."</b>
+      " If it kept one while it waited for another, each arm could wait for the other."
+    </p>
+    <p>
+      "A cycle starts once both arms are home. The last three columns are for this cycle, with its delays."
+    </p>
+  </aside>
 }
