@@ -7,7 +7,7 @@ import ./plan { Cell }
 import ./program { Program }
 import ./run { is_prompt_tick, is_safe_tick, run }
 import ./waits { Verdict, Waits, can_reach, check }
-import ./zones { find_zones, is_free }
+import ./zones { find_zones, is_free, is_needed }
 
 pub type Review {
   pub readonly amber: Motion,
@@ -20,6 +20,12 @@ pub type Review {
   claim @amber.side == :amber and @blue.side == :blue
   claim @waits.amber == @amber.route and @waits.blue == @blue.route
   claim if @verdict is :accepted(interlock) { interlock.waits == @waits }
+
+  claim every i in 0..@amber.samples.size {
+    every j in 0..@blue.samples.size {
+      @clashes.has(i, j) == are_too_close(@amber.samples[i], @blue.samples[j], @clearance)
+    }
+  }
 
   // Any two poses that are too close are in the same zone.
   claim every i in 0..@amber.samples.size {
@@ -37,6 +43,15 @@ pub fn Review.new(cell: Cell) -> Review {
   claim if result.jam() is some(jam) and is_free(result.waits.zones, 0, 0) {
     can_reach(result.waits.zones, jam.amber, jam.blue)
       and result.waits.is_jammed(jam.amber, jam.blue)
+  }
+
+  // A plan isn't made to wait, or rejected, for zones that are bigger than its clashes call for.
+  claim cell.joins_tangled_zones or every zone in result.waits.zones {
+    every side: Side { is_needed(zone, side, result.waits.route(side), result.clashes) }
+  }
+
+  claim result.waits.zones.is_empty() or any i in 0..result.amber.samples.size {
+    any j in 0..result.blue.samples.size { result.clashes.has(i, j) }
   }
 
   (amber, blue) = (Motion(:amber, cell.amber), Motion(:blue, cell.blue))

@@ -82,6 +82,11 @@ fn next_row(zones: [Zone], amber: Size, previous: [Bool]) -> List<Bool> {
 
 // The position in `zones` of one that keeps this arm from its next pose.
 pub fn Waits.zone_ahead(self, side: Side, at: Progress) -> Int? {
+  spec next_amber = if side == :amber { at.amber + 1 } else { at.amber }
+  spec next_blue = if side == :blue { at.blue + 1 } else { at.blue }
+  claim (result is none) == is_free(@zones, next_amber, next_blue)
+  claim if result is some(index) { 0 <= index < @zones.size and @zones[index].holds_both(next_amber, next_blue) }
+
   (amber, blue) = if side == :amber { (at.amber + 1, at.blue) } else { (at.amber, at.blue + 1) }
   @zones.find_where(zone => zone.holds_both(amber, blue))
 }
@@ -92,6 +97,7 @@ pub fn Waits.join_tangled_zones(edit self) {
   proved require spares_welds(@zones, @amber, @blue)
   claim spares_welds(@zones, @amber, @blue)
   claim @amber == old @amber and @blue == old @blue
+  claim if not (old self).can_jam() { @zones == old @zones }
   claim every amber: Int, blue: Int {
     if is_free(@zones, amber, blue) { is_free(old @zones, amber, blue) }
   }

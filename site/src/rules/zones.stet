@@ -49,10 +49,40 @@ pub spec fn spares_welds(zones: [Zone], amber: Route, blue: Route) -> Bool {
   }
 }
 
+// Each of a zone's four edges touches a clash that's inside it.
+spec fn is_snug(zone: Zone, clashes: Clashes) -> Bool {
+  has_clash_at(zone, :amber, zone.amber.first, clashes)
+    and has_clash_at(zone, :amber, zone.amber.last, clashes)
+    and has_clash_at(zone, :blue, zone.blue.first, clashes)
+    and has_clash_at(zone, :blue, zone.blue.last, clashes)
+}
+
+// This pose clashes with one on the other arm's stretch of the zone.
+spec fn has_clash_at(zone: Zone, side: Side, pose: Int, clashes: Clashes) -> Bool {
+  if side == :amber {
+    any blue in zone.blue.first..=zone.blue.last { clashes.has(pose, blue) }
+  } else {
+    any amber in zone.amber.first..=zone.amber.last { clashes.has(amber, pose) }
+  }
+}
+
+// An arm's stretch of a zone ends at a clash. It starts at one too, or else in a weld that leads to
+// one.
+pub spec fn is_needed(zone: Zone, side: Side, route: Route, clashes: Clashes) -> Bool {
+  stretch = zone.stretch(side)
+  has_clash_at(zone, side, stretch.last, clashes) and any start in stretch.first..=stretch.last {
+    has_clash_at(zone, side, start, clashes)
+      and every pose in stretch.first..start { route.is_mid_weld(pose) }
+  }
+}
+
 // Makes a zone of each patch of clashes, in the order that Amber comes to them.
 pub fn find_zones(clashes: Clashes, amber: Route, blue: Route) -> List<Zone> {
   claim covers(result, clashes)
   claim spares_welds(result, amber, blue)
+  claim every zone in result {
+    is_needed(zone, :amber, amber, clashes) and is_needed(zone, :blue, blue, clashes)
+  }
 
   var zones = List<Zone>()
   for row in 0..clashes.rows.size {
@@ -93,6 +123,7 @@ pub fn add(edit zones: List<Zone>, zone: Zone) {
 fn clear_of_welds(stretch: Stretch, route: Route) -> Stretch {
   claim result.first <= stretch.first and result.last == stretch.last
   claim not route.is_mid_weld(result.first - 1)
+  claim every pose in result.first..stretch.first { route.is_mid_weld(pose) }
 
   if stretch.first <= 0 { return stretch }
   Stretch { ..stretch, first: route.last_stop(stretch.gate()) + 1 }
@@ -100,12 +131,19 @@ fn clear_of_welds(stretch: Stretch, route: Route) -> Stretch {
 
 // The smallest zone round all the clashes that are linked to this one, by their sides or corners.
 fn patch_around(clashes: Clashes, row: Int, column: Int) -> Zone {
-  claim result.holds_both(row, column)
+  proved require clashes.has(row, column)
+  claim result.holds_both(row, column) and is_snug(result, clashes)
 
   var patch = zone_of_one(row, column)
   var unseen = copy clashes
   var pending: List<Progress> = [Progress { amber: row, blue: column }]
   while pending.pop() is some(clash) {
+    invariant is_snug(patch, clashes)
+    invariant every next in pending { clashes.has(next.amber, next.blue) }
+    invariant every i: Int, j: Int {
+      if unseen.has(i, j) { clashes.has(i, j) }
+    }
+
     patch = patch.joined(zone_of_one(clash.amber, clash.blue))
     for amber in clash.amber - 1..=clash.amber + 1 {
       for blue in clash.blue - 1..=clash.blue + 1 {
