@@ -37,6 +37,7 @@ pub type Review {
   }
 
 pub fn Review.new(cell: Cell) -> Review {
+  claim terminates
   claim result.amber.program == cell.amber and result.blue.program == cell.blue
   claim identical(result.clearance, F64(cell.clearance))
   claim (result.jam() is none) == (is_free(result.waits.zones, 0, 0) and not result.waits.can_jam())
@@ -47,7 +48,9 @@ pub fn Review.new(cell: Cell) -> Review {
 
   // A plan isn't made to wait, or rejected, for zones that are bigger than its clashes call for.
   claim cell.joins_tangled_zones or every zone in result.waits.zones {
-    every side: Side { is_needed(zone, side, result.waits.route(side), result.clashes) }
+    every side: Side {
+      is_needed(zone, side, result.waits.route(side), result.clashes)
+    }
   }
 
   claim result.waits.zones.is_empty() or any i in 0..result.amber.samples.size {

@@ -85,7 +85,9 @@ pub fn Waits.zone_ahead(self, side: Side, at: Progress) -> Int? {
   spec next_amber = if side == :amber { at.amber + 1 } else { at.amber }
   spec next_blue = if side == :blue { at.blue + 1 } else { at.blue }
   claim (result is none) == is_free(@zones, next_amber, next_blue)
-  claim if result is some(index) { 0 <= index < @zones.size and @zones[index].holds_both(next_amber, next_blue) }
+  claim if result is some(index) {
+    0 <= index < @zones.size and @zones[index].holds_both(next_amber, next_blue)
+  }
 
   (amber, blue) = if side == :amber { (at.amber + 1, at.blue) } else { (at.amber, at.blue + 1) }
   @zones.find_where(zone => zone.holds_both(amber, blue))
@@ -95,6 +97,7 @@ pub fn Waits.zone_ahead(self, side: Side, at: Progress) -> Int? {
 // Whichever arm gets there first then has both. It can't help if an arm's home is in the way.
 pub fn Waits.join_tangled_zones(edit self) {
   proved require spares_welds(@zones, @amber, @blue)
+  claim terminates
   claim spares_welds(@zones, @amber, @blue)
   claim @amber == old @amber and @blue == old @blue
   claim if not (old self).can_jam() { @zones == old @zones }
@@ -103,6 +106,8 @@ pub fn Waits.join_tangled_zones(edit self) {
   }
 
   while @find_jam() is some(jam) {
+    decreases @zones.size
+
     one = @zone_ahead(:amber, jam) else return
     other = @zone_ahead(:blue, jam) else return
     add(edit @zones, @zones[one].joined(@zones[other]))

@@ -114,6 +114,7 @@ pub fn add(edit zones: List<Zone>, zone: Zone) {
   }
 
   claim every kept in zones { kept == zone or (old zones).has(kept) }
+  claim zones.size == (old zones).count(other => zone.joined(other) != zone) + 1
 
   zones.retain(other => zone.joined(other) != zone)
   zones.insert(zones.count(other => other.amber.first <= zone.amber.first), zone)
@@ -132,6 +133,7 @@ fn clear_of_welds(stretch: Stretch, route: Route) -> Stretch {
 // The smallest zone round all the clashes that are linked to this one, by their sides or corners.
 fn patch_around(clashes: Clashes, row: Int, column: Int) -> Zone {
   proved require clashes.has(row, column)
+  claim terminates
   claim result.holds_both(row, column) and is_snug(result, clashes)
 
   var patch = zone_of_one(row, column)
@@ -144,9 +146,16 @@ fn patch_around(clashes: Clashes, row: Int, column: Int) -> Zone {
       if unseen.has(i, j) { clashes.has(i, j) }
     }
 
+    decreases count_of(unseen) + pending.size
+
     patch = patch.joined(zone_of_one(clash.amber, clash.blue))
+    spec left = count_of(unseen) + pending.size
     for amber in clash.amber - 1..=clash.amber + 1 {
+      invariant count_of(unseen) + pending.size == left
+
       for blue in clash.blue - 1..=clash.blue + 1 {
+        invariant count_of(unseen) + pending.size == left
+
         if not unseen.has(amber, blue) { continue }
         unseen.rows[amber][blue] = false
         pending.push(Progress { amber, blue })
@@ -155,6 +164,10 @@ fn patch_around(clashes: Clashes, row: Int, column: Int) -> Zone {
   }
 
   patch
+}
+
+spec fn count_of(clashes: Clashes) -> Int {
+  clashes.rows.sum(row => row.count(is_clash => is_clash))
 }
 
 fn zone_of_one(amber: Int, blue: Int) -> Zone {
