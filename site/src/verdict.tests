@@ -38,6 +38,23 @@ test "a deadlock is rejected with its poses shown, and can't be played" {
   expect tab.attribute(css("#track-blue .stuck-at"), "style") == "left: 14%;"
 }
 
+// In the example both arms are stuck at 1.4 s, so it can't tell whose pose is whose.
+test "a rejection shows each arm in its own pose, on the floor, the map and the timeline" {
+  var plan = Example.standoff.plan()
+  plan.cell.blue.keyframes[0].travel = 20
+  tab = open_with(plan)
+  expect tab.texts(css(".verdict li")) == [
+    "Amber, 1.4 s into its program, holds zone 1 and needs zone 2.",
+    "Blue, 2.0 s into its program, holds zone 2 and needs zone 1.",
+  ]
+
+  expect (tab.attribute(css(".robot.amber .shadow"), "d") else "").ends_with("L -850 0")
+  expect (tab.attribute(css(".robot.blue .shadow"), "d") else "").ends_with("L 200 0")
+  expect tab.attribute(css(".now.jammed"), "d") == "M 14 20 h 0"
+  expect tab.attribute(css("#track-amber .stuck-at"), "style") == "left: 14%;"
+  expect tab.attribute(css("#track-blue .stuck-at"), "style") == "left: 20%;"
+}
+
 // Joined, the zone is Amber's poses 9 to 66 and Blue's 8 to 66, so Blue gets there first. Amber
 // waits at 8 until Blue is out at 67, and has 68 ticks of its 76 still to do.
 test "joining the zones gets the plan accepted, at a price" {
