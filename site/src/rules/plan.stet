@@ -50,6 +50,12 @@ pub fn Plan.unused_delay_id(self) -> Size {
 
 // Adds a delay, or replaces the one that has its id.
 pub fn Plan.with_delay(self, delay: Delay) -> Plan {
+  claim fails == (@delays.size >= most_delays and @delay(delay.id) is none)
+  claim if succeeds { result.cell == @cell and result.delays.has(delay) }
+  claim if succeeds {
+    every other in @delays { other.id == delay.id or result.delays.has(other) }
+  }
+
   if @delay(delay.id) is not none {
     return Plan {
       ..self,
@@ -62,34 +68,75 @@ pub fn Plan.with_delay(self, delay: Delay) -> Plan {
 }
 
 pub fn Plan.without_delay(self, id: Int) -> Plan {
+  claim result.cell == @cell
+  claim every delay: Delay {
+    result.delays.has(delay) == (@delays.has(delay) and delay.id != id)
+  }
+
   Plan { ..self, delays: @delays.filter(delay => delay.id != id) }
 }
 
+// The other plan is this one with these keyframes for one arm. So an edit can't lose another
+// keyframe's weld, a delay or the clearance.
+spec fn Plan.becomes(self, other: Plan, side: Side, keyframes: [Keyframe]) -> Bool {
+  @is_same_but_for(other, side)
+    and other.cell.program(side).elbow == @cell.program(side).elbow
+    and other.cell.program(side).keyframes == keyframes
+}
+
+spec fn Plan.is_same_but_for(self, other: Plan, side: Side) -> Bool {
+  other.delays == @delays
+    and other.cell.program(side.other()) == @cell.program(side.other())
+    and other.cell.clearance == @cell.clearance
+    and other.cell.joins_tangled_zones == @cell.joins_tangled_zones
+}
+
 pub fn Plan.with_keyframe(self, side: Side, index: Int, keyframe: Keyframe) -> Plan {
+  spec were = @cell.program(side).keyframes
+  claim if succeeds {
+    @becomes(result, side, were[..index] + [keyframe] + were[index + 1..])
+  }
+
   var keyframes = copy @cell.program(side).keyframes
   keyframes[index] = keyframe
   @with_keyframes(side, keyframes)
 }
 
 pub fn Plan.with_new_keyframe(self, side: Side, index: Int, keyframe: Keyframe) -> Plan {
+  spec were = @cell.program(side).keyframes
+  claim if succeeds {
+    @becomes(result, side, were[..index] + [keyframe] + were[index..])
+  }
+
   var keyframes = copy @cell.program(side).keyframes
   keyframes.insert(index, keyframe)
   @with_keyframes(side, keyframes)
 }
 
 pub fn Plan.without_keyframe(self, side: Side, index: Int) -> Plan {
+  spec were = @cell.program(side).keyframes
+  claim @becomes(result, side, were[..index] + were[index + 1..])
+
   var keyframes = copy @cell.program(side).keyframes
   _ = keyframes.remove(index)
   @with_program(side, Program { ..@cell.program(side), keyframes })
 }
 
 pub fn Plan.with_keyframe_moved(self, side: Side, from: Int, to: Int) -> Plan {
+  spec were = @cell.program(side).keyframes
+  spec others = were[..from] + were[from + 1..]
+  claim @becomes(result, side, others[..to] + [were[from]] + others[to..])
+
   var keyframes = copy @cell.program(side).keyframes
   keyframes.insert(to, keyframes.remove(from))
   @with_program(side, Program { ..@cell.program(side), keyframes })
 }
 
 pub fn Plan.with_elbow_flipped(self, side: Side) -> Plan {
+  claim @is_same_but_for(result, side)
+  claim result.cell.program(side).keyframes == @cell.program(side).keyframes
+  claim result.cell.program(side).elbow != @cell.program(side).elbow
+
   program = @cell.program(side)
   @with_program(side, Program {
     ..program,

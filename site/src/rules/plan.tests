@@ -1,0 +1,13 @@
+import ./helpers { Sketch }
+
+test "a plan reads back as it was saved, with every weld, delay and setting" (
+  one: Sketch,
+  other: Sketch,
+  clearance: Clearance,
+  joins_tangled_zones: Bool,
+  delay: Delay,
+) {
+  (amber, blue) = (one.program(:amber), other.program(:blue))
+  plan = Plan { cell: Cell { amber, blue, clearance, joins_tangled_zones }, delays: [delay] }
+  expect json.try_decode<Plan>(json.encode(plan)) == plan
+}
