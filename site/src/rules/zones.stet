@@ -151,8 +151,6 @@ fn patch_around(clashes: Clashes, row: Int, column: Int) -> Zone {
     patch = patch.joined(zone_of_one(clash.amber, clash.blue))
     spec left = count_of(unseen) + pending.size
     for amber in clash.amber - 1..=clash.amber + 1 {
-      invariant count_of(unseen) + pending.size == left
-
       for blue in clash.blue - 1..=clash.blue + 1 {
         invariant count_of(unseen) + pending.size == left
 
