@@ -94,11 +94,13 @@ spec fn never_stops_in_a_weld(frames: [Progress], side: Side, program: Program) 
 
 // Where the arms are at each tick of a cycle with these delays. A rejected plan doesn't run.
 pub fn Review.frames(self, delays: [Delay]) -> List<Progress>? {
+  claim terminates
   claim (result is none) == (@jam() is not none)
   claim if result is some(frames) {
     every tick in 1..frames.size { is_safe_tick(@waits, frames[tick - 1], frames[tick]) }
   }
 
+  // Each delay is served in its own place, and an arm stands still for nothing else but a zone.
   claim if result is some(frames) {
     every tick in 1..frames.size { is_prompt_tick(frames, tick, @waits, delays) }
   }
