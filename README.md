@@ -22,24 +22,39 @@ The plan is kept in the browser, and can be downloaded and opened again. Press `
 
 These are proved for every plan and any delays. The claims are in site/src/rules.
 
-- **The arms are never inside the same zone at once** (run.stet). Every pair of sampled poses that's judged too close is in a zone, so a cycle never has such a pair (review.stet).
-- **Nothing stops an arm in the middle of a weld,** neither a wait nor a delay (run.stet).
-- **A plan is rejected exactly when its waits could leave the arms stuck,** or they start in the same zone. A rejection gives those starting poses, or else poses that can be reached and from which neither arm can move (waits.stet, review.stet). A rejected plan has no cycle, and an accepted one always ends with both arms home (run.stet).
+- **The arms are never inside the same zone at once** (run.stet). Every pair of sampled poses that's too close is in a zone, so at each tick of a cycle the measured gap is wider than the clearance that was set (review.stet).
+- **Nothing stops an arm in the middle of a weld,** neither a wait nor a delay. The welds are exactly the seams and spot welds that the keyframes mark, home's included (motion.stet, review.stet).
+- **A plan is rejected exactly when its waits could leave the arms stuck,** or they start in the same zone. A rejection gives those starting poses, or else poses that can be reached and from which neither arm can move. Checking a plan always ends, and a rejected plan has no cycle (waits.stet, review.stet).
+- **A cycle takes each arm from home, through every keyframe, and home again** (motion.stet, review.stet).
+- **Each delay is served in full and in its place, and no wait is needless.** An arm steps exactly when it has stood for its delays and the other arm isn't in a zone that it's about to enter (delay.stet, run.stet, review.stet).
+- **A zone is no bigger than its poses call for,** unless zones have been joined. Each arm's stretch of it ends at a pose that's too close, and starts at one or in the weld that leads to one. Arms that are never too close have no zones (zones.stet, review.stet).
+- **Robots that follow an accepted plan's "Zones and waits" table never share a zone, are never made to wait in a weld, and never get stuck,** however long either takes over anything (sheet.stet). That needs all of the table's rules:
+  - Zones that an arm asks for at the same time are taken **all together or not at all.** If it takes them one at a time, each arm can be left waiting for the other.
+  - An arm gives zones back before it asks for more.
+  - A cycle starts with both arms home, each having just the zones that it has from "The start".
+- **An edit to a keyframe or an elbow changes nothing else,** and one to a delay keeps the programs, the settings and the other delays (plan.stet).
 
-The proofs are about numbered poses. The rest is only tested:
+### Where the proofs stop
 
-- Turning keyframes into poses and weld steps, measuring the gap between two arms, and keeping the clearance between one sample and the next. These are tried on generated programs.
-- That a zone is no bigger than it has to be, that no wait is needless, and that each delay is served in full.
+They're about sampled poses, and take the geometry's answers on trust. These are only tested:
+
+- Working out the joints for a place, the poses on the way between keyframes, and the gap between two arms. Each is compared with a plain model.
+- Keeping the clearance between one sample and the next. That's measured on the straight seams and eased moves themselves, and on the arms as they're drawn. The generated plans have any clearance, homes, places and times.
+- That each patch of poses has a zone of its own, and that joining zones can get a plan accepted.
 - That a real delay, which can't fall in a weld, could bring about each rejection. The proof lets an arm pause anywhere, and a test compares that with a plain search.
-- The cycle time and the other figures, and all that's drawn, dragged or saved.
+- The table's words. Its times, and which zones go together, are proved as numbers. A test reads them back from the text, and tries every order in which two robots could follow it. Nothing but a reader checks that the sentences beside the table describe the robots in sheet.stet.
+- That the page passes the right plan, arm and keyframe to the rules, and shows their answers. That covers the cycle time and the other figures, and all that's drawn, dragged or saved.
+
+The limits on reach, times, keyframes and delays are checked at run time, whenever a plan is opened or changed.
 
 The model is flat, and an arm stops and starts at once. It knows nothing of heights, cables, braking or the car's own shape, so it's no safety system for real robots.
 
 ## What the brief left open
 
-- A pose is sampled every 0.1 s. Two poses are too close if the gap is within the clearance, plus as far as each arm can move in half a sample.
-- Each patch of such pairs is one zone, unless it lies inside another's. A zone goes to whichever arm gets there first, and to Amber in a tie. So a delay can change the order, and sometimes shortens the cycle.
-- Welds with no move between them count as one. A wait or a delay that would fall in a weld moves to its start.
+- A pose is sampled every 0.1 s. Two poses are too close if the gap is within the clearance, plus half as far as each arm can travel in its step before that sample or after it.
+- Each patch of such pairs is one zone, unless other zones cover it. A zone goes to whichever arm gets there first, and to Amber in a tie. So a delay can change the order, and sometimes shortens the cycle.
+- Welds with no move between them count as one, though not across the end of a cycle. A wait or a delay that would fall in a weld moves to its start.
+- An arm takes all the zones at one place together, and holds none of them while it waits.
 - A delay is tied to a time in its arm's own program. It stays at that time if the keyframes change.
 - A home that's in the other arm's way is rejected too, since that arm could wait for ever.
 - A rejected plan can't be played. Its arms stay in the stuck poses, and scrubbing moves only their outlines. "Join the two zones" makes one zone of any two that could jam, and stays on until they're separated again.
