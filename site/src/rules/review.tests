@@ -62,9 +62,6 @@ test "so do any programs that the page allows, with any clearance and any delays
 
 fn expect_a_safe_cycle(cell: Cell, delays: [Delay]) {
   review = Review(cell)
-  trace(
-    "STAT {cell.amber.keyframes.size} {cell.amber.duration()} {review.waits.zones.size} {review.jam() is none}"
-  )
   frames = review.frames(delays) else return
   film = Film { frames }
   for tick in 1..frames.size {
