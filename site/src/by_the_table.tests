@@ -2,15 +2,25 @@
 import ./rules/arm { Side }
 import ./rules/waits { Waits }
 
+// The rules that the sentences beside the table give. A robot doesn't keep one that it isn't told.
+pub data Rules { starts_with_its_zones: Bool = true }
+
+pub fn read_rules(sentences: Str) -> Rules {
+  Rules {
+    starts_with_its_zones: sentences.contains("already has the zones that are its from “The start”"),
+  }
+}
+
 // One cell of the table. `group` is its own zone, and those that it says to take with it.
 data Order { asks_at: Int?, gives_back_at: Int?, group: List<Int> }
 
-fn read_order(zone: Int, cell: Str) -> Order {
+fn read_order(zone: Int, cell: Str, rules: Rules) -> Order {
   (times, others) = cell.cut_text(", with ")
   (from, some(to)) = times.cut_text(" to ") else panic("a cell has two times")
   names = (others else "").replace(",", "").replace(" and", "").split(' ').list()
+  at_the_start: Int? = if rules.starts_with_its_zones { none } else { 0 }
   Order {
-    asks_at: if from == "The start" { none } else { read_ticks(from) },
+    asks_at: if from == "The start" { at_the_start } else { read_ticks(from) },
     gives_back_at: if to == "the end" { none } else { read_ticks(to) },
     group: [zone] + names.filter_map(name => (try (try name.strip_prefix("Z")).to_int()) - 1),
   }
@@ -28,11 +38,11 @@ data Floor { robots: [Robot; 2], owners: List<Side?> }
 pub type Outcome = safe | shared_a_zone | stopped_in_a_weld | stuck
 
 // Tries every order in which things could happen. `cells` has Amber's and Blue's for each zone.
-pub fn follow(waits: Waits, cells: [(Text, Text)]) -> Outcome {
+pub fn follow(waits: Waits, cells: [(Text, Text)], rules: Rules = Rules {}) -> Outcome {
   orders = Side.all.map(
     side => List.filled_by(
       cells.size,
-      zone => read_order(zone, if side == :amber { cells[zone].0 } else { cells[zone].1 }),
+      zone => read_order(zone, if side == :amber { cells[zone].0 } else { cells[zone].1 }, rules),
     )
   )
   owners = List.filled_by(

@@ -1,5 +1,5 @@
-import test_tabs { css, open_tab }
-import ./by_the_table { follow }
+import test_tabs { BrowserTab, css, open_tab }
+import ./by_the_table { Rules, follow, read_rules }
 import ./helpers { open_example, open_with }
 import ./rules/arm { Spot }
 import ./rules/plan { Cell, Plan }
@@ -37,6 +37,12 @@ test "the table warns against using a rejected plan's waits" {
 fn move(x: Int, y: Int) -> Keyframe { Keyframe { spot: Spot { x, y }, travel: 10 } }
 fn seam(x: Int, y: Int) -> Keyframe { Keyframe { ..move(x, y), travel: 20, is_seam: true } }
 
+fn cells_on(tab: BrowserTab) -> List<(Text, Text)> {
+  tab.texts(css(".zones td")).chunks(6).map(row => (row[1], row[2]))
+}
+
+fn rules_on(tab: BrowserTab) -> Rules { read_rules(tab.texts(css(".zones aside p")).join(" ")) }
+
 // Blue takes Z4 and then Z3. If Amber kept Z3 while it waited for Z4, neither could go on.
 test "the table says which zones are taken together, and robots need that not to get stuck" {
   cell = Cell {
@@ -56,7 +62,7 @@ test "the table says which zones are taken together, and robots need that not to
     "Zones that an arm asks for at the same time are taken all together or not at all."
   )
 
-  cells: List<(Text, Text)> = tab.texts(css(".zones td")).chunks(6).map(row => (row[1], row[2]))
+  cells = cells_on(tab)
   expect cells == [
     ("0.3 s to 0.9 s", "0.5 s to 2.3 s, with Z4"),
     ("1.0 s to 5.4 s, with Z3 and Z4", "1.2 s to 2.3 s"),
@@ -70,6 +76,22 @@ test "the table says which zones are taken together, and robots need that not to
   one_at_a_time: List<(Text, Text)> =
     cells.map(((amber, blue)) => (amber.cut(',').0, blue.cut(',').0))
   expect follow(waits, one_at_a_time) == :stuck
+}
+
+// Blue's path runs through Amber's home. If Amber had to ask for that zone, and hesitated first,
+// Blue would be given it.
+test "robots that follow the table are safe when an arm's home is in a zone" {
+  cell = Cell {
+    amber: Program {
+      elbow: :right,
+      keyframes: [move(-100, -750), Keyframe { ..move(-300, 550), travel: 4 }],
+    },
+    blue: Program { elbow: :right, keyframes: [seam(-400, 650), move(-100, -150), move(0, 1050)] },
+  }
+
+  tab = open_with(Plan { cell })
+  expect tab.is_visible("Safe for any delay") and cells_on(tab)[0].0.starts_with("The start")
+  expect follow(Review(cell).waits, cells_on(tab), rules: rules_on(tab)) == :safe
 }
 
 test "more clearance makes the arms reserve more, and is one step to undo" {
