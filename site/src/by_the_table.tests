@@ -1,13 +1,20 @@
 // Robots that are given only the words in the table of zones, and follow them to the letter.
 import ./rules/arm { Side }
 import ./rules/waits { Waits }
+import ./words { reserved }
 
 // The rules that the sentences beside the table give. A robot doesn't keep one that it isn't told.
-pub data Rules { starts_with_its_zones: Bool = true }
+pub data Rules {
+  starts_with_its_zones: Bool = true,
+  gives_back_first: Bool = true,
+  takes_all_or_none: Bool = true,
+}
 
 pub fn read_rules(sentences: Str) -> Rules {
   Rules {
     starts_with_its_zones: sentences.contains("already has the zones that are its from “The start”"),
+    gives_back_first: sentences.contains("before it asks for any more"),
+    takes_all_or_none: sentences.contains("all together or not at all"),
   }
 }
 
@@ -17,7 +24,8 @@ data Order { asks_at: Int?, gives_back_at: Int?, group: List<Int> }
 fn read_order(zone: Int, cell: Str, rules: Rules) -> Order {
   (times, others) = cell.cut_text(", with ")
   (from, some(to)) = times.cut_text(" to ") else panic("a cell has two times")
-  names = (others else "").replace(",", "").replace(" and", "").split(' ').list()
+  together = if rules.takes_all_or_none { others else "" } else { "" }
+  names = together.replace(",", "").replace(" and", "").split(' ').list()
   at_the_start: Int? = if rules.starts_with_its_zones { none } else { 0 }
   Order {
     asks_at: if from == "The start" { at_the_start } else { read_ticks(from) },
@@ -36,6 +44,11 @@ data Robot { pose: Int = 0, is_moving: Bool = false }
 data Floor { robots: [Robot; 2], owners: List<Side?> }
 
 pub type Outcome = safe | shared_a_zone | stopped_in_a_weld | stuck
+
+// The table's cells for Amber and for Blue, for each zone.
+pub fn cells_of(waits: Waits) -> List<(Text, Text)> {
+  List.filled_by(waits.zones.size, it => (reserved(waits, :amber, it), reserved(waits, :blue, it)))
+}
 
 // Tries every order in which things could happen. `cells` has Amber's and Blue's for each zone.
 pub fn follow(waits: Waits, cells: [(Text, Text)], rules: Rules = Rules {}) -> Outcome {
@@ -59,7 +72,7 @@ pub fn follow(waits: Waits, cells: [(Text, Text)], rules: Rules = Rules {}) -> O
     var can_go_on = false
     for side in Side.all {
       (robot, route) = (floor.robots[Int(side)], waits.route(side))
-      next = moves(floor, side, orders[Int(side)], route.welds.size)
+      next = moves(floor, side, orders[Int(side)], route.welds.size, rules)
       if next.is_empty() and route.is_mid_weld(robot.pose) { return :stopped_in_a_weld }
       can_go_on = can_go_on or not next.is_empty()
       pending.extend(next)
@@ -74,9 +87,9 @@ pub fn follow(waits: Waits, cells: [(Text, Text)], rules: Rules = Rules {}) -> O
 }
 
 // A robot arrives, or takes a group of zones, or sets out once it has all that it asks for here.
-fn moves(floor: Floor, side: Side, orders: [Order], end: Int) -> List<Floor> {
+fn moves(floor: Floor, side: Side, orders: [Order], end: Int, rules: Rules) -> List<Floor> {
   robot = floor.robots[Int(side)]
-  if robot.is_moving { return [arrived(floor, side, orders)] }
+  if robot.is_moving { return [arrived(floor, side, orders, end, rules)] }
   if robot.pose == end { return [] }
 
   wanted =
@@ -84,6 +97,7 @@ fn moves(floor: Floor, side: Side, orders: [Order], end: Int) -> List<Floor> {
   if wanted.is_empty() {
     var next = copy floor
     next.robots[Int(side)].is_moving = true
+    if not rules.gives_back_first { give_back(edit next, orders, robot.pose) }
     return [next]
   }
 
@@ -94,15 +108,18 @@ fn moves(floor: Floor, side: Side, orders: [Order], end: Int) -> List<Floor> {
   })
 }
 
-fn arrived(take floor: Floor, side: Side, orders: [Order]) -> Floor {
+fn arrived(take floor: Floor, side: Side, orders: [Order], end: Int, rules: Rules) -> Floor {
   var next = floor
   pose = next.robots[Int(side)].pose + 1
   next.robots[Int(side)] = Robot { pose }
-  for zone, order in orders {
-    if order.gives_back_at == pose { next.owners[zone] = none }
-  }
-
+  if rules.gives_back_first or pose == end { give_back(edit next, orders, pose) }
   next
+}
+
+fn give_back(edit floor: Floor, orders: [Order], pose: Int) {
+  for zone, order in orders {
+    if order.gives_back_at == pose { floor.owners[zone] = none }
+  }
 }
 
 // A robot that's moving is at both ends of its step.

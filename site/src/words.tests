@@ -1,12 +1,8 @@
-import ./by_the_table { follow }
+import ./by_the_table { cells_of, follow }
 import ./rules/examples { Example }
 import ./rules/helpers { Tour, route, zone }
 import ./rules/plan { Cell, Clearance }
 import ./rules/review { Review }
-
-fn cells(waits: Waits) -> List<(Text, Text)> {
-  List.filled_by(waits.zones.size, it => (reserved(waits, :amber, it), reserved(waits, :blue, it)))
-}
 
 test "robots that follow the table are safe just when the plan is accepted" (
   one: Tour,
@@ -16,20 +12,20 @@ test "robots that follow the table are safe just when the plan is accepted" (
 ) {
   (amber, blue) = (one.program(:amber), other.program(:blue))
   review = Review(Cell { amber, blue, clearance, joins_tangled_zones })
-  expect (follow(review.waits, cells(review.waits)) == :safe) == (review.jam() is none)
+  expect (follow(review.waits, cells_of(review.waits)) == :safe) == (review.jam() is none)
 }
 
 test "robots that follow the examples' tables only get stuck in the standoff" {
   for example in Example.all {
     waits = Review(example.plan().cell).waits
-    expect follow(waits, cells(waits)) == if example == :standoff { :stuck } else { :safe }
+    expect follow(waits, cells_of(waits)) == if example == :standoff { :stuck } else { :safe }
   }
 }
 
 test "a zone can be one arm's from the start, and the other's to the end" {
   waits = Waits { amber: route("...."), blue: route("...."), zones: [zone((0, 2), (2, 4))] }
-  expect cells(waits) == [("The start to 0.3 s", "0.1 s to the end")]
-  expect follow(waits, cells(waits)) == :safe
+  expect cells_of(waits) == [("The start to 0.3 s", "0.1 s to the end")]
+  expect follow(waits, cells_of(waits)) == :safe
 }
 
 test "a table whose times are a tick out isn't safe" {
@@ -39,5 +35,5 @@ test "a table whose times are a tick out isn't safe" {
   expect follow(waits, [("0.1 s to 0.3 s", "0.1 s to 0.4 s")]) == :shared_a_zone
 
   later = Waits { ..waits, zones: [zone((2, 3), (3, 3))] }
-  expect follow(later, cells(later)) == :stopped_in_a_weld
+  expect follow(later, cells_of(later)) == :stopped_in_a_weld
 }

@@ -1,10 +1,12 @@
 import test_tabs { BrowserTab, css, open_tab }
-import ./by_the_table { Rules, follow, read_rules }
+import ./by_the_table { Rules, cells_of, follow, read_rules }
 import ./helpers { open_example, open_with }
 import ./rules/arm { Spot }
+import ./rules/helpers as rule_helpers { route, zone }
 import ./rules/plan { Cell, Plan }
 import ./rules/program { Keyframe, Program }
 import ./rules/review { Review }
+import ./rules/waits { Waits, check }
 
 with test_tabs
 
@@ -92,6 +94,36 @@ test "robots that follow the table are safe when an arm's home is in a zone" {
   tab = open_with(Plan { cell })
   expect tab.is_visible("Safe for any delay") and cells_on(tab)[0].0.starts_with("The start")
   expect follow(Review(cell).waits, cells_on(tab), rules: rules_on(tab)) == :safe
+}
+
+// Every way to lay two zones over two programs of three steps, apart from those that are rejected.
+fn small_accepted_waits() -> List<Waits> {
+  stretches =
+    [0, 1, 2, 3].flat_map(first => List.filled_by(4 - first, more => (first, first + more)))
+  zones = stretches.flat_map(amber => stretches.map(blue => zone(amber, blue)))
+  var accepted = List<Waits>()
+  for index, one in zones {
+    for other in zones[..index] {
+      waits = Waits { amber: route("..."), blue: route("..."), zones: [one, other] }
+      if check(waits) is :accepted(_) { accepted.push(waits) }
+    }
+  }
+
+  accepted
+}
+
+fn are_enough(rules: Rules) -> Bool {
+  small_accepted_waits().all(waits => follow(waits, cells_of(waits), rules: rules) == :safe)
+}
+
+test "the sentences beside the table tell robots all that they need to be safe" {
+  expect are_enough(rules_on(open_tab("/")))
+}
+
+test "robots that go without any one of the table's rules aren't safe" {
+  expect not are_enough(Rules { starts_with_its_zones: false })
+  expect not are_enough(Rules { gives_back_first: false })
+  expect not are_enough(Rules { takes_all_or_none: false })
 }
 
 test "more clearance makes the arms reserve more, and is one step to undo" {
