@@ -42,7 +42,7 @@ They're about sampled poses, and take the geometry's answers on trust. These are
 - Keeping the clearance between one sample and the next. That's measured on the straight seams and eased moves themselves, and on the arms as they're drawn. The generated plans have any clearance, homes, places and times.
 - That each patch of poses has a zone of its own, and that joining zones can get a plan accepted.
 - That a real delay, which can't fall in a weld, could bring about each rejection. The proof lets an arm pause anywhere, and a test compares that with a plain search.
-- The table's words. Its times, and which zones go together, are proved as numbers. A test reads them back from the text, and tries every order in which two robots could follow it. Nothing but a reader checks that the sentences beside the table describe the robots in sheet.stet.
+- The table's words. Its times, and which zones go together, are proved as numbers. A test reads them back from the text, and tries every order in which two robots could follow it. Those robots keep a rule only if they find its key words in the sentences beside the table. Only a reader checks the rest of the wording.
 - That the page passes the right plan, arm and keyframe to the rules, and shows their answers. That covers the cycle time and the other figures, and all that's drawn, dragged or saved.
 
 The limits on reach, times, keyframes and delays are checked at run time, whenever a plan is opened or changed.

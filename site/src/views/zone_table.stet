@@ -80,7 +80,8 @@ view Instructions() {
       " If it kept one while it waited for another, each arm could wait for the other."
     </p>
     <p>
-      "A cycle starts once both arms are home. The last three columns are for this cycle, with its delays."
+      "A cycle starts once both arms are home, and each already has the zones that are its from “The start”, and no others."
     </p>
+    <p>"The last three columns are for this cycle, with its delays."</p>
   </aside>
 }
