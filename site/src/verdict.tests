@@ -1,8 +1,9 @@
 import test_tabs { css, open_tab }
 import ./helpers { open_example, open_with, scrub_to }
-import ./rules/arm { Spot }
+import ./rules/arm { Side, Spot }
 import ./rules/examples { Example }
-import ./rules/program { Keyframe }
+import ./rules/plan { Cell, Plan }
+import ./rules/program { Keyframe, Program }
 
 with test_tabs
 
@@ -17,6 +18,25 @@ test "the cycle time is broken down, and the collision that was avoided can be s
   expect tab.texts(css(".arm-status"))[1] == "Blue Waiting for zone 1"
   scrub_to(tab, 3.0)
   expect tab.count(css(".outline")) == 2 and tab.count(css(".outline.crashed")) == 0
+}
+
+fn quick_seam(side: Side, from: Spot, to: Spot) -> Program {
+  Program {
+    elbow: :left,
+    keyframes: [
+      Keyframe { spot: from, travel: 10 },
+      Keyframe { spot: to, travel: 3, is_seam: true },
+      Keyframe { spot: Spot { x: 0, y: -1050 * side.facing }, travel: 10 },
+    ],
+  }
+}
+
+// The guns pass each other between 1.1 s and 1.2 s, and touch for less than a fiftieth of a second.
+test "a collision is reported however briefly the arms touch" {
+  amber = quick_seam(:amber, Spot { x: -1400, y: -150 }, Spot { x: 1400, y: -150 })
+  blue = quick_seam(:blue, Spot { x: 1100, y: 150 }, Spot { x: -1600, y: 150 })
+  tab = open_with(Plan { cell: Cell { amber, blue } })
+  expect tab.texts(css(".note.unguarded")) == ["With no waits, they'd collide at 1.1 s.Show me"]
 }
 
 test "a deadlock is rejected with its poses shown, and can't be played" {
