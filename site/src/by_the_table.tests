@@ -12,7 +12,9 @@ pub data Rules {
 
 pub fn read_rules(sentences: Str) -> Rules {
   Rules {
-    starts_with_its_zones: sentences.contains("already has the zones that are its from “The start”"),
+    starts_with_its_zones: sentences.contains(
+      "already has the zones that are its from “The start”"
+    ),
     gives_back_first: sentences.contains("before it asks for any more"),
     takes_all_or_none: sentences.contains("all together or not at all"),
   }
