@@ -48,16 +48,37 @@ pub fn Film.time_inside(self, side: Side, stretch: Stretch) -> (Int, Int) {
 // How near the arms come to each other: they touch at some moment, or they leave some millimeters.
 pub type Approach = collision(moment: F64) | miss(gap: F64)
 
-const looks_a_tick = 4
+// A miss is right to within this many millimeters, and arms that are this near count as touching.
+const precision = 0.5
 
+// Quick arms can pass through each other between any two fixed looks. So each look comes as soon as
+// the arms could have got nearer than they've yet been.
 pub fn Film.closest_approach(self, review: Review) -> Approach {
+  // Starting from the narrowest gap at a whole tick saves most of the looks.
   var narrowest = F64.infinity()
-  for look in 0..=@length() * looks_a_tick {
-    moment = F64(look) / F64(looks_a_tick)
-    gap = @shape_at(review.amber, moment).gap_to(@shape_at(review.blue, moment))
-    if gap <= 0.0 { return :collision(moment) }
-    narrowest = min(narrowest, gap)
+  for tick in 0..=@length() { narrowest = min(narrowest, @gap_at(review, F64(tick))) }
+
+  for tick in 0..@length() {
+    speed = @travel_in(review.amber, tick) + @travel_in(review.blue, tick)
+    var moment = F64(tick)
+    while moment < F64(tick + 1) {
+      gap = @gap_at(review, moment)
+      if gap <= precision { return :collision(moment) }
+      if speed == 0.0 { break }
+      narrowest = min(narrowest, gap)
+      moment += (gap - max(narrowest - precision, 0.0)) / speed
+    }
   }
 
   :miss(narrowest)
+}
+
+fn Film.gap_at(self, review: Review, moment: F64) -> F64 {
+  @shape_at(review.amber, moment).gap_to(@shape_at(review.blue, moment))
+}
+
+// No part of the arm goes further than this between a tick and the next.
+fn Film.travel_in(self, motion: Motion, tick: Int) -> F64 {
+  (from, to) = (@frames[tick].of(motion.side), @frames[tick + 1].of(motion.side))
+  motion.samples[from].pose.travel_to(motion.samples[to].pose)
 }
