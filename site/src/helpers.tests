@@ -38,3 +38,11 @@ pub fn open_with(plan: Plan) -> BrowserTab {
   tab.visit("/")
   tab
 }
+
+// Takes hold of a slider, and drags it most of the way along without letting go.
+pub fn hold_slider(tab: BrowserTab, label: Str) {
+  box = tab.bounding_box(label)
+  tab.point_at(label, box.width * 0.1, box.height / 2.0)
+  tab.pointer_down()
+  tab.point_at(label, box.width * 0.6, box.height / 2.0)
+}

@@ -1,5 +1,5 @@
 import test_tabs { css, open_tab, wait }
-import ./helpers { open_example, point_on, tips }
+import ./helpers { hold_slider, open_example, point_on, tips }
 
 with test_tabs
 
@@ -51,6 +51,16 @@ test "Escape cancels a drag, and other keys do nothing during one" {
   tab.pointer_up()
   expect tips(tab, "#track-amber .delayed") == ["Delayed from 0.9 s to 3.4 s"]
     and tab.is_disabled("Undo")
+}
+
+test "Escape cancels the drag of a slider too" {
+  tab = open_tab("/")
+  tab.click("Keyframe 1")
+  hold_slider(tab, "Travel")
+  expect tab.texts(css(".total")) != ["13.5 s"]
+  tab.press("escape")
+  tab.pointer_up()
+  expect tab.texts(css(".total")) == ["13.5 s"] and tab.is_disabled("Undo")
 }
 
 test "space can't play a rejected plan, and one that's rejected while it plays stays stopped" {
