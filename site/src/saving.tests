@@ -1,7 +1,8 @@
 import json
-import test_tabs { css, open_blank_tab, open_tab, wait }
-import ./helpers { open_example }
+import test_tabs { BrowserTab, css, open_blank_tab, open_tab, wait }
+import ./helpers { hold_slider, open_example }
 import ./rules/examples { Example }
+import ./state/commands
 
 with test_tabs
 
@@ -36,6 +37,37 @@ test "a plan that's downloaded opens again" {
   open_example(tab, "Empty cell")
   tab.type(css("input[type=file]"), "mine.json")
   expect tab.texts(css(".clock")) == ["4.5 s of 13.5 s"]
+}
+
+// A download has the plan that's shown.
+fn shown_plan(tab: BrowserTab) -> Text {
+  tab.click("Download the plan")
+  tab.downloads().last()?.text() else ""
+}
+
+const sliders: List<(Text, Text)> = [
+  ("Keyframe 3", "Travel"),
+  ("Keyframe 3", "Spot weld"),
+  ("Keyframe 3", "Clearance"),
+  ("Amber's delay at 0.9 s", "Comes at"),
+  ("Amber's delay at 0.9 s", "Lasts"),
+]
+
+test "whichever shortcut is pressed while a slider is held, the plan that's shown is saved" {
+  set_time_limit(120s)
+  (picked, slider) = sliders[each(0..sliders.size)]
+  tab = open_tab("/")
+  for command in commands.all {
+    open_example(tab, "Near miss")
+    tab.click(picked)
+    hold_slider(tab, slider)
+    tab.press(command.keys.replace("mod", "ctrl"))
+    tab.pointer_up()
+    if tab.is_visible("Close") { tab.click("Close") }
+    shown = shown_plan(tab)
+    tab.reload()
+    expect shown_plan(tab) == shown
+  }
 }
 
 test "a file that's damaged, or that asks the impossible, is refused" {
