@@ -38,7 +38,7 @@ pub fn press(key: KeyEvent) {
     :remove => remove_picked()
     :undo => document.undo()
     :redo => document.redo()
-    :escape => if drag.is_active { drag.cancel() } else { selection.clear() }
+    :escape => escape()
     :help => @shows_help = true
   }
 }
@@ -55,6 +55,14 @@ fn applies(action: Action) -> Bool {
 }
 
 fn has_focus(controls: Str) -> Bool { page.rect(":is({controls}):focus") is not none }
+
+fn escape() {
+  if drag.is_active { return drag.cancel() }
+
+  // A slider that's being held goes with its editor, and will never say that it was let go.
+  document.drop_draft()
+  selection.clear()
+}
 
 fn remove_picked() {
   if selection.delay is some(delay) {
