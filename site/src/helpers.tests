@@ -1,6 +1,7 @@
 // Steps and questions that the page's tests share.
 import json
 import test_tabs { BrowserTab, css, open_blank_tab }
+import ./rules/examples { Example }
 import ./rules/plan { Plan }
 
 // Puts the pointer on one of the timeline's rows, at a time in seconds. The timeline has to be 15
@@ -37,6 +38,11 @@ pub fn open_with(plan: Plan) -> BrowserTab {
   tab.store(:local, "plan", json.encode(plan))
   tab.visit("/")
   tab
+}
+
+// The plan that a reload would open.
+pub fn saved_plan(tab: BrowserTab) -> Plan {
+  json.decode<Plan>(tab.stored(:local, "plan") else return Example.near_miss.plan())
 }
 
 // Takes hold of a slider, and drags it most of the way along without letting go.

@@ -1,9 +1,8 @@
-import json
 import test_tabs { BrowserTab, css, open_tab, role }
-import ./helpers { open_example, open_with, point_on, tips }
+import ./helpers { open_example, open_with, point_on, saved_plan, tips }
 import ./rules/arm { Spot }
 import ./rules/examples { Example }
-import ./rules/plan { Cell, Plan }
+import ./rules/plan { Cell }
 import ./rules/program { Keyframe }
 
 with test_tabs
@@ -15,9 +14,7 @@ fn point_on_floor(tab: BrowserTab, x: F64, y: F64) {
   tab.point_at(css("#floor"), box.width / 2.0 + x * pixels, box.height / 2.0 + y * pixels)
 }
 
-fn saved_cell(tab: BrowserTab) -> Cell {
-  json.decode<Plan>(tab.stored(:local, "plan") else "").cell
-}
+fn saved_cell(tab: BrowserTab) -> Cell { saved_plan(tab).cell }
 
 fn is_near(spot: Spot, x: Int, y: Int) -> Bool {
   (spot.x - x).abs() <= 20 and (spot.y - y).abs() <= 20

@@ -1,7 +1,8 @@
 import json
 import test_tabs { BrowserTab, css, open_blank_tab, open_tab, wait }
-import ./helpers { hold_slider, open_example }
+import ./helpers { hold_slider, open_example, saved_plan }
 import ./rules/examples { Example }
+import ./rules/plan { Plan }
 import ./state/commands
 
 with test_tabs
@@ -40,9 +41,9 @@ test "a plan that's downloaded opens again" {
 }
 
 // A download has the plan that's shown.
-fn shown_plan(tab: BrowserTab) -> Text {
+fn shown_plan(tab: BrowserTab) -> Plan {
   tab.click("Download the plan")
-  tab.downloads().last()?.text() else ""
+  json.decode<Plan>(tab.downloads().last()?.text() else "")
 }
 
 const sliders: List<(Text, Text)> = [
@@ -58,15 +59,13 @@ test "whichever shortcut is pressed while a slider is held, the plan that's show
   (picked, slider) = sliders[each(0..sliders.size)]
   tab = open_tab("/")
   for command in commands.all {
-    open_example(tab, "Near miss")
     tab.click(picked)
     hold_slider(tab, slider)
     tab.press(command.keys.replace("mod", "ctrl"))
     tab.pointer_up()
     if tab.is_visible("Close") { tab.click("Close") }
-    shown = shown_plan(tab)
-    tab.reload()
-    expect shown_plan(tab) == shown
+    expect shown_plan(tab) == saved_plan(tab)
+    while tab.is_enabled("Undo") { tab.click("Undo") }
   }
 }
 
