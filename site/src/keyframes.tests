@@ -132,6 +132,14 @@ test "a place that's half typed goes to its own keyframe when another is pressed
   expect tab.value("x in mm") == "1550"
 }
 
+test "a place that's half typed is kept when a delay is pressed" {
+  tab = open_tab("/")
+  tab.click("Keyframe 3")
+  tab.type("x in mm", "-500")
+  tab.click(css(".delayed"))
+  expect saved_cell(tab).amber.keyframes[2].spot.x == -500 and tab.is_visible("Amber's delay")
+}
+
 test "keyframes can be put in another order, and the elbow flipped" {
   tab = open_tab("/")
   tab.press_in(css(".rows li:nth-child(3) button:not(.keyframe)"), "space")
