@@ -1,4 +1,4 @@
-import test_tabs { BrowserTab, css, open_tab, role }
+import test_tabs { BrowserTab, css, open_blank_tab, open_tab, role }
 import ./helpers { open_example, open_with, point_on, saved_plan, tips }
 import ./rules/arm { Spot }
 import ./rules/examples { Example }
@@ -138,6 +138,58 @@ test "a place that's half typed is kept when a delay is pressed" {
   tab.type("x in mm", "-500")
   tab.click(css(".delayed"))
   expect saved_cell(tab).amber.keyframes[2].spot.x == -500 and tab.is_visible("Amber's delay")
+}
+
+type Gesture = click | tap | mouse_drag | finger_drag
+
+fn perform(tab: BrowserTab, gesture: Gesture, target: Str) {
+  box = tab.bounding_box(target)
+  (x, y) = (box.width / 2.0, box.height / 2.0)
+  match gesture {
+    :click => tab.click(target)
+    :tap => tab.tap(target)
+    :mouse_drag => {
+      tab.point_at(target, x, y)
+      tab.pointer_down()
+      tab.point_at(target, x + 30.0, y)
+      tab.pointer_up()
+    }
+    :finger_drag => {
+      tab.finger_down(target, x, y)
+      tab.finger_move(target, x + 30.0, y)
+      tab.finger_up()
+    }
+  }
+}
+
+// Each thing that can be dragged, and the editor's heading once it has been pressed.
+const draggable: List<(Text, Text)> = [
+  (".delayed", "Amber's delay"),
+  (".delayed .grip", "Amber's delay"),
+  (".delay-source", "Things to try"),
+  ("#handle-amber-6", "Amber: Keyframe 7"),
+  ("#handle-blue-5", "Blue: Keyframe 6"),
+  (".diamond.picked", "Amber: Keyframe 3"),
+  ("#track-blue :nth-child(3 of .diamond)", "Blue: Keyframe 3"),
+  (".ruler", "Amber: Keyframe 3"),
+]
+
+test "a place that's half typed is kept whatever is pressed or dragged next, by mouse or finger" {
+  set_time_limit(120s)
+  gesture = each(Gesture.click, :tap, :mouse_drag, :finger_drag)
+  tab = open_blank_tab()
+  tab.add_touch_screen()
+  tab.visit("/")
+  for (target, heading) in draggable {
+    tab.click(role(:tab, "Amber"))
+    tab.click("Keyframe 3")
+    tab.type("x in mm", "-500")
+    perform(tab, gesture, css(target))
+    expect tab.texts(css(".editor h2")) == [heading]
+    tab.click(css("h1"))
+    expect saved_cell(tab).amber.keyframes[2].spot.x == -500
+    while tab.is_enabled("Undo") { tab.click("Undo") }
+  }
 }
 
 test "keyframes can be put in another order, and the elbow flipped" {
