@@ -1,5 +1,6 @@
 // Follows the pointer through a drag. The plan shows each move at once, but it's only saved, as one
 // step for Undo, when the pointer is let go.
+import browser
 import page
 import widgets/toasts
 import ../rules/arm { Side }
@@ -14,15 +15,15 @@ import ./scale
 import ./selection
 import ./viewport { place_of }
 
-// Each case has the thing as it was when it was picked up. `grip` is how many ticks into its bar a
-// delay is held. A keyframe is held by its `spot` on the floor, or by its `time` on a track.
+// A delay is as it was when it was picked up, and `grip` is how many ticks into its bar it's held.
+// A keyframe is held by its `spot` on the floor, or by its `time` on a track.
 pub type Held =
   | playhead
   | new_delay(Delay)
   | delay(Delay, grip: F64)
   | end_of_delay(Delay)
-  | spot(Side, index: Int, Keyframe)
-  | time(Side, index: Int, Keyframe)
+  | spot(Side, index: Int)
+  | time(Side, index: Int)
 
 data Drag { held: Held, pointer_id: Int, from: Point, at: Point, has_moved: Bool = false }
 
@@ -45,10 +46,22 @@ pub fn begin(held: Held, pointer: PointerEvent) {
   if @is_active or pointer.button != 0 { return }
   @drag = Drag { held, pointer_id: pointer.id, from: place_of(pointer), at: place_of(pointer) }
   scale.hold()
+  pick_up(held, pointer.client_x)
+}
+
+action pick_up(held: Held, x: F64) {
+  restart if running
+
+  // Picking something else takes the editor away, so a number that's being typed is saved first.
+  if page.rect("input[type=number]:focus") is not none {
+    if browser.document.active_element is some(field) { field.blur() }
+    await next_draw()
+  }
+
   match held {
-    :playhead => playback.seek(scale.moment_at(pointer.client_x))
+    :playhead => playback.seek(scale.moment_at(x))
     :new_delay(delay) | :delay(delay, _) | :end_of_delay(delay) => selection.pick_delay(delay.id)
-    :spot(side, index, _) | :time(side, index, _) => keyframes.pick(side, index)
+    :spot(side, index) | :time(side, index) => keyframes.pick(side, index)
   }
 }
 
@@ -73,18 +86,25 @@ fn show_move(moved: Drag) {
       length = (delay.length + ticks_moved).clamp(1, longest_delay)
       document.preview(plan => plan.with_delay(Delay { ..delay, length }))
     }
-    :spot(side, index, keyframe) => {
+    :spot(side, index) => {
+      keyframe = saved_keyframe(side, index) else return
       wanted = keyframe.spot.point() + viewport.point_at(moved.at) - viewport.point_at(moved.from)
       keyframes.preview(side, index, Keyframe {
         ..keyframe,
         spot: side.spot_near(to_centimeter(wanted)),
       })
     }
-    :time(side, index, keyframe) => {
+    :time(side, index) => {
+      keyframe = saved_keyframe(side, index) else return
       travel = (keyframe.travel + ticks_moved).clamp(shortest_travel, longest_travel)
       keyframes.preview(side, index, Keyframe { ..keyframe, travel })
     }
   }
+}
+
+// Another tab may have removed it during the drag.
+fn saved_keyframe(side: Side, index: Int) -> Keyframe? {
+  document.settled.cell.program(side).keyframes.get(index)
 }
 
 pub fn release(pointer: PointerEvent) {

@@ -18,8 +18,6 @@ pub fn arrival(side: Side, index: Int) -> Int {
 }
 
 pub fn preview(side: Side, index: Int, keyframe: Keyframe) {
-  // Another tab may have removed it during a drag.
-  if index > document.settled.cell.program(side).home() { return }
   document.preview(plan => plan.with_keyframe(side, index, keyframe))
   pick(side, index)
 }

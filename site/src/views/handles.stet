@@ -15,7 +15,7 @@ pub view Handles(side: Side) {
       class.picked={selection.is_keyframe(side, index)}
       id="handle-{side.name}-{index}"
       transform="translate({keyframe.spot.x} {keyframe.spot.y})"
-      on.pointerdown={drag.begin(:spot(side, index, keyframe), event)}
+      on.pointerdown={drag.begin(:spot(side, index), event)}
       on.pointermove={drag.follow(event)}
       on.pointerup={drag.release(event)}
       on.pointercancel={drag.cancel()}

@@ -82,13 +82,13 @@ view Caption(word: Str, ticks: Int) {
 view Diamonds(side: Side) {
   live program = document.cell.program(side)
 
-  for index, keyframe in @program.keyframes key index {
+  for index in 0..@program.keyframes.size {
     <div
       class="diamond"
       class.picked={selection.is_keyframe(side, index)}
       style.left="{percent(keyframes.arrival(side, index))}%"
       data-tip="{words.keyframe_name(@program, index)}: drag to change its time"
-      on.pointerdown={drag.begin(:time(side, index, keyframe), event)}
+      on.pointerdown={drag.begin(:time(side, index), event)}
     ></div>
   }
 }
