@@ -24,6 +24,15 @@ test "opening an example can be undone and redone, and lasts through a reload" {
   expect tab.texts(css(".clock")) == ["0.0 s of 1.0 s"]
 }
 
+test "a look at an example doesn't cost a person the plan that they've made" {
+  tab = open_tab("/")
+  tab.click("Add keyframe")
+  mine = saved_plan(tab)
+  open_example(tab, "Sunroof standoff")
+  tab.reload()
+  expect saved_plan(tab) == mine
+}
+
 test "Undo can't erase what another tab has done" {
   (one, other) = (open_tab("/"), open_tab("/"))
   open_example(one, "Crowded roof")
