@@ -33,6 +33,46 @@ test "a look at an example doesn't cost a person the plan that they've made" {
   expect saved_plan(tab) == mine
 }
 
+// Opens one of the examples, or else a file that has the crowded one with no clearance.
+fn open_another(tab: BrowserTab, example: Example?) -> Plan {
+  if example is some(it) {
+    open_example(tab, it.title)
+    return it.plan()
+  }
+
+  var plan = Example.crowded.plan()
+  plan.cell.clearance = 0
+  tab.add_file("other.json", "application/json", json.encode(plan).bytes)
+  tab.type(css("input[type=file]"), "other.json")
+  plan
+}
+
+test "whatever is opened, a plan that has no other copy is only replaced if the person agrees" {
+  (example, edit_button) =
+    (Example.all.get(each(0..=Example.all.size)), each("Flip elbow", "Delay Blue at the playhead"))
+
+  tab = open_tab("/")
+  tab.click(edit_button)
+  mine = saved_plan(tab)
+  _ = open_another(tab, example)
+  expect saved_plan(tab) == mine
+  tab.click("Keep it")
+  expect saved_plan(tab) == mine
+  other = open_another(tab, example)
+  tab.click("Replace it")
+  expect saved_plan(tab) == other
+  tab.click("Undo")
+  expect saved_plan(tab) == mine
+}
+
+test "a plan that has just been downloaded or opened from a file is replaced with no question" {
+  tab = open_tab("/")
+  tab.click("Flip elbow")
+  tab.click("Download the plan")
+  expect open_another(tab, none) == saved_plan(tab)
+  expect open_another(tab, :empty) == saved_plan(tab)
+}
+
 test "Undo can't erase what another tab has done" {
   (one, other) = (open_tab("/"), open_tab("/"))
   open_example(one, "Crowded roof")
