@@ -16,7 +16,7 @@ It's written in Stet, whose pages are experimental, and it has only been tried i
 - **See why.** The map has every pose of one arm against every pose of the other, and pointing at it shows those two poses. "Show me" outlines the collision that the waits prevented.
 - **Get rejected.** Open "Sunroof standoff" from Examples.
 
-The plan is kept in the browser, and can be downloaded and opened again. Press `?` for the keys.
+The plan is kept in the browser, and can be downloaded and opened again. The page asks before an example or a file replaces a plan that hasn't been downloaded. Press `?` for the keys.
 
 ## The rules, and what's proved
 

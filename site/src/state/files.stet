@@ -1,6 +1,7 @@
 // Opening an example or a file in place of the plan, and saving the plan as a file.
 import browser
 import json
+import widgets/dialog
 import widgets/toasts
 import ../rules/examples { Example }
 import ../rules/plan { Plan }
@@ -8,14 +9,26 @@ import ./document
 import ./playback
 import ./selection
 
-pub fn open_example(example: Example) { open(example.plan(), example.title) }
+// The plan that was last downloaded, or opened from a file.
+var on_disk: Plan? = none
+
+live is_only_copy =
+  @on_disk != document.plan and not Example.all.any(example => example.plan() == document.plan)
+
+pub action open_example(example: Example) {
+  queue if running
+
+  if await may_replace_with(example.plan(), example.title) { open(example.plan(), example.title) }
+}
 
 pub action open_file(file: File) {
   queue if running
 
   text = (await Files.read_text(file)) else ""
   if json.try_decode<Plan>(text) is some(plan) {
+    if not await may_replace_with(plan, Files.name(file)) { return }
     open(plan, Files.name(file))
+    @on_disk = plan
   } else {
     toasts.show("{Files.name(file)} isn't a plan that this page can open.", kind: :error)
   }
@@ -23,6 +36,18 @@ pub action open_file(file: File) {
 
 pub fn download() {
   Files.download(File([json.pretty(json.encode(document.plan))], "welding-plan.json"))
+  @on_disk = document.plan
+}
+
+fn may_replace_with(plan: Plan, name: Str) -> Bool {
+  if not @is_only_copy or plan == document.plan { return true }
+  await dialog.confirm(
+    "Replace your plan with {name}?",
+    detail: "This may be your only copy of it. Undo can bring it back, but not once this page has been closed or reloaded.",
+    accept: "Replace it",
+    decline: "Keep it",
+    is_destructive: true,
+  )
 }
 
 fn open(take plan: Plan, name: Str) {
