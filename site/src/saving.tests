@@ -73,6 +73,14 @@ test "a plan that has just been downloaded or opened from a file is replaced wit
   expect open_another(tab, :empty) == saved_plan(tab)
 }
 
+// A test can't kill the browser, so this checks where the plan is put.
+test "a change is saved in the area that outlasts a crash" {
+  tab = open_tab("/")
+  tab.click("Flip elbow")
+  expect tab.stored(:unsent, "plan")
+    == json.encode(Example.near_miss.plan().with_elbow_flipped(:amber))
+}
+
 test "Undo can't erase what another tab has done" {
   (one, other) = (open_tab("/"), open_tab("/"))
   open_example(one, "Crowded roof")
