@@ -1,6 +1,6 @@
 // Steps and questions that the page's tests share.
 import json
-import test_tabs { BrowserTab, css, open_blank_tab }
+import test_tabs { BrowserTab, css, open_tab }
 import ./rules/examples { Example }
 import ./rules/plan { Plan }
 
@@ -34,15 +34,15 @@ pub fn open_example(tab: BrowserTab, title: Str) {
 
 // Opens the page with this plan already saved in the browser.
 pub fn open_with(plan: Plan) -> BrowserTab {
-  tab = open_blank_tab()
-  tab.store(:local, "plan", json.encode(plan))
-  tab.visit("/")
+  tab = open_tab("/")
+  tab.store(:unsent, "plan", json.encode(plan), is_heard: false)
+  tab.reload()
   tab
 }
 
 // The plan that a reload would open.
 pub fn saved_plan(tab: BrowserTab) -> Plan {
-  json.decode<Plan>(tab.stored(:local, "plan") else return Example.near_miss.plan())
+  json.decode<Plan>(tab.stored(:unsent, "plan") else return Example.near_miss.plan())
 }
 
 // Takes hold of a slider, and drags it most of the way along without letting go.

@@ -1,5 +1,5 @@
 import json
-import test_tabs { BrowserTab, css, open_blank_tab, open_tab, wait }
+import test_tabs { BrowserTab, TabStorageArea, css, open_blank_tab, open_tab, wait }
 import ./helpers { hold_slider, open_example, saved_plan }
 import ./rules/examples { Example }
 import ./rules/plan { Plan }
@@ -81,6 +81,16 @@ test "a change is saved in the area that outlasts a crash" {
     == json.encode(Example.near_miss.plan().with_elbow_flipped(:amber))
 }
 
+test "a plan that an older version of the page saved still opens, and its changes last" {
+  tab = open_blank_tab()
+  tab.store(:local, "plan", json.encode(Example.empty.plan()))
+  tab.visit("/")
+  expect tab.count(css(".keyframe")) == 1
+  tab.click("Add keyframe")
+  tab.reload()
+  expect tab.count(css(".keyframe")) == 2
+}
+
 test "Undo can't erase what another tab has done" {
   (one, other) = (open_tab("/"), open_tab("/"))
   open_example(one, "Crowded roof")
@@ -147,9 +157,9 @@ test "a file that's damaged, or that asks the impossible, is refused" {
 }
 
 test "a saved plan that's damaged gives way to the example, and the page says so" {
-  tab = open_blank_tab()
-  tab.store(:local, "plan", "nonsense")
-  tab.visit("/")
+  tab = open_tab("/")
+  tab.store(each(TabStorageArea.unsent, :local), "plan", "nonsense", is_heard: false)
+  tab.reload()
   expect tab.texts(css(".total")) == ["13.5 s"]
   expect tab.is_visible(
     "The plan that this browser had saved can't be read, so this is an example."

@@ -10,7 +10,10 @@ import ../rules/review { Review }
 import ../rules/spans { Span, track }
 import ../words
 
-live saved = storage.slot("plan", Example.near_miss.plan(), on.outside_change: start_afresh())
+// The plan is kept in :unsent, which outlasts a crash. One that an older version of the page left
+// in :local stands in until the first change.
+live older = storage.slot("plan", Example.near_miss.plan())
+live saved = storage.slot("plan", @older.value, area: :unsent, on.outside_change: start_afresh())
 var history = History<Plan>.new()
 
 // What a drag has made of the plan so far, or why it can't go on.
@@ -94,7 +97,7 @@ pub fn redo() {
 }
 
 task warn_if_unreadable {
-  run while @saved.is_unreadable
+  run while @saved.is_unreadable or (@saved.found is none and @older.is_unreadable)
 
   toasts.show(
     "The plan that this browser had saved can't be read, so this is an example.",
