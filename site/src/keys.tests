@@ -86,3 +86,11 @@ test "the help opens from its button or its key, and closes" {
   tab.press("?")
   expect tab.is_visible("Play or pause")
 }
+
+test "the keyboard can bring up what a figure of the cycle time means" {
+  tab = open_tab("/")
+  tab.focus("Show me")
+  tab.press("shift+tab")
+  wait(1s)
+  expect tab.is_visible("What the delays add, with any waits that they cause")
+}

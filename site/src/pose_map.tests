@@ -32,6 +32,17 @@ test "pointing at the map outlines those two poses on the floor" {
   expect tab.count(css(".outline")) == 0
 }
 
+// The arms are at poses 20 and 45 when the page opens.
+test "the arrow keys pick poses on the map too, and leave the playhead alone" {
+  tab = open_tab("/")
+  tab.focus(css(".plot"))
+  for key in ["right", "shift+up", "down"] { tab.press(key) }
+  expect tab.texts(css(".pose-map .caption")) == ["Amber at 2.1 s, Blue at 5.4 s: too close"]
+  expect tab.count(css(".outline.crashed")) == 2 and tab.texts(css(".clock")) == ["4.5 s of 13.5 s"]
+  tab.press("tab")
+  expect tab.count(css(".outline")) == 0
+}
+
 test "a rejected plan has its dead end on the map, and no cycle" {
   tab = open_tab("/")
   open_example(tab, "Sunroof standoff")
