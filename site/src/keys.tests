@@ -94,3 +94,12 @@ test "the keyboard can bring up what a figure of the cycle time means" {
   wait(1s)
   expect tab.is_visible("What the delays add, with any waits that they cause")
 }
+
+// The timeline's tips are left out, since stepping the playhead tells the same things.
+test "all that has a tooltip can take the focus" {
+  tab = open_tab("/")
+  for picked in ["Keyframe 1", "Amber's delay at 0.9 s"] {
+    tab.click(picked)
+    expect tab.count(css("[data-tip]:not(button, [tabindex='0'], #lanes *)")) == 0
+  }
+}

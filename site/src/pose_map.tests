@@ -43,6 +43,27 @@ test "the arrow keys pick poses on the map too, and leave the playhead alone" {
   expect tab.count(css(".outline")) == 0
 }
 
+fn what_is_shown(tab: BrowserTab) -> List<Text> {
+  tab.texts(css(".pose-map .caption"))
+    + ["amber", "blue"].map(side => tab.attribute(css(".outline.{side} .spine"), "d") else "")
+}
+
+test "the keys show just what the pointer does, anywhere on the map and up to its edges" {
+  tab = open_tab("/")
+  tab.focus(css(".plot"))
+  var amber = 20, blue = 45
+  for (key, across, up) in [("left", -1, 0), ("down", 0, -1), ("right", 1, 0), ("up", 0, 1)] {
+    for (chord, distance, times) in [(key, 1, 3), ("shift+{key}", 10, 4), ("shift+{key}", 10, 8)] {
+      for _ in 0..times { tab.press(chord) }
+      amber = (amber + across * distance * times).clamp(0, 110)
+      blue = (blue + up * distance * times).clamp(0, 110)
+      by_keys = what_is_shown(tab)
+      point_at_poses(tab, F64(amber), F64(blue))
+      expect what_is_shown(tab) == by_keys
+    }
+  }
+}
+
 test "a rejected plan has its dead end on the map, and no cycle" {
   tab = open_tab("/")
   open_example(tab, "Sunroof standoff")
