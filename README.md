@@ -13,7 +13,7 @@ It's written in Stet, whose pages are experimental, and it has only been tried i
 
 - **Keyframe an arm.** Drag a numbered circle on the car, or double-click to add one. Drag its diamond on the timeline to retime it. Pick it to mark a spot weld, or a seam on the way to it.
 - **Make an arm late.** Drag a delay onto either track, and drag its end to stretch it. Play or scrub the result, and read the cycle time. Picking a delay charts what it would cost at each length.
-- **See why.** The map has every pose of one arm against every pose of the other, and pointing at it shows those two poses. "Show me" outlines the collision that the waits prevented.
+- **See why.** The map has every pose of one arm against every pose of the other, and pointing at it shows those two poses. So do the arrow keys, when it has the focus. "Show me" outlines the collision that the waits prevented.
 - **Get rejected.** Open "Sunroof standoff" from Examples.
 
 The plan is kept in the browser, and can be downloaded and opened again. The page asks before an example or a file replaces a plan that hasn't been downloaded. Press `?` for the keys.

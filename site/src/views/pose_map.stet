@@ -2,6 +2,7 @@
 // the bottom left to the top right, and the waits are what steer that line round the zones.
 import ../rules/clashes { Clashes, Progress }
 import ../rules/film { Film }
+import ../rules/program { ticks_a_second }
 import ../rules/zones { Zone }
 import ../state/document
 import ../state/outlines
@@ -18,6 +19,11 @@ pub view PoseMap() {
     <span class="axis blue">"Blue's program →"</span>
     <div
       class="plot"
+      role="application"
+      aria-label="The map of poses. The arrow keys pick a pair."
+      tabindex="0"
+      on.keydown={step_peek(event)}
+      on.blur={outlines.peek_at(none)}
       on.pointermove={outlines.peek_at(poses_under(event))}
       on.pointerleave={outlines.peek_at(none)}
     >
@@ -76,6 +82,27 @@ fn poses_under(pointer: PointerEvent) -> Progress {
     amber: (pointer.x / pointer.width * F64(@columns)).to_int_clamped(0, @columns - 1),
     blue: ((1.0 - pointer.y / pointer.height) * F64(@rows)).to_int_clamped(0, @rows - 1),
   }
+}
+
+// The keys start from the poses that the arms are in, and go a second at a time with Shift.
+fn step_peek(key: KeyEvent) {
+  if key.ctrl or key.alt or key.meta { return }
+  (across, up) = match key.key {
+    "ArrowLeft" => (-1, 0)
+    "ArrowRight" => (1, 0)
+    "ArrowDown" => (0, -1)
+    "ArrowUp" => (0, 1)
+    else => return
+  }
+
+  key.prevent_default()
+  key.stop_propagation()
+  from = outlines.peek else playback.progress
+  ticks = if key.shift { ticks_a_second } else { 1 }
+  outlines.peek_at(Progress {
+    amber: (from.amber + across * ticks).clamp(0, @columns - 1),
+    blue: (from.blue + up * ticks).clamp(0, @rows - 1),
+  })
 }
 
 fn dot(at: Progress) -> Text { "M {at.amber} {at.blue} h 0" }

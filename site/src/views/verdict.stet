@@ -37,13 +37,17 @@ view CycleTime(costs: Costs) {
   <div class="figures">
     <output class="total" aria-label="Cycle time">{seconds(costs.total())}</output>
     <dl>
-      <div data-tip="The longer of the two programs, as written">
+      <div tabindex="0" data-tip="The longer of the two programs, as written">
         <dt>"Programs"</dt><dd>{seconds(costs.programs)}</dd>
       </div>
-      <div class="of-waits" data-tip="What the waits add when nobody is late">
+      <div class="of-waits" tabindex="0" data-tip="What the waits add when nobody is late">
         <dt>"Rehearsal waits"</dt><dd>{signed_seconds(costs.waits)}</dd>
       </div>
-      <div class="of-delays" data-tip="What the delays add, with any waits that they cause">
+      <div
+        class="of-delays"
+        tabindex="0"
+        data-tip="What the delays add, with any waits that they cause"
+      >
         <dt>"Delays"</dt><dd>{signed_seconds(costs.delays)}</dd>
       </div>
     </dl>
