@@ -27,12 +27,13 @@ These are proved for every plan and any delays. The claims are in site/src/rules
 - **A plan is rejected exactly when its waits could leave the arms stuck,** or they start in the same zone. A rejection gives those starting poses, or else poses that can be reached and from which neither arm can move. Checking a plan always ends, and a rejected plan has no cycle (waits.stet, review.stet).
 - **A cycle takes each arm from home, through every keyframe, and home again** (motion.stet, review.stet).
 - **Each delay is served in full and in its place, and no wait is needless.** An arm steps exactly when it has stood for its delays and the other arm isn't in a zone that it's about to enter (delay.stet, run.stet, review.stet).
+- **The cycle time is that cycle's length.** Its three parts are the longer program, what the waits add with no delays, and what the delays add to that (costs.stet).
 - **A zone is no bigger than its poses call for,** unless zones have been joined. Each arm's stretch of it ends at a pose that's too close, and starts at one or in the weld that leads to one. Arms that are never too close have no zones (zones.stet, review.stet).
 - **Robots that follow an accepted plan's "Zones and waits" table never share a zone, are never made to wait in a weld, and never get stuck,** however long either takes over anything (sheet.stet). That needs all of the table's rules:
   - Zones that an arm asks for at the same time are taken **all together or not at all.** If it takes them one at a time, each arm can be left waiting for the other.
   - An arm gives zones back before it asks for more.
   - A cycle starts with both arms home, each having just the zones that it has from "The start".
-- **An edit to a keyframe or an elbow changes nothing else,** and one to a delay keeps the programs, the settings and the other delays (plan.stet).
+- **An edit to a keyframe or an elbow changes nothing else,** and one to a delay keeps the programs, the settings and the other delays. An edit is refused just when it would go past a limit on keyframes, time or delays (plan.stet).
 
 ### Where the proofs stop
 
@@ -43,7 +44,8 @@ They're about sampled poses, and take the geometry's answers on trust. These are
 - That each patch of poses has a zone of its own, and that joining zones can get a plan accepted.
 - That a real delay, which can't fall in a weld, could bring about each rejection. The proof lets an arm pause anywhere, and a test compares that with a plain search.
 - The table's words. Its times, and which zones go together, are proved as numbers. A test reads them back from the text, and tries every order in which two robots could follow it. Those robots keep a rule only if they find its key words in the sentences beside the table. Only a reader checks the rest of the wording.
-- That the page passes the right plan, arm and keyframe to the rules, and shows their answers. That covers the cycle time and the other figures, and all that's drawn, dragged or saved.
+- The other figures: what one delay costs, the table's last three columns, and how near the arms would come with no waits. That last is measured on the arms as they're drawn, to half a millimeter.
+- That the page passes the right plan, arm and keyframe to the rules, and shows their answers. That covers all that's written, drawn, dragged or saved. That the plan outlasts a crash of the browser was only tried by hand.
 
 The limits on reach, times, keyframes and delays are checked at run time, whenever a plan is opened or changed.
 

@@ -13,6 +13,14 @@ pub data Costs { programs: Int, waits: Int, delays: Int }
 pub fn Costs.total(self) -> Int { @programs + @waits + @delays }
 
 pub fn costs_of(review: Review, delays: [Delay]) -> Costs? {
+  claim (result is none) == (review.jam() is not none)
+  claim if result is some(costs) {
+    costs.programs == max(review.amber.program.duration(), review.blue.program.duration())
+      and costs.waits >= 0
+      and review.frames([])?.size == costs.programs + costs.waits + 1
+      and review.frames(delays)?.size == costs.total() + 1
+  }
+
   programs = max(review.amber.route.last_pose(), review.blue.route.last_pose())
   on_time = try cycle_time(review, [])
   Costs { programs, waits: on_time - programs, delays: (try cycle_time(review, delays)) - on_time }

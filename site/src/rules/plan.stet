@@ -56,6 +56,10 @@ pub fn Plan.with_delay(self, delay: Delay) -> Plan {
     every other in @delays { other.id == delay.id or result.delays.has(other) }
   }
 
+  claim if succeeds {
+    every kept in result.delays { kept == delay or @delays.has(kept) }
+  }
+
   if @delay(delay.id) is not none {
     return Plan {
       ..self,
@@ -93,9 +97,9 @@ spec fn Plan.is_same_but_for(self, other: Plan, side: Side) -> Bool {
 
 pub fn Plan.with_keyframe(self, side: Side, index: Int, keyframe: Keyframe) -> Plan {
   spec were = @cell.program(side).keyframes
-  claim if succeeds {
-    @becomes(result, side, were[..index] + [keyframe] + were[index + 1..])
-  }
+  spec wanted = were[..index] + [keyframe] + were[index + 1..]
+  claim succeeds == fits(wanted)
+  claim if succeeds { @becomes(result, side, wanted) }
 
   var keyframes = copy @cell.program(side).keyframes
   keyframes[index] = keyframe
@@ -104,9 +108,9 @@ pub fn Plan.with_keyframe(self, side: Side, index: Int, keyframe: Keyframe) -> P
 
 pub fn Plan.with_new_keyframe(self, side: Side, index: Int, keyframe: Keyframe) -> Plan {
   spec were = @cell.program(side).keyframes
-  claim if succeeds {
-    @becomes(result, side, were[..index] + [keyframe] + were[index..])
-  }
+  spec wanted = were[..index] + [keyframe] + were[index..]
+  claim succeeds == fits(wanted)
+  claim if succeeds { @becomes(result, side, wanted) }
 
   var keyframes = copy @cell.program(side).keyframes
   keyframes.insert(index, keyframe)

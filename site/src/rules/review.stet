@@ -46,6 +46,8 @@ pub fn Review.new(cell: Cell) -> Review {
       and result.waits.is_jammed(jam.amber, jam.blue)
   }
 
+  claim is_free(result.waits.zones, 0, 0) or result.jam() == Progress { amber: 0, blue: 0 }
+
   // A plan isn't made to wait, or rejected, for zones that are bigger than its clashes call for.
   claim cell.joins_tangled_zones or every zone in result.waits.zones {
     every side: Side {
