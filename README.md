@@ -9,6 +9,14 @@ It's written in Stet, whose pages are experimental, and it has only been tried i
     stet prove          # proves the claims
     stet release        # writes the site to site/dist
 
+## Questions for the owner
+
+- **Can your controllers take several zones at once, all or none?** The table needs that. Taken one at a time, the zones of about 1 accepted plan in 75 could jam, in a trial of small random plans. The page could reject those plans, or join their zones.
+- **May an arm stand at home between a seam that ends there and one that starts there?** It may now, though anywhere else those would count as one weld. If it may not, such plans have to be rejected.
+- **May an arm be stopped in the middle of a move?** It's stopped at once, at whatever speed it has. Waiting only at keyframes would need no room to brake, but makes the zones bigger.
+- **Is 0.1 s fine enough?** The allowance between samples grows with speed, so very quick moves can get a plan rejected whose sampled poses are all half a meter apart. Finer samples would accept more, and take longer to check.
+- **Should a delay follow its move when an earlier keyframe is retimed?** It stays at its time now, and so can end up in another move.
+
 ## Using it
 
 - **Keyframe an arm.** Drag a numbered circle on the car, or double-click to add one. Drag its diamond on the timeline to retime it. Pick it to mark a spot weld, or a seam on the way to it.
@@ -60,7 +68,7 @@ The model is flat, and an arm stops and starts at once. It knows nothing of heig
 - A delay is tied to a time in its arm's own program. It stays at that time if the keyframes change.
 - A home that's in the other arm's way is rejected too, since that arm could wait for ever.
 - A rejected plan can't be played. Its arms stay in the stuck poses, and scrubbing moves only their outlines. "Join the two zones" makes one zone of any two that could jam, and stays on until they're separated again.
-- An arm has at most 30 keyframes and 60 s, and a plan has at most 12 delays of up to 8 s. At that size, a change to a keyframe takes about a fifth of a second to check.
+- An arm has at most 30 keyframes and 60 s, and a plan has at most 12 delays of up to 8 s. At that size, a change to a keyframe takes about a fifth of a second to check, or over half a second if there are hundreds of zones. With dozens, the zones' labels overlap, and the table is the place to read them.
 
 ## The code
 
