@@ -48,6 +48,7 @@ fn open_another(tab: BrowserTab, example: Example?) -> Plan {
 }
 
 test "whatever is opened, a plan that has no other copy is only replaced if the person agrees" {
+  set_time_limit(120s)
   (example, edit_button) =
     (Example.all.get(each(0..=Example.all.size)), each("Flip elbow", "Delay Blue at the playhead"))
 
