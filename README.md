@@ -9,14 +9,6 @@ It's written in Stet, whose pages are experimental, and it has only been tried i
     stet prove          # proves the claims
     stet release        # writes the site to site/dist
 
-## Questions for the owner
-
-- **Can your controllers take several zones at once, all or none?** The table needs that. Taken one at a time, the zones of about 1 accepted plan in 75 could jam, in a trial of small random plans. The page could reject those plans, or join their zones.
-- **May an arm stand at home between a seam that ends there and one that starts there?** It may now, though anywhere else those would count as one weld. If it may not, such plans have to be rejected.
-- **May an arm be stopped in the middle of a move?** It's stopped at once, at whatever speed it has. Waiting only at keyframes would need no room to brake, but makes the zones bigger.
-- **Is 0.1 s fine enough?** The allowance between samples grows with speed, so very quick moves can get a plan rejected whose sampled poses are all half a meter apart. Finer samples would accept more, and take longer to check.
-- **Should a delay follow its move when an earlier keyframe is retimed?** It stays at its time now, and so can end up in another move.
-
 ## Using it
 
 - **Keyframe an arm.** Drag a numbered circle on the car, or double-click to add one. Drag its diamond on the timeline to retime it. Pick it to mark a spot weld, or a seam on the way to it.
@@ -59,13 +51,14 @@ The limits on reach, times, keyframes and delays are checked at run time, whenev
 
 The model is flat, and an arm stops and starts at once. It knows nothing of heights, cables, braking or the car's own shape, so it's no safety system for real robots.
 
-## What the brief left open
+## Other rules and limits
 
-- A pose is sampled every 0.1 s. Two poses are too close if the gap is within the clearance, plus half as far as each arm can travel in its step before that sample or after it.
+- A pose is sampled every 0.1 s. Two poses are too close if the gap is within the clearance, plus half as far as each arm can travel in its step before that sample or after it. That allowance grows with speed, so a very quick plan can be rejected though its sampled poses are all far apart.
 - Each patch of such pairs is one zone, unless other zones cover it. A zone goes to whichever arm gets there first, and to Amber in a tie. So a delay can change the order, and sometimes shortens the cycle.
-- Welds with no move between them count as one, though not across the end of a cycle. A wait or a delay that would fall in a weld moves to its start.
-- An arm takes all the zones at one place together, and holds none of them while it waits.
-- A delay is tied to a time in its arm's own program. It stays at that time if the keyframes change.
+- Welds with no move between them count as one. But an arm may stand at home between a seam that ends there and one that starts there, since the car changes then.
+- A wait or a delay that would fall in a weld moves to its start. For now, either may stop an arm in the middle of a move, at once and whatever its speed.
+- An arm takes all the zones at one place together, and holds none of them while it waits. The owner's controllers take several zones all or none, and the table is only for controllers that do.
+- A delay is tied to a time in its arm's own program. It stays at that time if the keyframes change, and so can end up in another move.
 - A home that's in the other arm's way is rejected too, since that arm could wait for ever.
 - A rejected plan can't be played. Its arms stay in the stuck poses, and scrubbing moves only their outlines. "Join the two zones" makes one zone of any two that could jam, and stays on until they're separated again.
 - An arm has at most 30 keyframes and 60 s, and a plan has at most 12 delays of up to 8 s. At that size, a change to a keyframe takes about a fifth of a second to check, or over half a second if there are hundreds of zones. With dozens, the zones' labels overlap, and the table is the place to read them.
