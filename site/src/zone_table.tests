@@ -1,4 +1,5 @@
 import test_tabs { BrowserTab, css, open_tab }
+import ./busy_plans { plan_a, plan_c }
 import ./by_the_table { Rules, cells_of, follow, read_rules }
 import ./helpers { open_example, open_with }
 import ./rules/arm { Spot }
@@ -47,18 +48,7 @@ fn rules_on(tab: BrowserTab) -> Rules { read_rules(tab.texts(css(".zones aside p
 
 // Blue takes Z4 and then Z3. If Amber kept Z3 while it waited for Z4, neither could go on.
 test "the table says which zones are taken together, and robots need that not to get stuck" {
-  cell = Cell {
-    amber: Program {
-      elbow: :right,
-      keyframes: [move(1200, 0), seam(900, -600), seam(0, -300), move(0, -1050)],
-    },
-    blue: Program {
-      elbow: :right,
-      keyframes: [move(-900, -300), move(0, 0), seam(-1200, 300), move(0, 1050)],
-    },
-  }
-
-  tab = open_with(Plan { cell })
+  tab = open_with(plan_a())
   expect tab.is_visible("Safe for any delay")
   expect tab.is_visible(
     "Zones that an arm asks for at the same time are taken all together or not at all."
@@ -72,7 +62,7 @@ test "the table says which zones are taken together, and robots need that not to
     ("1.0 s to 5.1 s, with Z2 and Z3", "0.5 s to 0.7 s, with Z1"),
   ]
 
-  waits = Review(cell).waits
+  waits = Review(plan_a().cell).waits
   expect follow(waits, cells) == :safe
 
   one_at_a_time: List<(Text, Text)> =
@@ -134,4 +124,28 @@ test "more clearance makes the arms reserve more, and is one step to undo" {
     and tab.texts(css(".zones td")) != before
   tab.click("Undo")
   expect tab.texts(css(".zones td")) == before and tab.value("Clearance") == "100"
+}
+
+// A cell that holds more than it has room for ends in "…", or else has to be scrolled to.
+fn is_all_readable(tab: BrowserTab) -> Bool {
+  not tab.overflows_horizontally(css("html, .zones, .zones :is(div, td, th span)"))
+}
+
+test "a cell that names the zones that go together is shown in full" {
+  tab = open_with(plan_a())
+  tab.resize(1440, 900)
+  expect tab.texts(css(".total")) == ["9.5 s"]
+  expect cells_on(tab)[1].0 == "1.0 s to 5.4 s, with Z3 and Z4" and is_all_readable(tab)
+}
+
+test "a cell that names eleven other zones is shown in full on a laptop, a tablet and a phone" {
+  tab = open_with(plan_c())
+  expect tab.texts(css(".total")) == ["26.2 s"] and tab.count(css(".plot .zone")) == 12
+  for (width, height) in [(1440, 900), (1024, 768), (390, 844)] {
+    tab.resize(width, height)
+    tab.hover(css(".zones aside p:last-child"))
+    expect cells_on(tab)[0].0
+      == "1.0 s to 3.5 s, with Z2, Z3, Z4, Z5, Z6, Z7, Z8, Z9, Z10, Z11 and Z12"
+    expect is_all_readable(tab)
+  }
 }
