@@ -1,5 +1,7 @@
 // Plans whose zones crowd the table, the floor, the timeline and the map.
+import random
 import ./rules/arm { Side, Spot }
+import ./rules/geometry { Point }
 import ./rules/plan { Cell, Plan }
 import ./rules/program { Keyframe, Program }
 
@@ -32,9 +34,46 @@ pub fn plan_b() -> Plan {
 }
 
 // Amber takes all the zones together, and there's one for each time that Blue comes in.
-pub fn plan_c(visits: Int = 12) -> Plan {
+pub fn plan_c() -> Plan {
   plan(
     [move(0, -800), seam(0, -100), seam(0, -800)],
-    List.filled_by(2 * visits, index => move(0, if index % 2 == 0 { 100 } else { 800 })),
+    List.filled_by(24, index => move(0, if index % 2 == 0 { 100 } else { 800 })),
   )
 }
+
+// Each arm has this many spot welds, anywhere on the car that it can reach.
+pub fn scattered(welds: Int, seed: u64) -> Plan {
+  var rng = random.new(seed)
+  programs = Side.all.map(side => List.filled_by(welds, _ => {
+    at = side.spot_near(Point { x: F64(rng.below(4200) - 2100), y: F64(rng.below(1800) - 900) })
+    spot(at.x, at.y)
+  }))
+
+  plan(programs[0], programs[1])
+}
+
+// Thirty keyframes and a full minute, which go in to the middle of the car and out again.
+pub fn zigzag(side: Side) -> Program {
+  keyframes = List.filled_by(30, index => Keyframe {
+    spot: Spot {
+      x: if index == 29 { 0 } else { -1400 + 95 * index },
+      y: if index % 2 == 0 { 0 } else { -1050 * side.facing },
+    },
+    travel: 14,
+    spot_weld: 6,
+  })
+
+  Program { elbow: :right, keyframes }
+}
+
+pub fn longest_plan() -> Plan { Plan { cell: Cell { amber: zigzag(:amber), blue: zigzag(:blue) } } }
+
+// These go from a few zones to over a hundred.
+pub fn busy_plans() -> List<Plan> {
+  [plan_a(), plan_b(), plan_c(), scattered(14, 0), scattered(14, 11), longest_plan()]
+}
+
+// These are a small phone, a laptop, and a window on each side of each change of layout.
+pub const windows: List<(Int, Int)> = [
+  (320, 568), (390, 844), (700, 900), (799, 600), (800, 600), (1179, 700), (1180, 600), (1440, 900),
+]

@@ -1,25 +1,11 @@
 import test_tabs { css, wait }
+import ./busy_plans { zigzag }
 import ./helpers { open_with }
-import ./rules/arm { Side, Spot }
+import ./rules/arm { Side }
 import ./rules/delay { Delay }
 import ./rules/plan { Cell, Plan }
-import ./rules/program { Keyframe, Program }
 
 with test_tabs
-
-// Thirty keyframes and a full minute, which go in to the middle of the car and out again.
-fn zigzag(side: Side) -> Program {
-  keyframes = List.filled_by(30, index => Keyframe {
-    spot: Spot {
-      x: if index == 29 { 0 } else { -1400 + 95 * index },
-      y: if index % 2 == 0 { 0 } else { -1050 * side.facing },
-    },
-    travel: 14,
-    spot_weld: 6,
-  })
-
-  Program { elbow: :right, keyframes }
-}
 
 test "the largest plan can be edited and played" {
   set_time_limit(120s)

@@ -1,5 +1,5 @@
 import test_tabs { BrowserTab, css, open_tab }
-import ./busy_plans { plan_a, plan_c }
+import ./busy_plans { busy_plans, plan_a, plan_c, windows }
 import ./by_the_table { Rules, cells_of, follow, read_rules }
 import ./helpers { open_example, open_with }
 import ./rules/arm { Spot }
@@ -147,5 +147,15 @@ test "a cell that names eleven other zones is shown in full on a laptop, a table
     expect cells_on(tab)[0].0
       == "1.0 s to 3.5 s, with Z2, Z3, Z4, Z5, Z6, Z7, Z8, Z9, Z10, Z11 and Z12"
     expect is_all_readable(tab)
+  }
+}
+
+test "every cell is shown in full, whatever the plan and the window" {
+  set_time_limit(120s)
+  tab = open_with(busy_plans()[each(0..busy_plans().size)])
+  for (width, height) in windows {
+    tab.resize(width, height)
+    tab.hover(css(".zones aside p:last-child"))
+    expect tab.count(css(".zones td")) >= 6 and is_all_readable(tab)
   }
 }
