@@ -12,6 +12,7 @@ aside b { color: var(--foreground); font-weight: 600; }
 aside .unsafe { color: var(--crash); }
 .zones > :global(div) { grid-area: 1 / 2 / 3; align-self: start; }
 .zones :global(:is(div, table, thead, tr, th, td)) { background-color: var(--panel); }
+.zones :global(th span) { white-space: normal; }
 
 @media (width < 1180px) {
   .zones { display: flex; flex-direction: column; }

@@ -41,13 +41,15 @@ fn cell_text(row: Row, field: Str) -> Text {
 
 pub view ZoneTable() {
   live rows = List.filled_by(document.review.waits.zones.size, row_for)
+
+  // The reservations can be any length, so they wrap, and share all the room that the rest leave.
   live columns = [
-    data_table.column("zone", "Zone"),
-    data_table.column("amber", "Amber reserves it"),
-    data_table.column("blue", "Blue reserves it"),
-    data_table.column("first", "First in"),
-    data_table.column("waited", "Waited", numeric: true),
-    data_table.column("spare", "Time to spare", numeric: true),
+    data_table.column("zone", "Zone", width: 80),
+    data_table.column("amber", "Amber reserves it", cell_class: "wrap"),
+    data_table.column("blue", "Blue reserves it", cell_class: "wrap"),
+    data_table.column("first", "First in", width: 120),
+    data_table.column("waited", "Waited", width: 96, numeric: true),
+    data_table.column("spare", "Time to spare", width: 140, numeric: true),
   ]
   live table = data_table.table(@rows, row => "{row.zone}", @columns, is_paged: false)
 
