@@ -1,5 +1,6 @@
 import test_tabs { css, open_tab }
-import ./helpers { point_on, scrub_to, tips }
+import ./busy_plans { scattered }
+import ./helpers { open_with, point_on, scrub_to, tips }
 
 with test_tabs
 
@@ -35,4 +36,11 @@ test "scrubbing follows the pointer while it's down, and stops at the cycle's en
   tab.pointer_down()
   point_on(tab, ".ruler", 14.5)
   expect tab.texts(css(".clock")) == ["13.5 s of 13.5 s"]
+}
+
+// Amber's home is in Blue's way, so Amber is stuck at the very end of its program.
+test "a mark for being stuck at the end of a program stays on its track" {
+  tab = open_with(scattered(14, 0))
+  tab.resize(390, 844)
+  expect tab.count(css(".stuck-at")) == 2 and not tab.overflows_horizontally(css("html, .timeline"))
 }
