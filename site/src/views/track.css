@@ -86,4 +86,6 @@
   pointer-events: none;
 }
 
+.stuck-at.late { padding: 0 14px 0 8px; border-radius: 5px 0 0 5px; translate: -100%; }
+
 @media (width < 800px) { .diamond { width: 10px; height: 10px; border-width: 1px; } }

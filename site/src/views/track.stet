@@ -24,9 +24,8 @@ pub view Track(side: Side) {
         }
       }
       if document.jam is some(jam) {
-        <div class="stuck-at" style.left="{percent(document.film.arrival(side, jam.of(side)))}%">
-          "Stuck here"
-        </div>
+        left = percent(document.film.arrival(side, jam.of(side)))
+        <div class="stuck-at" class.late={left > 50.0} style.left="{left}%">"Stuck here"</div>
       }
       <Diamonds side={side}/>
     </div>
