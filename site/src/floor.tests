@@ -1,5 +1,6 @@
 import test_tabs { BrowserTab, css, open_tab }
-import ./helpers { open_example, scrub_to }
+import ./busy_plans { plan_b, plan_c }
+import ./helpers { are_apart, boxes, is_inside, open_example, open_with, scrub_to }
 
 with test_tabs
 
@@ -50,4 +51,38 @@ test "the arms are drawn where the waits and delays have left them" {
 
 fn links(tab: BrowserTab, side: Str) -> Text {
   tab.attribute(css(".robot.{side} .shadow"), "d") else ""
+}
+
+fn expect_clear_tags(tab: BrowserTab) {
+  (tags, floor) = (boxes(tab, ".gate rect"), tab.bounding_box(css("#floor")))
+  expect are_apart(tags) and tags.all(tag => is_inside(tag, floor))
+  for other in boxes(tab, ".handle .dot, .arm-status, .options, .left-out") {
+    expect not tags.any(tag => tag.overlaps(other))
+  }
+
+  for index, names in boxes(tab, ".gate text") { expect is_inside(names, tags[index]) }
+}
+
+// The number that the floor gives, in a note such as "3 tags left out".
+fn left_out(tab: BrowserTab) -> Int {
+  note = tab.texts(css(".left-out")).first() else return 0
+  note.cut(' ').0.to_int() else panic("the note starts with a number")
+}
+
+test "tags for places that are close together are all shown, and all clear" {
+  tab = open_with(plan_b())
+  tab.resize(1440, 900)
+  expect tab.texts(css(".total")) == ["7.4 s"]
+  expect tab.texts(css(".gate")) == ["Z1", "Z2", "Z3", "Z4", "Z5", "Z1 Z3 Z5", "Z2", "Z4"]
+  expect_clear_tags(tab)
+  expect tab.count(css(".left-out")) == 0
+}
+
+// Amber has one tag, and Blue has twelve.
+test "a tag for twelve zones fits the floor, and so do tags that all lead to one place" {
+  tab = open_with(plan_c())
+  tab.resize(1440, 900)
+  expect tab.texts(css(".gate"))[0] == "Z1 Z2 Z3 Z4 Z5 Z6 Z7 Z8 Z9 Z10 Z11 Z12"
+  expect_clear_tags(tab)
+  expect tab.count(css(".gate")) + left_out(tab) == 13
 }

@@ -1,6 +1,6 @@
 // Steps and questions that the page's tests share.
 import json
-import test_tabs { BrowserTab, css, open_tab }
+import test_tabs { BoundingBox, BrowserTab, css, open_tab }
 import ./rules/examples { Example }
 import ./rules/plan { Plan }
 
@@ -51,4 +51,22 @@ pub fn hold_slider(tab: BrowserTab, label: Str) {
   tab.point_at(label, box.width * 0.1, box.height / 2.0)
   tab.pointer_down()
   tab.point_at(label, box.width * 0.6, box.height / 2.0)
+}
+
+// Where each match that shows is, if there are any.
+pub fn boxes(tab: BrowserTab, selector: Str) -> List<BoundingBox> {
+  if tab.texts(css(selector)).is_empty() { [] } else { tab.bounding_boxes(css(selector)) }
+}
+
+pub fn are_apart(all: [BoundingBox]) -> Bool {
+  all.all(box => all.count(other => other.overlaps(box)) == 1)
+}
+
+// A browser lays things out in 64ths of a pixel.
+pub fn is_inside(box: BoundingBox, frame: BoundingBox) -> Bool {
+  slack = 1.0 / 64.0
+  box.x >= frame.x - slack
+    and box.y >= frame.y - slack
+    and box.x + box.width <= frame.x + frame.width + slack
+    and box.y + box.height <= frame.y + frame.height + slack
 }
