@@ -41,6 +41,11 @@ pub fn plan_c() -> Plan {
   )
 }
 
+// Each arm waits at the very edge of its reach, before a seam to the middle.
+fn from_the_corners() -> Plan {
+  plan([move(2250, -1050), seam(0, 0)], [move(-2250, 1050), seam(0, 0)])
+}
+
 // Each arm has this many spot welds, anywhere on the car that it can reach.
 pub fn scattered(welds: Int, seed: u64) -> Plan {
   var rng = random.new(seed)
@@ -70,7 +75,7 @@ pub fn longest_plan() -> Plan { Plan { cell: Cell { amber: zigzag(:amber), blue:
 
 // These go from a few zones to over a hundred.
 pub fn busy_plans() -> List<Plan> {
-  [plan_a(), plan_b(), plan_c(), scattered(14, 0), scattered(14, 11), longest_plan()]
+  [from_the_corners(), plan_a(), plan_b(), plan_c(), scattered(14, 0), scattered(14, 11), longest_plan()]
 }
 
 // These are a small phone, a laptop, and a window on each side of each change of layout.

@@ -1,6 +1,10 @@
 import test_tabs { BrowserTab, css, open_tab }
-import ./busy_plans { plan_b, plan_c }
+import ./busy_plans { busy_plans, plan_b, plan_c, windows }
 import ./helpers { are_apart, boxes, is_inside, open_example, open_with, scrub_to }
+import ./rules/arm { Side }
+import ./rules/plan { Plan }
+import ./rules/review { Review }
+import ./views/robot { pair }
 
 with test_tabs
 
@@ -85,4 +89,54 @@ test "a tag for twelve zones fits the floor, and so do tags that all lead to one
   expect tab.texts(css(".gate"))[0] == "Z1 Z2 Z3 Z4 Z5 Z6 Z7 Z8 Z9 Z10 Z11 Z12"
   expect_clear_tags(tab)
   expect tab.count(css(".gate")) + left_out(tab) == 13
+}
+
+// Each tag that a plan calls for, as its names and the place where its arm waits.
+fn wanted_tags(plan: Plan) -> List<(Text, Text)> {
+  review = Review(plan.cell)
+  var wanted = List<(Text, Text)>()
+  for side in Side.all {
+    for pose, sample in review.motion(side).samples {
+      var names = List<Text>()
+      for index, zone in review.waits.zones {
+        if zone.stretch(side).first == pose + 1 { names.push("Z{index + 1}") }
+      }
+
+      if names.size > 0 {
+        wanted.push((names.join(" "), "translate({pair(sample.shape.gun)})"))
+      }
+    }
+  }
+
+  wanted
+}
+
+fn numbers(tab: BrowserTab, target: Str, attribute: Str) -> List<F64> {
+  (tab.attribute(css(target), attribute) else "").words().list().filter_map(it => it.to_float())
+}
+
+fn has_its_line(tab: BrowserTab, tag: Str) -> Bool {
+  [from_x, from_y, tip_x, tip_y] = numbers(tab, "{tag} path", "d") else return false
+  [x, y, width, height] = ["x", "y", "width", "height"].flat_map(
+    name => numbers(tab, "{tag} rect", name)
+  ) else return false
+  from_x == 0.0 and from_y == 0.0 and x <= tip_x <= x + width and y <= tip_y <= y + height
+}
+
+test "whatever the plan and the window, each tag is clear and leads to its wait, or is counted" {
+  set_time_limit(120s)
+  plan = busy_plans()[each(0..busy_plans().size)]
+  (tab, wanted) = (open_with(plan), wanted_tags(plan))
+  shown = tab.texts(css(".gate"))
+  expect shown.size > 0 and shown.size + left_out(tab) == wanted.size
+  for index, names in shown {
+    tag = ":nth-child({index + 1} of .gate)"
+    expect wanted.has((names, tab.attribute(css(tag), "transform") else ""))
+    expect has_its_line(tab, tag)
+  }
+
+  for (width, height) in windows {
+    tab.resize(width, height)
+    expect_clear_tags(tab)
+  }
 }
