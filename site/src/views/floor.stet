@@ -10,8 +10,8 @@ import ../state/viewport { place_of, view_box }
 import ../words
 import ./car { Car }
 import ./fields { Slider }
-import ./handles { Handles }
-import ./markings { Beads, Gates, GunPath, SharedSpace }
+import ./handles { Handles, Reach }
+import ./markings { Beads, Gates, GunPath, SharedSpace, TagsLeftOut }
 import ./robot { Outline, Robot, Sparks, Stuck }
 
 // The scenery has a layer of its own, so that it isn't painted again each time that an arm moves.
@@ -33,6 +33,7 @@ pub view Floor() {
       }
     </div>
     for side in Side.all { <Status side={side}/> }
+    <TagsLeftOut/>
     <Options/>
   </section>
 }
@@ -57,6 +58,7 @@ view Arms() {
     }
     for side in Side.all { <Robot side={side} shape={playback.shape_of(side)}/> }
     for side in Side.all { <Effects side={side}/> }
+    if selection.keyframe is not none { <Reach side={selection.side}/> }
     for side in Side.all { <Gates side={side}/> }
   </svg>
 }

@@ -15,3 +15,4 @@ text {
 .handle:hover text, .picked text { fill: #10151c; }
 
 .reach { fill: none; stroke: var(--arm); stroke-width: 8; stroke-dasharray: 40 40; opacity: 0.5; }
+.reach.faded { opacity: 0.075; }

@@ -1,14 +1,15 @@
 // The keyframes on the floor, which are dragged to pose an arm.
 import ../rules/arm { Side, longest_reach, shortest_reach }
+import ../rules/tags { circle_radius, handle_radius }
 import ../state/document
 import ../state/drag
+import ../state/playback
 import ../state/selection
 import ../words
 
 pub view Handles(side: Side) {
   live program = document.cell.program(side)
 
-  if selection.side == side and selection.keyframe is not none { <Reach side={side}/> }
   for index, keyframe in @program.keyframes key index {
     <g
       class="handle"
@@ -21,21 +22,22 @@ pub view Handles(side: Side) {
       on.pointercancel={drag.cancel()}
       on.dblclick={event.stop_propagation()}
     >
-      <circle class="target" r="135"/>
-      <circle class="dot" r="76"/>
+      <circle class="target" r={handle_radius}/>
+      <circle class="dot" r={circle_radius}/>
       <text>{words.keyframe_mark(@program, index)}</text>
     </g>
   }
 }
 
 // The edge of the area that a gun can be put in.
-view Reach(side: Side) {
+pub view Reach(side: Side) {
   live half_width = F64(longest_reach * longest_reach - shortest_reach * shortest_reach).sqrt()
   live y = side.base().y + F64(shortest_reach * side.facing)
   live way_round = if side == :amber { 0 } else { 1 }
 
   <path
-    class="reach"
+    class="reach {side.name}"
+    class.faded={playback.is_playing}
     d="M {-@half_width} {@y} A {longest_reach} {longest_reach} 0 0 {@way_round} {@half_width} {@y} Z"
   />
 }

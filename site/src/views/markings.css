@@ -9,7 +9,7 @@
 .beads { fill: none; stroke: #fff6dc; stroke-width: 26; stroke-linecap: round; }
 
 .gate path { stroke: var(--zone); stroke-width: 12; }
-.gate rect { fill: var(--zone); }
+.gate rect { fill: var(--zone); stroke: #1a1040; stroke-width: 6; }
 
 .gate text {
   fill: #1a1040;
@@ -18,3 +18,16 @@
   text-anchor: middle;
   dominant-baseline: central;
 }
+
+.left-out {
+  position: absolute;
+  right: 12px;
+  bottom: 12px;
+  margin: 0;
+  padding: 4px 0;
+  color: var(--zone);
+  font-size: 13px;
+  pointer-events: none;
+}
+
+@media (width < 800px) { .left-out { right: 8px; bottom: 70px; font-size: 11px; } }

@@ -1,6 +1,8 @@
 // What's marked on the floor and the car: the shared spaces, each gun's path, and its welds.
 import ../rules/arm { Side, link_radius }
+import ../rules/labels { Box, Label, Line }
 import ../rules/motion { Sample }
+import ../rules/tags { Gate, margin, padding, tags }
 import ../rules/zones { Zone }
 import ../state/document
 import ../state/playback
@@ -75,25 +77,36 @@ fn beads(side: Side, progress: Int) -> Text {
   path
 }
 
-// A tag at each place where an arm stops if a zone ahead of it is taken.
+live all_tags = tags(document.review)
+
 pub view Gates(side: Side) {
-  for pose, names in zones_by_gate(side) key pose {
-    sample = document.review.motion(side).samples.get(pose) else continue
-    label = names.join(" ")
-    width = 60 + 50 * label.size
-    <g class="gate" transform="translate({pair(sample.shape.gun)})">
-      <path d="M 0 0 L 150 {-130 * side.facing}"/>
-      <rect x="120" y={-160 * side.facing - 62} width={width} height="124" rx="26"/>
-      <text x={120 + width / 2} y={-160 * side.facing}>{label}</text>
-    </g>
+  for tag in @all_tags if tag.gate.side == side key tag.gate.pose {
+    Label { box, line: some(line) } = tag.label else continue
+    <Tag gate={tag.gate} box={box} line={line}/>
   }
 }
 
-fn zones_by_gate(side: Side) -> Map<Int, List<Text>> {
-  var names = Map<Int, List<Text>>()
-  for index, zone in document.review.waits.zones {
-    names.get_or_insert(zone.stretch(side).gate(), []).push("Z{index + 1}")
-  }
+// The names are fitted to their tag, since the font is the device's own.
+view Tag(gate: Gate, box: Box, line: Line) {
+  (x, y) = (box.left + margin - gate.x, box.top + margin - gate.y)
+  (width, height) = (box.right - box.left - 2 * margin, box.bottom - box.top - 2 * margin)
 
-  names
+  <g class="gate" transform="translate({gate.x} {gate.y})">
+    <path d="M 0 0 L {line.to_x - gate.x} {line.to_y - gate.y}"/>
+    <rect x={x} y={y} width={width} height={height} rx="26"/>
+    <text
+      x={x + width / 2}
+      y={y + height / 2}
+      textLength={width - 2 * padding}
+      lengthAdjust="spacingAndGlyphs"
+    >
+      {gate.names}
+    </text>
+  </g>
+}
+
+pub view TagsLeftOut() {
+  live count = @all_tags.count(tag => tag.label is none)
+
+  if @count > 0 { <p class="left-out">"{@count.with_noun("tag", "tags")} left out"</p> }
 }
