@@ -1,5 +1,6 @@
 import test_tabs { BrowserTab, css, open_tab }
-import ./helpers { open_example }
+import ./busy_plans { plan_a }
+import ./helpers { are_apart, boxes, open_example, open_with }
 
 with test_tabs
 
@@ -69,4 +70,13 @@ test "a rejected plan has its dead end on the map, and no cycle" {
   open_example(tab, "Sunroof standoff")
   expect tab.attribute(css(".plot .jammed"), "d") == "M 14 14 h 0"
     and tab.count(css(".plot .cycle")) == 0
+}
+
+test "a name that would lie over another is left out, and its zone keeps its outline" {
+  tab = open_with(plan_a())
+  tab.resize(390, 844)
+  expect tab.count(css(".plot .zone")) == 4 and are_apart(boxes(tab, ".zone-name"))
+  expect tab.texts(css(".zone-name")) == ["Z1", "Z2", "Z3"]
+  tab.resize(1440, 900)
+  expect tab.texts(css(".zone-name")) == ["Z1", "Z2", "Z3", "Z4"]
 }

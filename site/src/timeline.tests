@@ -1,5 +1,5 @@
-import test_tabs { css, open_tab }
-import ./busy_plans { scattered }
+import test_tabs { BrowserTab, css, open_tab, role, wait }
+import ./busy_plans { plan_a, scattered }
 import ./helpers { open_with, point_on, scrub_to, tips }
 
 with test_tabs
@@ -20,9 +20,9 @@ test "the tracks show the delay, the wait that it causes, and who is in each zon
 
 test "a bar is drawn under its own time on the ruler" {
   tab = open_tab("/")
-  (ruler, wait) = (tab.bounding_box(css(".ruler")), tab.bounding_box(css(".waiting")))
-  expect wait.x.is_near(ruler.x + ruler.width * 4.5 / 15.0, 1.0)
-  expect wait.width.is_near(ruler.width * 1.1 / 15.0, 1.0)
+  (ruler, bar) = (tab.bounding_box(css(".ruler")), tab.bounding_box(css(".waiting")))
+  expect bar.x.is_near(ruler.x + ruler.width * 4.5 / 15.0, 1.0)
+  expect bar.width.is_near(ruler.width * 1.1 / 15.0, 1.0)
   expect tab.bounding_box(css(".ruler span", text: "14")).x
     .is_near(ruler.x + ruler.width * 14.0 / 15.0, 1.0)
 }
@@ -43,4 +43,24 @@ test "a mark for being stuck at the end of a program stays on its track" {
   tab = open_with(scattered(14, 0))
   tab.resize(390, 844)
   expect tab.count(css(".stuck-at")) == 2 and not tab.overflows_horizontally(css("html, .timeline"))
+}
+
+// A name's letters need 11 pixels from top to bottom.
+fn expect_whole_names(tab: BrowserTab) {
+  names = tab.texts(css(".band"))
+  expect not tab.overflows_horizontally(css(".band"))
+  for index, band in tab.bounding_boxes(css(".band")) {
+    expect names[index].is_empty() or band.height >= 11.0
+  }
+}
+
+test "bands that are three deep show their names, and one that's too narrow has only its tooltip" {
+  tab = open_with(plan_a())
+  tab.resize(1440, 900)
+  expect_whole_names(tab)
+  expect tab.texts(css("#track-amber .band")) == ["Z1", "Z2", "Z3", "Z4"]
+  expect tab.texts(css("#track-blue .band")) == ["Z1", "", "Z3", "Z2"]
+  tab.hover(css(":nth-child(2 of #track-blue .band)"))
+  wait(1s)
+  expect tab.texts(role(:tooltip)) == ["Blue is in zone 4 from 1.0 s to 1.1 s"]
 }
