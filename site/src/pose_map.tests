@@ -1,6 +1,7 @@
 import test_tabs { BrowserTab, css, open_tab }
-import ./busy_plans { plan_a }
-import ./helpers { are_apart, boxes, open_example, open_with }
+import ./busy_plans { busy_plans, plan_a, windows }
+import ./helpers { are_apart, boxes, is_inside, open_example, open_with }
+import ./rules/review { Review }
 
 with test_tabs
 
@@ -79,4 +80,23 @@ test "a name that would lie over another is left out, and its zone keeps its out
   expect tab.texts(css(".zone-name")) == ["Z1", "Z2", "Z3"]
   tab.resize(1440, 900)
   expect tab.texts(css(".zone-name")) == ["Z1", "Z2", "Z3", "Z4"]
+}
+
+test "whatever the plan and the window, each name that's on the map is whole, and at its own zone" {
+  set_time_limit(120s)
+  plan = busy_plans()[each(0..busy_plans().size)]
+  (tab, zones) = (open_with(plan), Review(plan.cell).waits.zones.size)
+  for (width, height) in windows {
+    tab.resize(width, height)
+    (names, plot) = (boxes(tab, ".zone-name"), tab.bounding_box(css(".plot")))
+    outlines = tab.bounding_boxes(css(".plot .zone"))
+    expect outlines.size == zones and names.size > 0
+    expect are_apart(names) and names.all(name => is_inside(name, plot))
+    expect not tab.overflows_horizontally(css(".zone-name"))
+    for index, text in tab.texts(css(".zone-name")) {
+      (name, zone) = (names[index], outlines[(text[1..].to_int() else 0) - 1])
+      expect name.x - 2.0 <= zone.x <= name.x + name.width + 2.0
+      expect name.y - 2.0 <= zone.y <= name.y + name.height + 2.0
+    }
+  }
 }

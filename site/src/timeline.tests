@@ -1,6 +1,7 @@
 import test_tabs { BrowserTab, css, open_tab, role, wait }
-import ./busy_plans { plan_a, scattered }
-import ./helpers { open_with, point_on, scrub_to, tips }
+import ./busy_plans { busy_plans, plan_a, scattered, windows }
+import ./helpers { are_apart, boxes, is_inside, open_with, point_on, scrub_to, tips }
+import ./rules/review { Review }
 
 with test_tabs
 
@@ -63,4 +64,29 @@ test "bands that are three deep show their names, and one that's too narrow has 
   tab.hover(css(":nth-child(2 of #track-blue .band)"))
   wait(1s)
   expect tab.texts(role(:tooltip)) == ["Blue is in zone 4 from 1.0 s to 1.1 s"]
+}
+
+test "whatever the plan and the window, each zone has its bands, with all of its name or none" {
+  set_time_limit(120s)
+  plan = busy_plans()[each(0..busy_plans().size)]
+  (tab, zones) = (open_with(plan), Review(plan.cell).waits.zones.size)
+  tracks = ["#track-amber .band", "#track-blue .band"]
+
+  // A tooltip begins as in "Amber is in zone 4".
+  names = tracks.map(track => tips(tab, track).map(tip => "Z{tip.words().list()[4]}"))
+  expect names.all(it => it.size == zones and Set.of(it).size == zones)
+  for (width, height) in windows {
+    tab.resize(width, height)
+    expect_whole_names(tab)
+    expect are_apart(boxes(tab, ".band *"))
+    for side, track in tracks {
+      (bands, shown) = (boxes(tab, track), tab.texts(css(track)))
+      expect boxes(tab, "{track} *").all(name => bands.any(band => is_inside(name, band)))
+      rows = Set.of(bands.map(band => band.y.to_fixed(1))).size
+      for index, name in names[side] {
+        has_room = rows <= 4 and bands[index].width >= 10.0 * F64(name.size)
+        expect shown[index] == name or (shown[index].is_empty() and not has_room)
+      }
+    }
+  }
 }
