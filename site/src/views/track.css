@@ -1,7 +1,7 @@
 .track { display: flex; flex-direction: column; gap: 3px; padding: 2px 0; }
 .track.blue { flex-direction: column-reverse; }
 .bars { position: relative; height: var(--bar-height); border-radius: 5px; background: #ffffff08; }
-.bands { position: relative; height: 30px; }
+.bands { position: relative; }
 
 .bar {
   position: absolute;
@@ -60,15 +60,24 @@
 
 .band {
   position: absolute;
+  z-index: 1;
   display: grid;
   place-content: center;
-  overflow: hidden;
+  container-type: inline-size;
   border-radius: 3px;
   background: #b79cff38;
   color: #dccfff;
   font-size: 11px;
   font-weight: 600;
 }
+
+/* The playhead passes behind a name, and a band that's too narrow for its name has none. */
+.band-name { background: color-mix(in srgb, var(--zone) 22%, var(--panel)); line-height: 13px; }
+
+@container (width < 2.3ch) { .letters-2 { display: none; } }
+@container (width < 3.3ch) { .letters-3 { display: none; } }
+@container (width < 4.3ch) { .letters-4 { display: none; } }
+@container (width < 5.3ch) { .letters-5 { display: none; } }
 
 .stuck-at {
   position: absolute;

@@ -92,13 +92,18 @@ view Diamonds(side: Side) {
   }
 }
 
+// Each row is tall enough for a name, in pixels, until there are too many and they share the room.
+const row_height = 15
+const most_named_rows = 4
+
 // The two arms' bands face each other, so it's easy to see that no number is on both at once.
 view Bands(side: Side) {
   live all = bands(document.film, document.review.waits, side)
   live rows = max((@all.map(band => band.row).max() else 0) + 1, 2)
 
-  <div class="bands">
+  <div class="bands" style.height="{min(@rows, most_named_rows) * row_height}px">
     for band in @all {
+      name = "Z{band.zone + 1}"
       <div
         class="band"
         style.left="{percent(band.start)}%"
@@ -107,7 +112,7 @@ view Bands(side: Side) {
         style.height="{90.0 / F64(@rows)}%"
         data-tip="{side.label} is in zone {band.zone + 1} {words.from_to(band.start, band.length)}"
       >
-        "Z{band.zone + 1}"
+        if @rows <= most_named_rows { <span class="band-name letters-{name.size}">{name}</span> }
       </div>
     }
   </div>
