@@ -40,13 +40,16 @@ path {
 .now.jammed { stroke: #ffd9d6; stroke-width: 12; filter: drop-shadow(0 0 2px var(--crash)); }
 .peek { stroke: var(--safe); stroke-width: 7; }
 
+.zone-names { position: absolute; inset: 0; pointer-events: none; }
+
+/* The shadow keeps the lines and the clashes away from the letters. */
 .zone-name {
   position: absolute;
   color: var(--zone);
   font-size: 11px;
   font-weight: 600;
-  line-height: 1.2;
-  pointer-events: none;
+  line-height: 12px;
+  text-shadow: -1px -1px #0e131a, 1px -1px #0e131a, -1px 1px #0e131a, 1px 1px #0e131a;
 }
 
 .caption {

@@ -1,7 +1,9 @@
 // A map of every pose of one arm against every pose of the other. A cycle is a line across it from
 // the bottom left to the top right, and the waits are what steer that line round the zones.
+import browser
 import ../rules/clashes { Clashes, Progress }
 import ../rules/film { Film }
+import ../rules/labels { Box, Label, lay_out }
 import ../rules/program { ticks_a_second }
 import ../rules/zones { Zone }
 import ../state/document
@@ -28,15 +30,7 @@ pub view PoseMap() {
       on.pointerleave={outlines.peek_at(none)}
     >
       <Plot/>
-      for index, zone in document.review.waits.zones key index {
-        <span
-          class="zone-name"
-          style.left="{100 * zone.amber.first / @columns}%"
-          style.bottom="{100 * (zone.blue.last + 1) / @rows}%"
-        >
-          "Z{index + 1}"
-        </span>
-      }
+      <Names/>
     </div>
     <span class="axis amber">"Amber's program →"</span>
     <Caption/>
@@ -62,6 +56,39 @@ view Plot() {
       if outlines.peek is some(peek) { <path class="peek" d={dot(peek)}/> }
     </g>
   </svg>
+}
+
+// The names keep their size as the map shrinks, so which of them have room depends on its pixels.
+view Names() {
+  var area = Box { left: 0, top: 0, right: 0, bottom: 0 }
+  live zones = document.review.waits.zones
+  live choices: List<List<Label>> =
+    List.filled_by(@zones.size, index => [label_for(@zones[index], "Z{index + 1}", @area)])
+
+  fn measure(element: HTMLElement) {
+    ResizeObserver(_ =>
+      @area = Box { left: 0, top: 0, right: element.client_width, bottom: element.client_height }
+    ).observe(element)
+  }
+
+  <div class="zone-names" on.mount={measure(element)}>
+    for index, label in lay_out(@choices, @area, []) key index {
+      box = label?.box else continue
+      <span class="zone-name" style.left="{box.left}px" style.top="{box.top}px">"Z{index + 1}"</span>
+    }
+  </div>
+}
+
+// In pixels, for the widest of the fonts that a device might use.
+const letter_width = 8
+const name_height = 12
+
+// A name stands on its zone's top left corner, or as near as it can while it's all on the map.
+fn label_for(zone: Zone, name: Str, area: Box) -> Label {
+  width = letter_width * name.size
+  left = min(area.right * zone.amber.first / @columns, area.right - width)
+  bottom = max(area.bottom * (@rows - 1 - zone.blue.last) / @rows, name_height)
+  Label { box: Box { left, top: bottom - name_height, right: left + width, bottom } }
 }
 
 view Caption() {
