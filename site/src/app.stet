@@ -2,6 +2,8 @@ import widgets/dialog
 import widgets/toasts
 import widgets/tooltips
 import ./state/commands
+import ./state/document
+import ./state/unreadable
 import ./views/editor { Editor }
 import ./views/floor { Floor }
 import ./views/help { Help }
@@ -9,8 +11,13 @@ import ./views/pose_map { PoseMap }
 import ./views/program_list { ProgramList }
 import ./views/timeline { Timeline }
 import ./views/toolbar { Toolbar }
+import ./views/unreadable_offer { UnreadableOffer }
 import ./views/verdict { Verdict }
 import ./views/zone_table { ZoneTable }
+
+// Only a download or a discard erases a plan that can't be read. The one other thing that writes to
+// the browser is the plan's slot, which sets such a text aside first.
+claim never uses Storage.set except [unreadable.download, unreadable.discard, document.save]
 
 view Page() {
   <div class="app dark" on.keydown={commands.press(event)}>
@@ -19,6 +26,7 @@ view Page() {
       <p>"Waits that still work when either arm runs late."</p>
       <Toolbar/>
     </header>
+    <UnreadableOffer/>
     <main class="workbench">
       <div class="sidebar"><ProgramList/><Editor/></div>
       <Floor/>

@@ -71,11 +71,16 @@ pub fn zigzag(side: Side) -> Program {
   Program { elbow: :right, keyframes }
 }
 
-pub fn longest_plan() -> Plan { Plan { cell: Cell { amber: zigzag(:amber), blue: zigzag(:blue) } } }
+pub fn longest_plan() -> Plan {
+  Plan { cell: Cell { amber: zigzag(:amber), blue: zigzag(:blue) } }
+}
 
 // These go from a few zones to over a hundred.
 pub fn busy_plans() -> List<Plan> {
-  [from_the_corners(), plan_a(), plan_b(), plan_c(), scattered(14, 0), scattered(14, 11), longest_plan()]
+  [
+    from_the_corners(), plan_a(), plan_b(), plan_c(), scattered(14, 0), scattered(14, 11),
+    longest_plan(),
+  ]
 }
 
 // These are a small phone, a laptop, and a window on each side of each change of layout.

@@ -21,6 +21,7 @@ var draft: Plan? = none
 var refusal: Refusal? = none
 
 pub live settled = @saved.value
+pub live has_saved_plan = @saved.found is not none or @older.found is not none
 pub live plan = @draft else @settled
 pub live has_draft = @draft is not none
 pub live can_undo = @history.can_undo()
@@ -45,12 +46,14 @@ pub fn track_of(side: Side) -> List<Span> {
   if side == :amber { @amber_track } else { @blue_track }
 }
 
+fn save(version: Plan) { @saved.set(version) }
+
 // Saves a new version of the plan, as one step for Undo.
 pub fn change(take next: Plan) {
   drop_draft()
   if next == @settled { return }
   @history.record(@settled)
-  @saved.set(next)
+  save(next)
 }
 
 // Makes a change, or else tells the person why it can't be made and returns false.
@@ -87,22 +90,13 @@ pub fn drop_draft() { (@draft, @refusal) = (none, none) }
 pub fn undo() {
   drop_draft()
   var version = copy @settled
-  if @history.undo(edit version) { @saved.set(version) }
+  if @history.undo(edit version) { save(version) }
 }
 
 pub fn redo() {
   drop_draft()
   var version = copy @settled
-  if @history.redo(edit version) { @saved.set(version) }
-}
-
-task warn_if_unreadable {
-  run while @saved.is_unreadable or (@saved.found is none and @older.is_unreadable)
-
-  toasts.show(
-    "The plan that this browser had saved can't be read, so this is an example.",
-    kind: :error,
-  )
+  if @history.redo(edit version) { save(version) }
 }
 
 // Another tab has saved the plan, and an Undo here would erase its work.

@@ -108,5 +108,7 @@ view Tag(gate: Gate, box: Box, line: Line) {
 pub view TagsLeftOut() {
   live count = @all_tags.count(tag => tag.label is none)
 
-  if @count > 0 { <p class="left-out">"{@count.with_noun("tag", "tags")} left out"</p> }
+  if @count > 0 {
+    <p class="left-out">"{@count.with_noun("tag", "tags")} left out"</p>
+  }
 }

@@ -66,15 +66,20 @@ view Names() {
     List.filled_by(@zones.size, index => [label_for(@zones[index], "Z{index + 1}", @area)])
 
   fn measure(element: HTMLElement) {
-    ResizeObserver(_ =>
-      @area = Box { left: 0, top: 0, right: element.client_width, bottom: element.client_height }
-    ).observe(element)
+    ResizeObserver(_ => @area = Box {
+      left: 0,
+      top: 0,
+      right: element.client_width,
+      bottom: element.client_height,
+    }).observe(element)
   }
 
   <div class="zone-names" on.mount={measure(element)}>
     for index, label in lay_out(@choices, @area, []) key index {
       box = label?.box else continue
-      <span class="zone-name" style.left="{box.left}px" style.top="{box.top}px">"Z{index + 1}"</span>
+      <span class="zone-name" style.left="{box.left}px" style.top="{box.top}px">
+        "Z{index + 1}"
+      </span>
     }
   </div>
 }

@@ -1,0 +1,30 @@
+// Offers the text of a saved plan that can't be read, one plan at a time.
+import ../state/document
+import ../state/unreadable
+
+pub view UnreadableOffer() {
+  text = unreadable.texts.first() else return
+  others = unreadable.texts.size - 1
+
+  // The key and the count of clicks keep a held key or a double-click from taking the next one too.
+  <div class="offer panel" key={text}>
+    <p role="alert">
+      <span>
+        if document.has_saved_plan {
+          "A plan that this browser had saved can't be read. It's kept until you download or discard it."
+        } else {
+          "The plan that this browser had saved can't be read, so this is an example."
+        }
+      </span>
+      if others > 0 {
+        " There {if others == 1 { "is" } else { "are" }} {others} more like it."
+      }
+    </p>
+    <button class="small" on.click={if event.click_count <= 1 { unreadable.download(text) }}>
+      "Download it"
+    </button>
+    <button class="small danger" on.click={if event.click_count <= 1 { unreadable.discard(text) }}>
+      "Discard it"
+    </button>
+  </div>
+}
