@@ -36,6 +36,9 @@ These are proved for every plan and any delays. The claims are in site/src/rules
   - An arm gives zones back before it asks for more.
   - A cycle starts with both arms home, each having just the zones that it has from "The start".
 - **An edit to a keyframe or an elbow changes nothing else,** and one to a delay keeps the programs, the settings and the other delays. An edit is refused just when it would go past a limit on keyframes, time or delays (plan.stet).
+- **The box that's given to a tag, or to a name on the map, is inside its area and shares no point with another's,** or with anything that it was told to keep clear of. It's only left out if none of the places that were tried has room (labels.stet).
+
+The compiler also checks that nothing writes to the browser's storage but saving the plan and the offer's download and discard (site/src/app.stet). It's proved that the download erases only the text that it was given, and only after starting a download (site/src/state/unreadable.stet).
 
 ### Where the proofs stop
 
@@ -47,6 +50,8 @@ They're about sampled poses, and take the geometry's answers on trust. These are
 - That a real delay, which can't fall in a weld, could bring about each rejection. The proof lets an arm pause anywhere, and a test compares that with a plain search.
 - The table's words. Its times, and which zones go together, are proved as numbers. A test reads them back from the text, and tries every order in which two robots could follow it. Those robots keep a rule only if they find its key words in the sentences beside the table. Only a reader checks the rest of the wording.
 - The other figures: what one delay costs, the table's last three columns, and how near the arms would come with no waits. That last is measured on the arms as they're drawn, to half a millimeter.
+- That no name or cell is cut off or overprinted on the screen. That takes in which places are tried, what a tag keeps clear of, the tags' lines, the bands and the table. It's measured in Chromium, with one font, for plans of up to 114 zones and windows from 320 to 1,440 pixels wide.
+- That a plan that can't be read is found, offered byte for byte, and set aside before a save, which is the work of Stet's storage.
 - That the page passes the right plan, arm and keyframe to the rules, and shows their answers. That covers all that's written, drawn, dragged or saved. That the plan outlasts a crash of the browser was only tried by hand.
 
 The limits on reach, times, keyframes and delays are checked at run time, whenever a plan is opened or changed.
