@@ -6,7 +6,7 @@ pub view UnreadableOffer() {
   text = unreadable.texts.first() else return
   others = unreadable.texts.size - 1
 
-  // The key and the count of clicks keep a held key or a double-click from taking the next one too.
+  // With the key, each plan has new buttons, so a double press can't take the next one too.
   <div class="offer panel" key={text}>
     <p role="alert">
       <span>
@@ -20,10 +20,10 @@ pub view UnreadableOffer() {
         " There {if others == 1 { "is" } else { "are" }} {others} more like it."
       }
     </p>
-    <button class="small" on.click={if event.click_count <= 1 { unreadable.download(text) }}>
+    <button class="small" on.click={unreadable.download(text)}>
       "Download it"
     </button>
-    <button class="small danger" on.click={if event.click_count <= 1 { unreadable.discard(text) }}>
+    <button class="small danger" on.click={unreadable.discard(text)}>
       "Discard it"
     </button>
   </div>
