@@ -20,11 +20,7 @@ pub view UnreadableOffer() {
         " There {if others == 1 { "is" } else { "are" }} {others} more like it."
       }
     </p>
-    <button class="small" on.click={unreadable.download(text)}>
-      "Download it"
-    </button>
-    <button class="small danger" on.click={unreadable.discard(text)}>
-      "Discard it"
-    </button>
+    <button class="small" on.click={unreadable.download(text)}>"Download it"</button>
+    <button class="small danger" on.click={unreadable.discard(text)}>"Discard it"</button>
   </div>
 }
