@@ -20,6 +20,37 @@ The plan is kept in the browser, and can be downloaded and opened again. The pag
 
 If a saved plan can't be read, the page offers to download its exact text, as unreadable-plan.json, or to discard it. That goes for one that an older version of the page left, too. The offer lasts until one of those buttons is pressed, and meanwhile work is saved as usual, unless the browser has no room for both. Several such plans are offered one at a time. The page can't tell whether a download was canceled, so either button ends the offer.
 
+## Stopping only at keyframes
+
+A real robot stops only at a taught point, and "Stop only at keyframes" holds the arms to that. The switch is part of the plan, so it's saved, downloaded and undone with it. It's off in the examples and in older plans.
+
+An arm is "at 2" on arriving at keyframe 2, and "after 2" when that keyframe's spot weld ends. These are its *places*. Home is H, and the cycle begins "at H". With the switch on:
+
+- **An arm stands only at a place,** and still never in the middle of a weld.
+- **Each zone grows.** An arm asks for it at the last place where it may stand, at or before the time that it would have asked. It gives it back at the first place at or after the time that it would have, even in a weld, since that needs no stop. "The start" and "the end" stay. A zone that's then wholly inside another goes, and identical ones become one.
+- **Everything else follows from the grown zones,** joining included. So the switch can get a plan rejected, or accepted.
+- **Zones are numbered,** after any joining, by when Amber asks, then when Blue asks, then when Amber gives back. "The start" comes before 0.0 s. The table gives each time's place, as in "1.6 s (after 1) to 2.6 s (at 2), with Z3".
+- **A delay is served in full at the last place where its arm may stand,** at or before its time, and is drawn there. One at or past the program's end counts as just before it. It keeps its own time, so switching off puts it back. One that's added or dragged while the switch is on keeps the time where it was dropped.
+
+### The robots' programs
+
+"Robot programs" shows both arms' programs, and downloads them as programs.txt. There are none for a rejected plan, or with the switch off. They're always those of the current plan, without its delays, and downloading them doesn't count as downloading the plan.
+
+The file has Amber's program and then Blue's, with single spaces, no blank lines, and a newline after every line. Millimeters are whole, with a plain hyphen for minus, and seconds have one decimal.
+
+| Line | What it means |
+|-|-|
+| `ARM name elbow x y` | The arm, whether its elbow is left or right, and its home. |
+| `START zones` | Wait until both arms have reached `START`. The arm then has just the zones that the line names, if any. |
+| `MOVE keyframe x y seconds` | Go to the keyframe, turning each joint smoothly from rest to rest. |
+| `SEAM keyframe x y seconds` | Weld a straight line to the keyframe. |
+| `SPOT seconds` | Make the keyframe's spot weld. |
+| `GIVE zones` | Give these zones back. That needs no stop. |
+| `TAKE zones` | Wait until all of these zones are free, and take them together. |
+| `END` | The program is over. |
+
+Each place has at most one `GIVE` and one `TAKE`, in that order, and neither is ever empty. A line's zones are in numerical order.
+
 ## The rules, and what's proved
 
 These are proved for every plan and any delays. The claims are in site/src/rules.
@@ -63,7 +94,7 @@ The model is flat, and an arm stops and starts at once. It knows nothing of heig
 - A pose is sampled every 0.1 s. Two poses are too close if the gap is within the clearance, plus half as far as each arm can travel in its step before that sample or after it. That allowance grows with speed, so a very quick plan can be rejected though its sampled poses are all far apart.
 - Each patch of such pairs is one zone, unless other zones cover it. A zone goes to whichever arm gets there first, and to Amber in a tie. So a delay can change the order, and sometimes shortens the cycle.
 - Welds with no move between them count as one. But an arm may stand at home between a seam that ends there and one that starts there, since the car changes then.
-- A wait or a delay that would fall in a weld moves to its start. For now, either may stop an arm in the middle of a move, at once and whatever its speed.
+- A wait or a delay that would fall in a weld moves to its start. Unless "Stop only at keyframes" is on, either may stop an arm in the middle of a move, at once and whatever its speed.
 - An arm takes all the zones at one place together, and holds none of them while it waits. The owner's controllers take several zones all or none, and the table is only for controllers that do.
 - A delay is tied to a time in its arm's own program. It stays at that time if the keyframes change, and so can end up in another move.
 - A home that's in the other arm's way is rejected too, since that arm could wait for ever.
