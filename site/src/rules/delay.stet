@@ -11,12 +11,12 @@ pub type DelayLength = Int where 1 <= it <= longest_delay
 pub data Delay { key id: Size, side: Side, at: Size, length: DelayLength }
 pub Delay is Json
 
-// The pose in which the arm stands still. A delay that falls in a weld holds up the start of that
-// weld, and one that's past the end of the program holds up its last step.
+// The pose in which the arm stands still. A delay that falls where the arm can't stand, as in a
+// weld, is served at the last pose where it can. One that's past the end counts as just before it.
 pub fn Delay.pose(self, route: Route) -> Int {
   spec asked = if @at < route.last_pose() { @at } else { max(route.last_pose() - 1, 0) }
-  claim 0 <= result <= asked and not route.is_mid_weld(result)
-  claim every later in result + 1..=asked { route.is_mid_weld(later) }
+  claim 0 <= result <= asked and route.can_stand(result)
+  claim every later in result + 1..=asked { not route.can_stand(later) }
 
   route.last_stop(max(min(@at, route.last_pose() - 1), 0))
 }
@@ -41,7 +41,7 @@ pub fn holds(delays: [Delay], side: Side, route: Route) -> List<Size> {
   claim result.sum() == time_lost(delays, side)
   claim route.last_pose() == 0 or result[route.last_pose()] == 0
   claim every pose in 0..result.size {
-    if route.is_mid_weld(pose) { result[pose] == 0 }
+    if not route.can_stand(pose) { result[pose] == 0 }
   }
 
   var ticks = List.filled(route.last_pose() + 1, Size(0))

@@ -52,6 +52,16 @@ fn Stop.keyframe(self, side: Side) -> Keyframe {
 // Reads a route such as "..ww.", which has a "w" for each step that welds.
 pub fn route(steps: Str) -> Route { Route { welds: steps.bytes.map(step => step == 'w') } }
 
+// The same for an arm that stops only at keyframes, with a "|" at each place, as in "..|ww|.".
+pub fn taught(steps: Str) -> Route {
+  var places: List<Bool> = [true]
+  for leg in steps.split('|') {
+    places += List.filled_by(leg.size, step => step == leg.size - 1)
+  }
+
+  Route { ..route(steps.replace("|", "")), places }
+}
+
 pub fn zone(amber: (Int, Int), blue: (Int, Int)) -> Zone {
   Zone {
     amber: Stretch { first: amber.0, last: amber.1 },

@@ -49,8 +49,16 @@ pub spec fn welds_as_marked(welds: [Bool], program: Program, index: Int) -> Bool
   }
 }
 
-pub fn Motion.new(side: Side, program: Program) -> Motion {
+pub spec fn has_places(route: Route, program: Program, stops_only_at_keyframes: Bool) -> Bool {
+  every pose: Int {
+    route.is_between_places(pose)
+      == (stops_only_at_keyframes and 0 < pose < route.last_pose() and not program.has_place(pose))
+  }
+}
+
+pub fn Motion.new(side: Side, program: Program, stops_only_at_keyframes: Bool = false) -> Motion {
   claim result.side == side and result.program == program
+  claim has_places(result.route, program, stops_only_at_keyframes)
 
   var poses: List<Pose> = [side.pose_at(program.spot_before(0).point(), program.elbow)]
   var welds = List<Bool>()
@@ -71,7 +79,9 @@ pub fn Motion.new(side: Side, program: Program) -> Motion {
   }
 
   samples = List.filled_by(poses.size, at => sample(side, poses, at))
-  Motion { side, program, route: Route { welds }, samples }
+  count = if stops_only_at_keyframes { poses.size } else { 0 }
+  places = List.filled_by(count, tick => program.place(tick) is not none)
+  Motion { side, program, route: Route { welds, places }, samples }
 }
 
 // The pose at any point in the program, which may be between two samples.

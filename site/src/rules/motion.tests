@@ -129,3 +129,22 @@ test "between samples, the arm that's drawn stays within the sweep of the nearer
     expect shape.elbow.distance_to(nearer.shape.elbow) <= nearer.sweep + 0.001
   }
 }
+
+test "an arm's places are the start, and where each move, seam and spot weld ends" {
+  keyframe = Keyframe { spot: Spot { x: 0, y: -500 }, travel: 3 }
+  program = Program {
+    elbow: :right,
+    keyframes: [
+      keyframe,
+      Keyframe { ..keyframe, is_seam: true, spot_weld: 2 },
+      Keyframe { ..keyframe, spot_weld: 1 },
+    ],
+  }
+
+  ticks = List.filled_by(13, tick => tick)
+  expect ticks.filter_map(tick => (tick, try program.place(tick)))
+    == [(0, :at(2)), (3, :at(0)), (6, :at(1)), (8, :after(1)), (11, :at(2)), (12, :after(2))]
+
+  route = Motion(:amber, program, stops_only_at_keyframes: true).route
+  expect ticks.filter(tick => route.can_stand(tick)) == [0, 3, 8, 11, 12]
+}

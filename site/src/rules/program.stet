@@ -57,6 +57,27 @@ pub fn Program.arrival(self, index: Int) -> Int {
   @departure(index) + @keyframes[index].travel
 }
 
+// An arm is at a keyframe on arriving there, and after it when its spot weld ends.
+pub type Place = at(index: Int) | after(index: Int)
+
+// The place that the arm has got to at this tick, if any. The cycle begins at home.
+pub fn Program.place(self, tick: Int) -> Place? {
+  claim (result is not none) == @has_place(tick)
+
+  if tick == 0 { return :at(@home()) }
+  for index in 0..@keyframes.size {
+    if tick == @arrival(index) { return :at(index) }
+    if tick == @departure(index + 1) { return :after(index) }
+  }
+
+  none
+}
+
+pub spec fn Program.has_place(self, tick: Int) -> Bool {
+  tick == 0
+    or any index in 0..@keyframes.size { tick == @arrival(index) or tick == @departure(index + 1) }
+}
+
 // Where the arm comes from, on its way to a keyframe.
 pub fn Program.spot_before(self, index: Int) -> Spot {
   @keyframes[if index == 0 { @home() } else { index - 1 }].spot

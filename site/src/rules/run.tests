@@ -1,11 +1,17 @@
 import ./arm { Side }
-import ./helpers { route, zone }
+import ./helpers { route, taught, zone }
 import ./waits { check }
 import ./zones { Zone }
 
 // Gives the pose of each arm at each tick, as a row of digits.
 fn film(amber: Str, blue: Str, zones: List<Zone>, delays: [Delay]) -> (Text, Text) {
-  waits = Waits { amber: route(amber), blue: route(blue), zones }
+  (amber_route, blue_route) = if amber.has('|') {
+    (taught(amber), taught(blue))
+  } else {
+    (route(amber), route(blue))
+  }
+
+  waits = Waits { amber: amber_route, blue: blue_route, zones }
   :accepted(interlock) = check(waits) else panic("the waits were rejected")
   frames = run(interlock, delays)
   (frames.map(at => "{at.amber}").join(""), frames.map(at => "{at.blue}").join(""))
@@ -38,4 +44,12 @@ test "a delay in a weld holds up its start" {
 test "delays in the same place add up, and one past the end still counts" {
   expect film("..", "...", [], [delay(:blue, 1, 1), delay(:blue, 1, 2), delay(:blue, 99, 1)]).1
     == "01111223"
+}
+
+test "an arm that stops only at keyframes serves a delay at the last place where it may stand" {
+  poses = [1, 2, 5, 6, 7, 8, 99].map(at => film("..|ww|ww|..", ".", [], [delay(:amber, at, 2)]).0)
+  expect poses == [
+    "00012345678", "01222345678", "01222345678", "01234566678", "01234566678", "01234566678",
+    "01234566678",
+  ]
 }

@@ -127,7 +127,7 @@ fn clear_of_welds(stretch: Stretch, route: Route) -> Stretch {
   claim every pose in result.first..stretch.first { route.is_mid_weld(pose) }
 
   if stretch.first <= 0 { return stretch }
-  Stretch { ..stretch, first: route.last_stop(stretch.gate()) + 1 }
+  Stretch { ..stretch, first: route.stopping_anywhere().last_stop(stretch.gate()) + 1 }
 }
 
 // The smallest zone round all the clashes that are linked to this one, by their sides or corners.
