@@ -14,6 +14,7 @@ pub data Cell {
   blue: Program,
   clearance: Clearance = 100,
   joins_tangled_zones: Bool = false,
+  stops_only_at_keyframes: Bool = false,
 } where is_in_reach(:amber, amber) and is_in_reach(:blue, blue)
 
 pub Cell is Json
@@ -93,6 +94,7 @@ spec fn Plan.is_same_but_for(self, other: Plan, side: Side) -> Bool {
     and other.cell.program(side.other()) == @cell.program(side.other())
     and other.cell.clearance == @cell.clearance
     and other.cell.joins_tangled_zones == @cell.joins_tangled_zones
+    and other.cell.stops_only_at_keyframes == @cell.stops_only_at_keyframes
 }
 
 pub fn Plan.with_keyframe(self, side: Side, index: Int, keyframe: Keyframe) -> Plan {

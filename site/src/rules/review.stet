@@ -2,7 +2,8 @@
 import ./arm { Side }
 import ./clashes { Clashes, Progress, are_too_close, compare }
 import ./delay { Delay, time_lost }
-import ./motion { Motion, is_at }
+import ./growth { are_numbered, grow, is_grown_from, number }
+import ./motion { Motion, has_places, is_at }
 import ./plan { Cell }
 import ./program { Program }
 import ./run { is_prompt_tick, is_safe_tick, run }
@@ -13,12 +14,15 @@ pub type Review {
   pub readonly amber: Motion,
   pub readonly blue: Motion,
   pub readonly clearance: F64,
+  pub readonly stops_only_at_keyframes: Bool,
   pub readonly clashes: Clashes,
   pub readonly waits: Waits,
   verdict: Verdict,
 }
   claim @amber.side == :amber and @blue.side == :blue
   claim @waits.amber == @amber.route and @waits.blue == @blue.route
+  claim has_places(@amber.route, @amber.program, @stops_only_at_keyframes)
+  claim has_places(@blue.route, @blue.program, @stops_only_at_keyframes)
   claim if @verdict is :accepted(interlock) { interlock.waits == @waits }
 
   claim every i in 0..@amber.samples.size {
@@ -40,6 +44,7 @@ pub fn Review.new(cell: Cell) -> Review {
   claim terminates
   claim result.amber.program == cell.amber and result.blue.program == cell.blue
   claim identical(result.clearance, F64(cell.clearance))
+  claim result.stops_only_at_keyframes == cell.stops_only_at_keyframes
   claim (result.jam() is none) == (is_free(result.waits.zones, 0, 0) and not result.waits.can_jam())
   claim if result.jam() is some(jam) and is_free(result.waits.zones, 0, 0) {
     can_reach(result.waits.zones, jam.amber, jam.blue)
@@ -49,23 +54,48 @@ pub fn Review.new(cell: Cell) -> Review {
   claim is_free(result.waits.zones, 0, 0) or result.jam() == Progress { amber: 0, blue: 0 }
 
   // A plan isn't made to wait, or rejected, for zones that are bigger than its clashes call for.
-  claim cell.joins_tangled_zones or every zone in result.waits.zones {
-    every side: Side {
-      is_needed(zone, side, result.waits.route(side), result.clashes)
+  claim cell.joins_tangled_zones
+    or cell.stops_only_at_keyframes
+    or every zone in result.waits.zones {
+      every side: Side {
+        is_needed(zone, side, result.waits.route(side), result.clashes)
+      }
     }
-  }
+
+  // With the switch off, the zones are just the ones that were found. With it on, each is one of
+  // those, grown no further than to its places.
+  spec found = find_zones(result.clashes, result.amber.route, result.blue.route)
+  claim cell.joins_tangled_zones
+    or if cell.stops_only_at_keyframes {
+      every zone in result.waits.zones {
+        is_grown_from(zone, found, result.amber.route, result.blue.route)
+      }
+    } else {
+      result.waits.zones == found
+    }
+
+  claim if cell.stops_only_at_keyframes { are_numbered(result.waits.zones) }
 
   claim result.waits.zones.is_empty() or any i in 0..result.amber.samples.size {
     any j in 0..result.blue.samples.size { result.clashes.has(i, j) }
   }
 
-  (amber, blue) = (Motion(:amber, cell.amber), Motion(:blue, cell.blue))
+  stops_only_at_keyframes = cell.stops_only_at_keyframes
+  amber = Motion(:amber, cell.amber, stops_only_at_keyframes)
+  blue = Motion(:blue, cell.blue, stops_only_at_keyframes)
   clearance = F64(cell.clearance)
   clashes = compare(amber.samples, blue.samples, clearance)
   zones = find_zones(clashes, amber.route, blue.route)
   var waits = Waits { amber: amber.route, blue: blue.route, zones }
+  if stops_only_at_keyframes {
+    // They're numbered before joining too, so that the two that a rejection names are joined.
+    waits.zones = grow(waits.zones, amber.route, blue.route)
+    number(edit waits.zones)
+  }
+
   if cell.joins_tangled_zones { waits.join_tangled_zones() }
-  Review { amber, blue, clearance, clashes, waits, verdict: check(waits) }
+  if stops_only_at_keyframes { number(edit waits.zones) }
+  Review { amber, blue, clearance, stops_only_at_keyframes, clashes, waits, verdict: check(waits) }
 }
 
 pub fn Review.motion(self, side: Side) -> read Motion {
@@ -90,6 +120,19 @@ spec fn never_stops_in_a_weld(frames: [Progress], side: Side, program: Program) 
     every tick in 1..frames.size {
       pose = frames[tick - 1].of(side)
       if start < pose < program.departure(index + 1) { frames[tick].of(side) == pose + 1 }
+    }
+  }
+}
+
+// This knows nothing of routes either. An arm that doesn't take a step is at the start of its
+// program or the end of a move or a spot weld, and its gun is on a keyframe.
+spec fn stands_only_at_keyframes(frames: [Progress], motion: Motion) -> Bool {
+  every tick in 1..frames.size {
+    pose = frames[tick - 1].of(motion.side)
+    if frames[tick].of(motion.side) == pose {
+      motion.program.has_place(pose) and any index in 0..motion.program.keyframes.size {
+        is_at(motion.samples[pose].pose, motion.side, motion.program, index)
+      }
     }
   }
 }
@@ -127,6 +170,10 @@ pub fn Review.frames(self, delays: [Delay]) -> List<Progress>? {
   // Every weld that the engineer marked is made in one go.
   claim if result is some(frames) {
     every side: Side { never_stops_in_a_weld(frames, side, @motion(side).program) }
+  }
+
+  claim if result is some(frames) and @stops_only_at_keyframes {
+    stands_only_at_keyframes(frames, @amber) and stands_only_at_keyframes(frames, @blue)
   }
 
   // This is the harm that it's all for, stated with no mention of zones.

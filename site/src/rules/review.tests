@@ -2,7 +2,7 @@ import ./arm { Spot }
 import ./as_written { shape_as_written }
 import ./delay { DelayLength }
 import ./examples { Example }
-import ./film { Film }
+import ./film { Film, without_waits }
 import ./helpers { Sketch, Tour }
 import ./plan { Clearance, widest_clearance }
 import ./program { Keyframe }
@@ -45,7 +45,9 @@ test "whatever the delays, the arms keep their clearance and finish each weld in
 ) {
   (amber, blue) = (one.program(:amber), other.program(:blue))
   delays = late.map(((side, at, length)) => Delay { id: 0, side, at, length })
-  expect_a_safe_cycle(Cell { amber, blue, clearance, joins_tangled_zones: true }, delays)
+  cell = Cell { amber, blue, clearance, joins_tangled_zones: true }
+  expect_a_safe_cycle(cell, delays)
+  expect_a_safe_cycle(Cell { ..cell, stops_only_at_keyframes: true }, delays)
 }
 
 test "so do any programs that the page allows, with any clearance and any delays" (
@@ -57,7 +59,9 @@ test "so do any programs that the page allows, with any clearance and any delays
 ) {
   (amber, blue) = (one.program(:amber), other.program(:blue))
   delays = late.map(((side, at, length)) => Delay { id: 0, side, at, length })
-  expect_a_safe_cycle(Cell { amber, blue, clearance, joins_tangled_zones }, delays)
+  cell = Cell { amber, blue, clearance, joins_tangled_zones }
+  expect_a_safe_cycle(cell, delays)
+  expect_a_safe_cycle(Cell { ..cell, stops_only_at_keyframes: true }, delays)
 }
 
 fn expect_a_safe_cycle(cell: Cell, delays: [Delay]) {
@@ -84,6 +88,26 @@ fn expect_a_safe_cycle(cell: Cell, delays: [Delay]) {
       start = if keyframe.is_seam { program.departure(index) } else { program.arrival(index) }
       end = program.departure(index + 1)
       expect frames.count(at => start < at.of(side) < end) == max(end - start - 1, 0)
+    }
+  }
+}
+
+test "with the switch on, a gun only stands still on a keyframe, with the waits or without" (
+  one: Tour,
+  other: Tour,
+  late: List<(Side, Early, Short)>,
+) {
+  (amber, blue) = (one.program(:amber), other.program(:blue))
+  cell = Cell { amber, blue, joins_tangled_zones: true, stops_only_at_keyframes: true }
+  delays = late.map(((side, at, length)) => Delay { id: 0, side, at, length })
+  review = Review(cell)
+  for frames in [review.frames(delays) else [], without_waits(review, delays).frames] {
+    for tick in 1..frames.size {
+      for side in Side.all {
+        if frames[tick].of(side) != frames[tick - 1].of(side) { continue }
+        gun = shape_as_written(side, cell.program(side), F64(frames[tick].of(side))).gun
+        expect cell.program(side).keyframes.any(it => it.spot.point().distance_to(gun) < 0.001)
+      }
     }
   }
 }

@@ -6,10 +6,10 @@ import ./route { Route }
 import ./waits { Interlock, Waits, can_reach }
 import ./zones { is_free }
 
-// In one tick an arm stays or takes one step, and it never stays in the middle of a weld.
+// In one tick an arm stays or takes one step, and it only stays where it can stand.
 pub spec fn is_fair_step(route: Route, from: Int, to: Int) -> Bool {
   0 <= from <= to <= route.last_pose()
-    and (to == from + 1 or (to == from and not route.is_mid_weld(from)))
+    and (to == from + 1 or (to == from and route.can_stand(from)))
 }
 
 // The arms share no zone during a tick, whichever of them finishes its step first.
@@ -116,8 +116,8 @@ fn step(interlock: Interlock, at: Progress, is_amber_held: Bool, is_blue_held: B
   spec waits = interlock.waits
   proved require 0 <= at.amber <= waits.amber.last_pose() and 0 <= at.blue <= waits.blue.last_pose()
   proved require can_reach(waits.zones, at.amber, at.blue)
-  proved require not (is_amber_held and waits.amber.is_mid_weld(at.amber))
-  proved require not (is_blue_held and waits.blue.is_mid_weld(at.blue))
+  proved require not is_amber_held or waits.amber.can_stand(at.amber)
+  proved require not is_blue_held or waits.blue.can_stand(at.blue)
   claim is_safe_tick(waits, at, result) and can_reach(waits.zones, result.amber, result.blue)
   claim result != at or is_amber_held or is_blue_held or waits.is_finished(at.amber, at.blue)
 

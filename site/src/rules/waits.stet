@@ -2,7 +2,7 @@
 import ./arm { Side }
 import ./clashes { Progress }
 import ./route { Route }
-import ./zones { Zone, add, is_free, spares_welds }
+import ./zones { Zone, add, is_free, keeps_to_places }
 
 // Each arm waits at the gate of a zone for as long as the other is inside it.
 pub data Waits { amber: Route, blue: Route, zones: List<Zone> }
@@ -96,9 +96,9 @@ pub fn Waits.zone_ahead(self, side: Side, at: Progress) -> Int? {
 // Wherever each arm could hold a zone that the other needs, this makes those two zones into one.
 // Whichever arm gets there first then has both. It can't help if an arm's home is in the way.
 pub fn Waits.join_tangled_zones(edit self) {
-  proved require spares_welds(@zones, @amber, @blue)
+  proved require keeps_to_places(@zones, @amber, @blue)
   claim terminates
-  claim spares_welds(@zones, @amber, @blue)
+  claim keeps_to_places(@zones, @amber, @blue)
   claim @amber == old @amber and @blue == old @blue
   claim if not (old self).can_jam() { @zones == old @zones }
   claim every amber: Int, blue: Int {
@@ -116,14 +116,14 @@ pub fn Waits.join_tangled_zones(edit self) {
 
 // Waits that have been checked. These are the only ones that can be run.
 pub type Interlock { pub readonly waits: Waits }
-  claim spares_welds(@waits.zones, @waits.amber, @waits.blue)
+  claim keeps_to_places(@waits.zones, @waits.amber, @waits.blue)
   claim is_free(@waits.zones, 0, 0) and not @waits.can_jam()
 
 pub type Verdict = accepted(Interlock) | rejected(Progress)
 
 // A rejection has the poses at which the arms would be stuck.
 pub fn check(take waits: Waits) -> Verdict {
-  proved require spares_welds(waits.zones, waits.amber, waits.blue)
+  proved require keeps_to_places(waits.zones, waits.amber, waits.blue)
   claim (result is :rejected(_)) == (not is_free(waits.zones, 0, 0) or waits.can_jam())
   claim match result {
     :accepted(interlock) => interlock.waits == waits

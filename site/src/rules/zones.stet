@@ -49,6 +49,16 @@ pub spec fn spares_welds(zones: [Zone], amber: Route, blue: Route) -> Bool {
   }
 }
 
+// Each arm would wait where it can stand, and give each zone back at a place.
+pub spec fn keeps_to_places(zones: [Zone], amber: Route, blue: Route) -> Bool {
+  every zone in zones {
+    amber.can_stand(zone.amber.first - 1)
+      and blue.can_stand(zone.blue.first - 1)
+      and not amber.is_between_places(zone.amber.last + 1)
+      and not blue.is_between_places(zone.blue.last + 1)
+  }
+}
+
 // Each of a zone's four edges touches a clash that's inside it.
 spec fn is_snug(zone: Zone, clashes: Clashes) -> Bool {
   has_clash_at(zone, :amber, zone.amber.first, clashes)
