@@ -41,6 +41,18 @@ pub fn plan_c() -> Plan {
   )
 }
 
+// This is only rejected if the arms stop only at keyframes.
+pub fn plan_d() -> Plan { plan([seam(-1200, 300)], [move(-600, 0), move(900, -300)]) }
+
+// This is only accepted if they do.
+pub fn plan_e() -> Plan {
+  plan([move(0, 600), seam(300, -300)], [seam(1200, 0), seam(-900, -300)])
+}
+
+pub fn switched_on(plan: Plan) -> Plan {
+  Plan { ..plan, cell: Cell { ..plan.cell, stops_only_at_keyframes: true } }
+}
+
 // Each arm waits at the very edge of its reach, before a seam to the middle.
 fn from_the_corners() -> Plan {
   plan([move(2250, -1050), seam(0, 0)], [move(-2250, 1050), seam(0, 0)])
@@ -79,7 +91,7 @@ pub fn longest_plan() -> Plan {
 pub fn busy_plans() -> List<Plan> {
   [
     from_the_corners(), plan_a(), plan_b(), plan_c(), scattered(14, 0), scattered(14, 11),
-    longest_plan(),
+    longest_plan(), switched_on(scattered(14, 0)),
   ]
 }
 

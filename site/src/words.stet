@@ -33,13 +33,22 @@ pub fn from_to(start: Int, length: Int) -> Text {
 
 pub fn span(bar: Span) -> Text { "{doing(bar.activity)} {from_to(bar.start, bar.length)}" }
 
-// When an arm has a zone, as in "1.0 s to 3.1 s, with Z3 and Z4".
-pub fn reserved(waits: Waits, side: Side, zone: Int) -> Text {
+// When an arm has a zone, as in "1.0 s to 3.1 s, with Z3 and Z4". If it stops only at the keyframes
+// of a program that it's `taught`, each time has its place.
+pub fn reserved(waits: Waits, side: Side, zone: Int, taught: Program? = none) -> Text {
   times = reservation(waits, side, waits.zones[zone])
-  from = times.asks_at.map(seconds) else "The start"
-  to = times.gives_back_at.map(seconds) else "the end"
+  from = times.asks_at.map(tick => time_and_place(tick, taught)) else "The start"
+  to = times.gives_back_at.map(tick => time_and_place(tick, taught)) else "the end"
   others = taken_with(waits, side, zone).map(other => "Z{other + 1}")
   if others.is_empty() { "{from} to {to}" } else { "{from} to {to}, with {listed(others)}" }
+}
+
+fn time_and_place(tick: Int, taught: Program?) -> Text {
+  program = taught else return seconds(tick)
+  match program.place(tick) else panic("a grown zone starts and ends at places") {
+    :at(index) => "{seconds(tick)} (at {keyframe_mark(program, index)})"
+    :after(index) => "{seconds(tick)} (after {keyframe_mark(program, index)})"
+  }
 }
 
 fn listed(names: [Text]) -> Text {

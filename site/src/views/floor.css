@@ -41,13 +41,13 @@
   #floor { position: relative; height: auto; aspect-ratio: 8 / 7; overflow: hidden; }
   .arm-status { left: 6px; max-width: 42%; padding: 2px 8px; border-radius: 10px; font-size: 11px; }
   .arm-status.amber { top: 6px; }
-  .arm-status.blue { bottom: 70px; }
+  .arm-status.blue { bottom: 94px; }
 
   .options {
     position: static;
     align-content: center;
     width: auto;
-    height: 64px;
+    height: 88px;
     padding: 0 12px;
     background: var(--panel);
   }

@@ -87,6 +87,15 @@ view Options() {
         cell: Cell { ..plan.cell, clearance: value },
       })}
     />
+    <label>
+      <input
+        type="checkbox"
+        role="switch"
+        checked={document.cell.stops_only_at_keyframes}
+        on.change={document.change_cell(cell => cell.stops_only_at_keyframes = checked)}
+      />
+      "Stop only at keyframes"
+    </label>
     if document.jam is none {
       <label>
         <input type="checkbox" checked={outlines.are_wanted} on.change={outlines.want(checked)}/>

@@ -21,6 +21,10 @@ pub view Help() {
           " A wait or a delay that would fall in a weld is moved to its start."
         </li>
         <li>
+          <b>"Real robots stop only at keyframes."</b>
+          " With that switch on, each zone grows out to keyframes, and a delay is served at the last one where its arm can stand."
+        </li>
+        <li>
           <b>"Dead ends are rejected."</b>
           " If any delay could leave the arms stuck, the plan doesn't run, and you're shown the poses."
         </li>

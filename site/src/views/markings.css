@@ -30,4 +30,4 @@
   pointer-events: none;
 }
 
-@media (width < 800px) { .left-out { right: 8px; bottom: 70px; font-size: 11px; } }
+@media (width < 800px) { .left-out { right: 8px; bottom: 94px; font-size: 11px; } }

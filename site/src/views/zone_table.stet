@@ -1,6 +1,7 @@
 // The waits as a sheet, for whoever has to type them into the robots.
 import fields
 import extra/data_table
+import ../rules/arm { Side }
 import ../rules/costs { handover, time_waited }
 import ../state/document
 import ../words { reserved, seconds }
@@ -31,12 +32,18 @@ fn cell_text(row: Row, field: Str) -> Text {
   if row.zone >= document.review.waits.zones.size { return "" }
   match field {
     "zone" => "Z{row.zone + 1}"
-    "amber" => reserved(document.review.waits, :amber, row.zone)
-    "blue" => reserved(document.review.waits, :blue, row.zone)
+    "amber" => reservation_text(:amber, row.zone)
+    "blue" => reservation_text(:blue, row.zone)
     "first" => row.first else "–"
     "waited" => row.waited.map(seconds) else "–"
     else => row.spare.map(seconds) else "–"
   }
+}
+
+fn reservation_text(side: Side, zone: Int) -> Text {
+  review = document.review
+  taught = if review.stops_only_at_keyframes { some(review.motion(side).program) } else { none }
+  reserved(review.waits, side, zone, taught: taught)
 }
 
 pub view ZoneTable() {
@@ -84,6 +91,9 @@ view Instructions() {
     <p>
       "A cycle starts once both arms are home, and each already has the zones that are its from “The start”, and no others."
     </p>
+    if document.cell.stops_only_at_keyframes {
+      <p>"An arm is “at 2” on arriving at keyframe 2, and “after 2” when its spot weld there ends. H is home."</p>
+    }
     <p>"The last three columns are for this cycle, with its delays."</p>
   </aside>
 }
