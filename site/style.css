@@ -29,9 +29,17 @@ body { background: none; }
   background: var(--panel);
 }
 
-.masthead { display: flex; flex-wrap: wrap; align-items: center; gap: 4px 14px; min-height: 54px; }
+.masthead {
+  display: flex;
+  flex-wrap: wrap;
+  align-items: center;
+  justify-content: end;
+  gap: 4px 14px;
+  min-height: 54px;
+}
+
 .masthead h1 { margin: 0; font-size: 1.25rem; }
-.masthead > p { margin: 0; color: var(--muted-foreground); }
+.masthead > p { flex-grow: 1; margin: 0; color: var(--muted-foreground); }
 
 .panel h2 { margin: 0; font-size: 0.95rem; }
 
@@ -64,10 +72,14 @@ body { background: none; }
   .sidebar { grid-template: minmax(0, 350px) / 1fr 1fr; }
 }
 
+@media (width < 1000px) {
+  .masthead h1 { flex-grow: 1; }
+  .masthead > p { display: none; }
+}
+
 @media (width < 800px) {
   .app { padding: 0 8px 8px; }
   .masthead { padding: 8px 0; }
-  .masthead > p { display: none; }
   .workbench { display: flex; flex-direction: column; }
   .sidebar, .results { display: contents; }
   .floor, .timeline { order: -1; }

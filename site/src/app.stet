@@ -9,6 +9,7 @@ import ./views/floor { Floor }
 import ./views/help { Help }
 import ./views/pose_map { PoseMap }
 import ./views/program_list { ProgramList }
+import ./views/robot_programs { RobotPrograms }
 import ./views/timeline { Timeline }
 import ./views/toolbar { Toolbar }
 import ./views/unreadable_offer { UnreadableOffer }
@@ -24,6 +25,7 @@ view Page() {
     <header class="masthead">
       <h1>"Robots Sharing One Car"</h1>
       <p>"Waits that still work when either arm runs late."</p>
+      <RobotPrograms/>
       <Toolbar/>
     </header>
     <UnreadableOffer/>

@@ -12,8 +12,8 @@ pub fn fresh() -> Delay {
   Delay { id: document.settled.unused_delay_id(), side: :amber, at: 0, length: usual_length }
 }
 
-// Moves a delay to the pose that an arm would be in at this moment, if it weren't for that delay. It
-// isn't moved back to a keyframe, since it has to keep its own time if the switch is turned off.
+// Moves a delay to the pose that an arm would be in at this moment, if it weren't for that delay.
+// It isn't moved back to a keyframe, since it has to keep its own time if the switch is turned off.
 pub fn placed(delay: Delay, side: Side, moment: F64) -> Delay {
   others = document.settled.without_delay(delay.id).delays
   film = with_waits(document.review, others) else without_waits(document.review, others)

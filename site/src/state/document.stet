@@ -5,6 +5,7 @@ import widgets/toasts
 import ../rules/arm { Side }
 import ../rules/examples { Example }
 import ../rules/film { with_waits, without_waits }
+import ../rules/listing { listing_for }
 import ../rules/plan { Cell, Plan, Refusal }
 import ../rules/review { Review }
 import ../rules/spans { Span, track }
@@ -31,6 +32,9 @@ pub live can_redo = @history.can_redo()
 pub live cell = @plan.cell
 pub live review = Review(@cell)
 pub live jam = @review.jam()
+
+// Amber's program for its robot and then Blue's, or else neither.
+pub live listings = Side.all.filter_map(side => listing_for(@review, side))
 
 pub live unguarded = without_waits(@review, @plan.delays)
 pub live unguarded_approach = @unguarded.closest_approach(@review)

@@ -1,8 +1,9 @@
-// Opening an example or a file in place of the plan, and saving the plan as a file.
+// Opening an example or a file in place of the plan, and saving the plan or its programs as a file.
 import browser
 import json
 import widgets/dialog
 import widgets/toasts
+import ../robot_text { robot_text }
 import ../rules/examples { Example }
 import ../rules/plan { Plan }
 import ./document
@@ -37,6 +38,11 @@ pub action open_file(file: File) {
 pub fn download() {
   Files.download(File([json.pretty(json.encode(document.plan))], "welding-plan.json"))
   @on_disk = document.plan
+}
+
+// The plan can't be opened from this file, so it doesn't count as a copy.
+pub fn download_programs() {
+  Files.download(File([document.listings.map(robot_text).join("")], "programs.txt"))
 }
 
 fn may_replace_with(plan: Plan, name: Str) -> Bool {

@@ -92,7 +92,9 @@ view Instructions() {
       "A cycle starts once both arms are home, and each already has the zones that are its from “The start”, and no others."
     </p>
     if document.cell.stops_only_at_keyframes {
-      <p>"An arm is “at 2” on arriving at keyframe 2, and “after 2” when its spot weld there ends. H is home."</p>
+      <p>
+        "An arm is “at 2” on arriving at keyframe 2, and “after 2” when its spot weld there ends. H is home."
+      </p>
     }
     <p>"The last three columns are for this cycle, with its delays."</p>
   </aside>

@@ -1,0 +1,113 @@
+import test_tabs { BrowserTab, css, open_tab }
+import ./busy_plans { plan_a, plan_b, plan_c, plan_d, plan_e, switched_on, windows }
+import ./helpers { boxes, is_inside, open_example, open_with, saved_plan }
+import ./robot_text { file_for, plan_b_file, plan_e_file }
+import ./rules/delay { Delay }
+import ./rules/examples { Example }
+import ./rules/plan { Plan }
+
+with test_tabs
+
+const switch = "Stop only at keyframes"
+const download = "Download programs.txt"
+
+// Downloads the programs from the open dialog, which has to show the same words.
+fn downloaded(tab: BrowserTab) -> Text {
+  tab.click(download)
+  file = tab.downloads().last() else panic("nothing was downloaded")
+  expect file.name == "programs.txt" and tab.count(css(".why-none")) == 0
+  expect tab.texts(css(".listing > :not(h3)")).join(" ") == file.text().lines().join(" ")
+  file.text()
+}
+
+fn programs(tab: BrowserTab) -> Text {
+  tab.click("Robot programs")
+  text = downloaded(tab)
+  tab.click("Close")
+  text
+}
+
+fn why_none(tab: BrowserTab) -> Text {
+  tab.click("Robot programs")
+  expect tab.is_disabled(download) and tab.count(css(".listing")) == 0
+  reasons = tab.texts(css(".why-none")).join(" ")
+  tab.click("Close")
+  reasons
+}
+
+test "the programs are shown and downloaded" {
+  expect programs(open_with(switched_on(plan_b()))) == plan_b_file
+  expect programs(open_with(switched_on(plan_e()))) == plan_e_file
+}
+
+test "with the switch off there are none, and with it on a delay makes no difference" {
+  tab = open_with(Plan { ..plan_a(), delays: [Delay { id: 1, side: :amber, at: 5, length: 20 }] })
+  expect why_none(tab)
+    == "There are no programs while “Stop only at keyframes” is off, since a real robot can't wait in the middle of a move."
+  tab.click(switch)
+  expect programs(tab) == file_for(switched_on(plan_a()).cell)
+}
+
+test "a rejected plan has none, until its zones are joined" {
+  tab = open_with(switched_on(plan_d()))
+  expect why_none(tab)
+    == "There are no programs for a rejected plan, since the robots could get stuck or collide."
+  tab.click("Join the two zones")
+  expect programs(tab)
+    .contains("START\nTAKE Z1\nSEAM 1 -1200 300 2.0\nMOVE H 0 -1050 1.0\nGIVE Z1\n")
+}
+
+test "the programs follow the plan while they're open, even if another tab changes it" {
+  (one, other) = (open_with(switched_on(plan_b())), open_tab("/"))
+  one.click("Robot programs")
+  other.click("Keyframe 1")
+  other.type("Travel", "12")
+  expect downloaded(one) == file_for(saved_plan(other).cell)
+  expect downloaded(one).contains("MOVE 1 -600 -400 1.2\n")
+  other.click(switch)
+  expect one.is_disabled(download) and one.count(css(".listing")) == 0
+}
+
+test "downloading the programs doesn't count as downloading the plan" {
+  tab = open_with(Example.crowded.plan())
+  tab.click(switch)
+  expect programs(tab).ends_with("SPOT 0.6\nTAKE Z6\nMOVE H 0 1050 1.9\nGIVE Z6 Z7\nEND\n")
+  open_example(tab, "Empty cell")
+  tab.click("Replace it")
+  expect not tab.is_checked(switch)
+  tab.click(switch)
+  expect programs(tab).starts_with("ARM Amber right 0 -1050\nSTART\nMOVE H 0 -1050 1.0\nEND\n")
+}
+
+test "the page explains every word of the programs" {
+  tab = open_tab("/")
+  tab.click("Robot programs")
+  explained = tab.texts(css(".robot-programs dt")).map(term => Text(term.cut(' ').0))
+  expect (plan_b_file + plan_e_file).lines().all(line => explained.has(line.cut(' ').0))
+}
+
+test "a key that's pressed while she reads the programs doesn't change the plan behind them" {
+  tab = open_with(switched_on(plan_b()))
+  tab.click("Keyframe 1")
+  tab.click("Robot programs")
+  tab.press("backspace")
+  expect downloaded(tab) == plan_b_file
+}
+
+// In plan C, one line takes twelve zones.
+test "both programs can be read in full in any window, and nothing scrolls sideways" {
+  set_time_limit(120s)
+  tab = open_with(switched_on([Example.near_miss.plan(), plan_c()][each(0..2)]))
+  tab.click("Robot programs")
+  for (width, height) in windows {
+    tab.resize(width, height)
+    frame = tab.bounding_box(css(".robot-programs"))
+    expect frame.x >= 0.0 and frame.x + frame.width <= F64(width)
+    expect not tab.overflows_horizontally(css("html, .robot-programs, .listing, .listing *"))
+
+    // Only the dialog scrolls, so the last of each program's lines is inside its frame.
+    frames = boxes(tab, ".listing")
+    expect frames.size == 2
+    expect boxes(tab, ".listing *").all(box => frames.any(it => is_inside(box, it)))
+  }
+}
