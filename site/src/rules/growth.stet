@@ -24,6 +24,7 @@ pub spec fn is_grown_from(grown: Zone, zones: [Zone], amber: Route, blue: Route)
 // A zone that ends up inside another goes, and identical ones become one.
 pub fn grow(zones: [Zone], amber: Route, blue: Route) -> List<Zone> {
   claim keeps_to_places(result, amber, blue)
+  claim result.is_empty() == zones.is_empty()
   claim every grown in result { is_grown_from(grown, zones, amber, blue) }
   claim every i: Int, j: Int {
     if is_free(result, i, j) { is_free(zones, i, j) }
@@ -56,6 +57,7 @@ fn rank(zone: Zone) -> (Size, Size, Size) { (zone.amber.first, zone.blue.first, 
 
 pub fn number(edit zones: List<Zone>) {
   claim is_permutation(zones, old zones) and are_numbered(zones)
+  claim every i: Int, j: Int { is_free(zones, i, j) == is_free(old zones, i, j) }
 
   zones.sort_by(rank)
 }

@@ -65,10 +65,18 @@ pub fn Motion.new(side: Side, program: Program, stops_only_at_keyframes: Bool = 
   for index, keyframe in program.keyframes {
     invariant poses.size == program.departure(index) + 1
     invariant every done in 0..index { stays_at(poses, side, program, done) }
+    invariant welds.size == program.departure(index)
+    invariant every done in 0..index { welds_as_marked(welds, program, done) }
 
     for tick in 1..=keyframe.duration() {
       invariant poses.size == program.departure(index) + tick
       invariant every done in 0..index { stays_at(poses, side, program, done) }
+      invariant welds.size == poses.size - 1
+      invariant every done in 0..index { welds_as_marked(welds, program, done) }
+      invariant every step in program.departure(index)..welds.size {
+        welds[step] == (keyframe.is_seam or step >= program.arrival(index))
+      }
+
       invariant every at in program.arrival(index)..poses.size {
         is_at(poses[at], side, program, index)
       }
@@ -79,9 +87,14 @@ pub fn Motion.new(side: Side, program: Program, stops_only_at_keyframes: Bool = 
   }
 
   samples = List.filled_by(poses.size, at => sample(side, poses, at))
-  count = if stops_only_at_keyframes { poses.size } else { 0 }
-  places = List.filled_by(count, tick => program.place(tick) is not none)
-  Motion { side, program, route: Route { welds, places }, samples }
+  Motion { side, program, route: route_for(program, welds, stops_only_at_keyframes), samples }
+}
+
+fn route_for(program: Program, take welds: List<Bool>, stops_only_at_keyframes: Bool) -> Route {
+  claim result.welds == old welds and has_places(result, program, stops_only_at_keyframes)
+
+  count = if stops_only_at_keyframes { welds.size + 1 } else { 0 }
+  Route { welds, places: List.filled_by(count, tick => program.place(tick) is not none) }
 }
 
 // The pose at any point in the program, which may be between two samples.

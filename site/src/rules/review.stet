@@ -6,7 +6,7 @@ import ./growth { are_numbered, grow, is_grown_from, number }
 import ./motion { Motion, has_places, is_at }
 import ./plan { Cell }
 import ./program { Program }
-import ./run { is_prompt_tick, is_safe_tick, run }
+import ./run { is_fair_step, is_prompt_tick, is_safe_tick, run }
 import ./waits { Verdict, Waits, can_reach, check }
 import ./zones { find_zones, is_free, is_needed }
 
@@ -191,5 +191,29 @@ pub fn Review.frames(self, delays: [Delay]) -> List<Progress>? {
   }
 
   :accepted(interlock) = @verdict else return none
-  run(interlock, delays)
+  frames = run(interlock, delays)
+  proof if @stops_only_at_keyframes {
+    stops_are_keyframes(frames, @amber)
+    stops_are_keyframes(frames, @blue)
+  }
+
+  frames
+}
+
+proof fn stops_are_keyframes(frames: [Progress], motion: Motion) {
+  require has_places(motion.route, motion.program, true)
+  require every tick in 1..frames.size {
+    is_fair_step(motion.route, frames[tick - 1].of(motion.side), frames[tick].of(motion.side))
+  }
+
+  claim stands_only_at_keyframes(frames, motion)
+
+  prove motion.program.has_place(motion.program.departure(motion.program.home() + 1))
+  prove every pose in 0..=motion.route.last_pose() {
+    if motion.program.has_place(pose) {
+      any index in 0..motion.program.keyframes.size {
+        is_at(motion.samples[pose].pose, motion.side, motion.program, index)
+      }
+    }
+  }
 }
