@@ -52,7 +52,7 @@ view Programs(on.close) {
   </dialog.Dialog>
 }
 
-// These are the rules of the robots in rules/listing.stet, which are proved safe. Change both
+// These are the rules of the robots in rules/robots.stet, which are proved safe. Change both
 // together.
 view Glossary() {
   <h3>"What the lines mean"</h3>
