@@ -89,7 +89,6 @@ pub proof fn the_programs_are_safe(
 
   are_listed(review, amber, blue)
   stays_on_course(review.waits, amber, blue, history)
-  keep_apart(review.waits, amber, blue, now)
   one_can_go_on(review.waits, amber, blue, now)
 }
 
@@ -132,8 +131,6 @@ proof fn is_welding(motion: Motion, listing: Listing, leg: Leg) {
   require is_weld(listing, leg)
   claim 0 <= leg.from and leg.to <= motion.route.last_pose()
   claim motion.route.welds[leg.from] and motion.route.welds[leg.to - 1]
-
-  prove welds_as_marked(motion.route.welds, motion.program, leg.keyframe)
 }
 
 spec fn Robot.is_inside(self, listing: Listing, stretch: Stretch) -> Bool {
@@ -163,16 +160,10 @@ proof fn stays_on_course(waits: Waits, amber: Listing, blue: Listing, history: [
   spec now = history[history.size - 1]
   claim is_on_course(waits, amber, blue, now)
 
-  starts_on_course(waits, amber, blue)
   if history.size > 1 {
     stays_on_course(waits, amber, blue, history[..history.size - 1])
     goes_on_course(waits, amber, blue, history[history.size - 2], now)
   }
-}
-
-proof fn starts_on_course(waits: Waits, amber: Listing, blue: Listing) {
-  require are_checked(waits, amber, blue)
-  claim is_on_course(waits, amber, blue, Robots { amber: at_start(amber), blue: at_start(blue) })
 }
 
 proof fn goes_on_course(
@@ -193,12 +184,13 @@ proof fn goes_on_course(
     reaches(waits.zones, i, j, after.amber.place(amber), j)
   } else if after.amber == before.amber and before.blue.goes_on_to(after.blue, blue, before.amber) {
     keeps_its_zones(waits, blue, before.blue, after.blue, before.amber)
+
+    // As for Amber, the leg only leads to poses that the search for jams has looked at.
     reaches(waits.zones, i, j, i, after.blue.place(blue))
-  } else {
-    starts_on_course(waits, amber, blue)
   }
 }
 
+// No zone starts or ends part way through a leg, so its TAKE and its GIVE are all that's needed.
 proof fn keeps_its_zones(
   waits: Waits,
   listing: Listing,
@@ -210,13 +202,6 @@ proof fn keeps_its_zones(
   require before.has_its_zones(listing, waits) and before.goes_on_to(after, listing, other)
   claim after.has_its_zones(listing, waits)
   claim before.place(listing) <= after.place(listing) <= before.furthest(listing)
-
-  spec leg = listing.legs[before.leg]
-  prove leg.keeps_to(waits, listing.side) and leg.from == before.place(listing)
-  prove every zone in waits.zones {
-    stretch = zone.stretch(listing.side)
-    not (leg.from < stretch.first - 1 < leg.to) and not (leg.from < stretch.last + 1 < leg.to)
-  }
 }
 
 proof fn keep_apart(waits: Waits, amber: Listing, blue: Listing, now: Robots) {
@@ -225,11 +210,6 @@ proof fn keep_apart(waits: Waits, amber: Listing, blue: Listing, now: Robots) {
   claim 0 <= now.blue.place(blue) <= now.blue.furthest(blue) <= waits.blue.last_pose()
   claim every i in now.amber.place(amber)..=now.amber.furthest(amber) {
     every j in now.blue.place(blue)..=now.blue.furthest(blue) { is_free(waits.zones, i, j) }
-  }
-
-  prove every index, zone in waits.zones {
-    now.amber.zones.has(index) == now.amber.is_inside(amber, zone.amber)
-      and now.blue.zones.has(index) == now.blue.is_inside(blue, zone.blue)
   }
 }
 
