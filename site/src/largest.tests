@@ -1,5 +1,5 @@
 import test_tabs { css, wait }
-import ./busy_plans { zigzag }
+import ./busy_plans { longest_plan, switched_on, zigzag }
 import ./helpers { open_with }
 import ./rules/arm { Side }
 import ./rules/delay { Delay }
@@ -25,4 +25,18 @@ test "the largest plan can be edited and played" {
   tab.click("Play")
   wait(1s)
   expect tab.is_visible("Pause")
+}
+
+test "the largest plan's programs are shown and downloaded whole" {
+  set_time_limit(120s)
+  var plan = switched_on(longest_plan())
+  plan.cell.joins_tangled_zones = true
+  tab = open_with(plan)
+  tab.resize(390, 844)
+  tab.click("Robot programs")
+  tab.click("Download programs.txt")
+  lines = tab.downloads()[0].text().lines().map(line => Text(line))
+  expect lines.count(line => line.starts_with("MOVE")) == 60
+    and lines.count(line => line == "SPOT 0.6") == 60
+  expect tab.texts(css(".listing > :not(h3)")).join(" ") == lines.join(" ")
 }
