@@ -23,12 +23,14 @@ type Short = Int where 1 <= it <= 25
 test "the bars agree with the film, each delay is served in full, and no wait is needless" (
   one: Tour,
   other: Tour,
+  stops_only_at_keyframes: Bool,
   late: List<(Side, Early, Short)>,
 ) {
   review = Review(Cell {
     amber: one.program(:amber),
     blue: other.program(:blue),
     joins_tangled_zones: true,
+    stops_only_at_keyframes,
   })
 
   delays = List.filled_by(late.size, id => Delay {

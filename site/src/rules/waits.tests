@@ -1,5 +1,6 @@
 import ./helpers { route, zone }
 import ./clashes { Clashes }
+import ./growth { grow }
 import ./zones { find_zones }
 
 fn with_zones(zones: List<Zone>) -> Waits {
@@ -46,7 +47,8 @@ test "joining gives up on a home that's in the way" {
 }
 
 // Plays out every choice of who hesitates, from the start. Unlike `can_reach`, it only lets an arm
-// hesitate between welds, as a real delay does. Returns each pair of poses where both are stuck.
+// hesitate where it can stand, as a real delay does. Returns each pair of poses where both are
+// stuck.
 fn dead_ends(waits: Waits) -> List<(Int, Int)> {
   var found = List<(Int, Int)>(), seen = Set<(Int, Int)>()
   var pending: List<(Int, Int)> = [(0, 0)]
@@ -56,8 +58,8 @@ fn dead_ends(waits: Waits) -> List<(Int, Int)> {
     moves = [(amber + 1, blue), (amber, blue + 1), (amber + 1, blue + 1)].filter(
       ((a, b)) => a <= waits.amber.welds.size
         and b <= waits.blue.welds.size
-        and not (a == amber and waits.amber.is_mid_weld(a))
-        and not (b == blue and waits.blue.is_mid_weld(b))
+        and (a > amber or waits.amber.can_stand(a))
+        and (b > blue or waits.blue.can_stand(b))
         and not shares(waits, a, b)
         and not shares(waits, a, blue)
         and not shares(waits, amber, b)
@@ -83,12 +85,22 @@ type Inner = Int where 1 <= it <= 8
 test "a plan is rejected just when real delays could leave it stuck" (
   amber_welds: [Bool; 9],
   blue_welds: [Bool; 9],
+  amber_places: [Bool; 10],
+  blue_places: [Bool; 10],
   clashing: [(Inner, Inner); 4],
 ) {
   (amber, blue) = (Route { welds: amber_welds }, Route { welds: blue_welds })
   rows =
     List.filled_by(10, i => List.filled_by(10, j => clashing.any(((a, b)) => a == i and b == j)))
-  waits = Waits { amber, blue, zones: find_zones(Clashes { rows }, amber, blue) }
+  zones = find_zones(Clashes { rows }, amber, blue)
+  expect_real_verdict(Waits { amber, blue, zones })
+
+  // The same again, for arms that stop only at keyframes.
+  (one, other) = (Route { ..amber, places: amber_places }, Route { ..blue, places: blue_places })
+  expect_real_verdict(Waits { amber: one, blue: other, zones: grow(zones, one, other) })
+}
+
+fn expect_real_verdict(waits: Waits) {
   match check(waits) {
     :accepted(_) => expect dead_ends(waits).is_empty()
     :rejected(at) => expect dead_ends(waits).has((at.amber, at.blue))
