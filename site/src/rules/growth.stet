@@ -50,14 +50,21 @@ fn to_places(stretch: Stretch, route: Route) -> Stretch {
 
 // Zones go by when Amber asks, then when Blue asks, then when Amber gives back.
 pub spec fn are_numbered(zones: [Zone]) -> Bool {
-  every index in 1..zones.size { rank(zones[index - 1]) <= rank(zones[index]) }
+  every index in 1..zones.size {
+    (one, next) = (zones[index - 1], zones[index])
+    if one.amber.first != next.amber.first {
+      one.amber.first < next.amber.first
+    } else if one.blue.first != next.blue.first {
+      one.blue.first < next.blue.first
+    } else {
+      one.amber.last <= next.amber.last
+    }
+  }
 }
-
-fn rank(zone: Zone) -> (Size, Size, Size) { (zone.amber.first, zone.blue.first, zone.amber.last) }
 
 pub fn number(edit zones: List<Zone>) {
   claim is_permutation(zones, old zones) and are_numbered(zones)
   claim every i: Int, j: Int { is_free(zones, i, j) == is_free(old zones, i, j) }
 
-  zones.sort_by(rank)
+  zones.sort_by(zone => (zone.amber.first, zone.blue.first, zone.amber.last))
 }
