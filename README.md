@@ -14,6 +14,7 @@ It's written in Stet, whose pages are experimental, and it has only been tried i
 - **Keyframe an arm.** Drag a numbered circle on the car, or double-click to add one. Drag its diamond on the timeline to retime it. Pick it to mark a spot weld, or a seam on the way to it.
 - **Make an arm late.** Drag a delay onto either track, and drag its end to stretch it. Play or scrub the result, and read the cycle time. Picking a delay charts what it would cost at each length.
 - **See why.** The map has every pose of one arm against every pose of the other, and pointing at it shows those two poses. So do the arrow keys, when it has the focus. "Show me" outlines the collision that the waits prevented.
+- **Program the robots.** Turn on "Stop only at keyframes", and open "Robot programs".
 - **Get rejected.** Open "Sunroof standoff" from Examples.
 
 The plan is kept in the browser, and can be downloaded and opened again. The page asks before an example or a file replaces a plan that hasn't been downloaded. Press `?` for the keys.
@@ -57,15 +58,18 @@ These are proved for every plan and any delays. The claims are in site/src/rules
 
 - **The arms are never inside the same zone at once** (run.stet). Every pair of sampled poses that's too close is in a zone, so at each tick of a cycle the measured gap is wider than the clearance that was set (review.stet).
 - **Nothing stops an arm in the middle of a weld,** neither a wait nor a delay. The welds are exactly the seams and spot welds that the keyframes mark, home's included (motion.stet, review.stet).
+- **With "Stop only at keyframes" on, an arm only ever stands at a place,** with its gun on a keyframe (review.stet).
 - **A plan is rejected exactly when its waits could leave the arms stuck,** or they start in the same zone. A rejection gives those starting poses, or else poses that can be reached and from which neither arm can move. Checking a plan always ends, and a rejected plan has no cycle (waits.stet, review.stet).
 - **A cycle takes each arm from home, through every keyframe, and home again** (motion.stet, review.stet).
 - **Each delay is served in full and in its place, and no wait is needless.** An arm steps exactly when it has stood for its delays and the other arm isn't in a zone that it's about to enter (delay.stet, run.stet, review.stet).
 - **The cycle time is that cycle's length.** Its three parts are the longer program, what the waits add with no delays, and what the delays add to that (costs.stet).
-- **A zone is no bigger than its poses call for,** unless zones have been joined. Each arm's stretch of it ends at a pose that's too close, and starts at one or in the weld that leads to one. Arms that are never too close have no zones (zones.stet, review.stet).
+- **A zone is no bigger than its poses call for,** unless zones have been joined. Each arm's stretch of it ends at a pose that's too close, and starts at one or in the weld that leads to one. With the switch on, each zone is one of those, grown just as far as the rule above says. Arms that are never too close have no zones (zones.stet, growth.stet, review.stet).
+- **With the switch on, the zones are numbered as the rule above says,** whether or not they're joined (growth.stet, review.stet).
 - **Robots that follow an accepted plan's "Zones and waits" table never share a zone, are never made to wait in a weld, and never get stuck,** however long either takes over anything (sheet.stet). That needs all of the table's rules:
   - Zones that an arm asks for at the same time are taken **all together or not at all.** If it takes them one at a time, each arm can be left waiting for the other.
   - An arm gives zones back before it asks for more.
   - A cycle starts with both arms home, each having just the zones that it has from "The start".
+- **Robots that run the programs never share a zone, come too close, wait in a weld or get stuck,** however long either takes over any line, and for any number of cycles (robots.stet). There are programs just when the switch is on and the plan is accepted, and they go through each move and spot weld in turn (listing.stet). That's proved of the programs as lists of steps and zones. Their text is only tested.
 - **An edit to a keyframe or an elbow changes nothing else,** and one to a delay keeps the programs, the settings and the other delays. An edit is refused just when it would go past a limit on keyframes, time or delays (plan.stet).
 - **The box that's given to a tag, or to a name on the map, is inside its area and shares no point with another's,** or with anything that it was told to keep clear of. It's only left out if none of the places that were tried has room (labels.stet).
 
@@ -78,8 +82,11 @@ They're about sampled poses, and take the geometry's answers on trust. These are
 - Working out the joints for a place, the poses on the way between keyframes, and the gap between two arms. Each is compared with a plain model.
 - Keeping the clearance between one sample and the next. That's measured on the straight seams and eased moves themselves, and on the arms as they're drawn. The generated plans have any clearance, homes, places and times.
 - That each patch of poses has a zone of its own, and that joining zones can get a plan accepted.
-- That a real delay, which can't fall in a weld, could bring about each rejection. The proof lets an arm pause anywhere, and a test compares that with a plain search.
+- That a real delay, which can't fall in a weld, or between places with the switch on, could bring about each rejection. The proof lets an arm pause anywhere, and a test compares that with a plain search.
 - The table's words. Its times, and which zones go together, are proved as numbers. A test reads them back from the text, and tries every order in which two robots could follow it. Those robots keep a rule only if they find its key words in the sentences beside the table. Only a reader checks the rest of the wording.
+- The text of programs.txt. A test gives that alone to two robots, tries every order in which they could finish their lines, and measures the gap where the lines put them. Only a reader checks how the page explains the words.
+- That a grown zone goes if it's inside another, and only then, which is compared with a plain model. The names of the places in the table, and that the outlines with no waits stand only at keyframes too.
+- That plans with the switch off have the zones, verdicts and figures that they had before there was one. A test has those of 300 plans.
 - The other figures: what one delay costs, the table's last three columns, and how near the arms would come with no waits. That last is measured on the arms as they're drawn, to half a millimeter.
 - That no name or cell is cut off or overprinted on the screen. That takes in which places are tried, what a tag keeps clear of, the tags' lines, the bands and the table. It's measured in Chromium, with one font, for plans of up to 114 zones and windows from 320 to 1,440 pixels wide.
 - That a plan that can't be read is found, offered byte for byte, and set aside before a save, which is the work of Stet's storage.
@@ -87,18 +94,18 @@ They're about sampled poses, and take the geometry's answers on trust. These are
 
 The limits on reach, times, keyframes and delays are checked at run time, whenever a plan is opened or changed.
 
-The model is flat, and an arm stops and starts at once. It knows nothing of heights, cables, braking or the car's own shape, so it's no safety system for real robots.
+The programs rely on robots that move as the page draws them, with `MOVE` turning both joints in step. The model is flat, and an arm stops and starts at once. It knows nothing of heights, cables, braking or the car's own shape, so it's no safety system for real robots.
 
 ## Other rules and limits
 
 - A pose is sampled every 0.1 s. Two poses are too close if the gap is within the clearance, plus half as far as each arm can travel in its step before that sample or after it. That allowance grows with speed, so a very quick plan can be rejected though its sampled poses are all far apart.
 - Each patch of such pairs is one zone, unless other zones cover it. A zone goes to whichever arm gets there first, and to Amber in a tie. So a delay can change the order, and sometimes shortens the cycle.
 - Welds with no move between them count as one. But an arm may stand at home between a seam that ends there and one that starts there, since the car changes then.
-- A wait or a delay that would fall in a weld moves to its start. Unless "Stop only at keyframes" is on, either may stop an arm in the middle of a move, at once and whatever its speed.
+- With the switch off, a wait or a delay that would fall in a weld moves to its start, and either may stop an arm in the middle of a move, at once and whatever its speed.
 - An arm takes all the zones at one place together, and holds none of them while it waits. The owner's controllers take several zones all or none, and the table is only for controllers that do.
 - A delay is tied to a time in its arm's own program. It stays at that time if the keyframes change, and so can end up in another move.
 - A home that's in the other arm's way is rejected too, since that arm could wait for ever.
-- A rejected plan can't be played. Its arms stay in the stuck poses, and scrubbing moves only their outlines. "Join the two zones" makes one zone of any two that could jam, and stays on until they're separated again.
+- A rejected plan can't be played. Its arms stay in the stuck poses, and scrubbing moves only their outlines. "Join the two zones" makes one zone of any two that could jam, and stays on until they're separated again, even if the switch is turned on or off.
 - Tags are placed on the floor in the order of their lowest zones, with Amber's first in a tie. Each is tried all round its arm's wait, out to about a meter, and is left out if it has no room there. Room means on the floor between the robots' bases, and clear of the keyframes' circles, the other waits, and the earlier tags and their lines, with its own line clear of those tags too. The floor says how many are left out, and the table has every zone.
 - A track grows to fit the names of up to four rows of bands. With more rows, or on a band that's too short, the name is left out, and the band's tooltip gives it.
 - On the map, a zone's name is at its top left corner, and is left out if it would touch that of a lower zone that's shown.
@@ -108,7 +115,7 @@ The model is flat, and an arm stops and starts at once. It knows nothing of heig
 
 site/src/rules has the types and functions, with no page in them, and review.stet is the place to start. site/src/state has the vars, and site/src/views has the views, each with its style sheet.
 
-It uses Stet's look, data table, sortable list, undo history, tabs, menus, dialog, toasts, tooltips, shortcuts, file button and icons. It leaves out three parts that might have fit:
+It uses Stet's look, data table, code view, sortable list, undo history, tabs, menus, dialog, toasts, tooltips, shortcuts, file button and icons. It leaves out three parts that might have fit:
 
 - extra/zoomable, since the whole cell fits in view, and a drag or a double-click there edits a keyframe.
 - extra/panes, since the floor scales to the room that it has, and the panels have to rearrange themselves on a phone.
