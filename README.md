@@ -14,12 +14,23 @@ It's written in Stet, whose pages are experimental, and it has only been tried i
 - **Keyframe an arm.** Drag a numbered circle on the car, or double-click to add one. Drag its diamond on the timeline to retime it. Pick it to mark a spot weld, or a seam on the way to it.
 - **Make an arm late.** Drag a delay onto either track, and drag its end to stretch it. Play or scrub the result, and read the cycle time. Picking a delay charts what it would cost at each length.
 - **See why.** The map has every pose of one arm against every pose of the other, and pointing at it shows those two poses. So do the arrow keys, when it has the focus. "Show me" outlines the collision that the waits prevented.
+- **Say who goes first.** Choose Amber or Blue under "Goes first" in "Zones and waits".
 - **Program the robots.** Turn on "Stop only at keyframes", and open "Robot programs".
 - **Get rejected.** Open "Sunroof standoff" from Examples.
 
 The plan is kept in the browser, and can be downloaded and opened again. The page asks before an example or a file replaces a plan that hasn't been downloaded. Press `?` for the keys.
 
 If a saved plan can't be read, the page offers to download its exact text, as unreadable-plan.json, or to discard it. That goes for one that an older version of the page left, too. The offer lasts until one of those buttons is pressed, and meanwhile work is saved as usual, unless the browser has no room for both. Several such plans are offered one at a time. The page can't tell whether a download was canceled, so either button ends the offer.
+
+## Who goes first
+
+Each zone in "Zones and waits" has a choice, "Goes first": Either, Amber or Blue. Either gives the zone to whichever arm gets there first, and every zone has it in the examples and in older plans. Choices are part of the plan, so they're saved and downloaded with it, and each is one step to undo.
+
+- **The chosen arm has the zone from the start of each cycle,** and gives it back where it would have. Its cell reads "The start to …", its `START` names the zone, and it has no tag for it on the floor.
+- **The other arm asks where it would have,** and waits there until the zone has been given back.
+- **A choice never adds, drops or renumbers a zone.** Zones are found, grown, joined and numbered as if there were no choices. The verdict, the figures, the programs and all that's drawn then follow from the choices.
+- **So a choice can get a plan rejected, or accepted.** An arm can't go first in a zone that the other starts in, and a choice can leave each arm waiting for the other. The rejection then names the choice and offers to take it back, in place of joining zones or moving a home.
+- **A choice belongs to its zone's number, and not to a space.** It stays through any other edit, and does nothing while there's no zone of that number. So an edit that renumbers the zones can leave it on another space, with no warning. That includes the clearance, the switch and joining. Check the choices after such an edit, and before downloading the programs.
 
 ## Stopping only at keyframes
 
@@ -99,7 +110,7 @@ The programs rely on robots that move as the page draws them, with `MOVE` turnin
 ## Other rules and limits
 
 - A pose is sampled every 0.1 s. Two poses are too close if the gap is within the clearance, plus half as far as each arm can travel in its step before that sample or after it. That allowance grows with speed, so a very quick plan can be rejected though its sampled poses are all far apart.
-- Each patch of such pairs is one zone, unless other zones cover it. A zone goes to whichever arm gets there first, and to Amber in a tie. So a delay can change the order, and sometimes shortens the cycle.
+- Each patch of such pairs is one zone, unless other zones cover it. Unless an arm is chosen to go first, a zone goes to whichever gets there first, and to Amber in a tie. So a delay can change the order, and sometimes shortens the cycle.
 - Welds with no move between them count as one. But an arm may stand at home between a seam that ends there and one that starts there, since the car changes then.
 - With the switch off, a wait or a delay that would fall in a weld moves to its start, and either may stop an arm in the middle of a move, at once and whatever its speed.
 - An arm takes all the zones at one place together, and holds none of them while it waits. The owner's controllers take several zones all or none, and the table is only for controllers that do.
