@@ -1,7 +1,10 @@
-// Pins what plans came to before "Stop only at keyframes", which they still must with it off.
+// Pins what plans came to before "Stop only at keyframes" and "Goes first", which they still must
+// if they don't use them.
 import codec
 import random
 import sha256 { sha256 }
+import ./busy_plans { switched_on }
+import ./robot_text { file_for }
 import ./rules/arm { Side }
 import ./rules/costs { costs_of, handover }
 import ./rules/delay { Delay }
@@ -74,4 +77,12 @@ test "300 plans have the zones, verdicts and figures that they've always had" {
   expect all.count(it => it.contains("stuck")) == 102
   expect codec.hex(sha256(all.join("\n")))
     == "fe4f1d6acaee870429f597d3571017a5a2b1a040e5596e94b635cd16e5cfd413"
+}
+
+test "so they do with the switch on, and have the same programs" {
+  set_time_limit(120s)
+  plans = List.filled_by(300, seed => switched_on(mixed_plan(seed)))
+  all = plans.map(plan => summary(plan) + file_for(plan.cell))
+  expect (all.count(it => it.contains("START")), codec.hex(sha256(all.join("\n"))))
+    == (199, "2f320fd3efd141328ac04fc3c1440e8da5dffcbc2170d8a088e83a51021049ac")
 }
