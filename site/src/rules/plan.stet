@@ -3,6 +3,7 @@ import json { Json }
 import ./arm { Side }
 import ./delay { Delay }
 import ./program { Keyframe, Program, fits, most_keyframes }
+import ./turns { Choices }
 
 // The air to keep between the arms, in millimeters.
 pub const widest_clearance = 400
@@ -15,6 +16,7 @@ pub data Cell {
   clearance: Clearance = 100,
   joins_tangled_zones: Bool = false,
   stops_only_at_keyframes: Bool = false,
+  goes_first: Choices = Map(),
 } where is_in_reach(:amber, amber) and is_in_reach(:blue, blue)
 
 pub Cell is Json
@@ -81,8 +83,22 @@ pub fn Plan.without_delay(self, id: Int) -> Plan {
   Plan { ..self, delays: @delays.filter(delay => delay.id != id) }
 }
 
+// Says which arm goes first in the zone that has this number, or with none that either may.
+pub fn Plan.with_choice(self, number: Int, first: Side?) -> Plan {
+  claim result.cell.goes_first.get(number) == first
+  claim every other: Int {
+    other == number or result.cell.goes_first.get(other) == @cell.goes_first.get(other)
+  }
+
+  claim result == Plan { ..self, cell: Cell { ..@cell, goes_first: result.cell.goes_first } }
+
+  var goes_first = copy @cell.goes_first
+  if first is some(side) { goes_first[number] = side } else { goes_first.swap_remove(number) }
+  Plan { ..self, cell: Cell { ..@cell, goes_first } }
+}
+
 // The other plan is this one with these keyframes for one arm. So an edit can't lose another
-// keyframe's weld, a delay or the clearance.
+// keyframe's weld, a delay, a choice or the clearance.
 spec fn Plan.becomes(self, other: Plan, side: Side, keyframes: [Keyframe]) -> Bool {
   @is_same_but_for(other, side)
     and other.cell.program(side).elbow == @cell.program(side).elbow
@@ -95,6 +111,7 @@ spec fn Plan.is_same_but_for(self, other: Plan, side: Side) -> Bool {
     and other.cell.clearance == @cell.clearance
     and other.cell.joins_tangled_zones == @cell.joins_tangled_zones
     and other.cell.stops_only_at_keyframes == @cell.stops_only_at_keyframes
+    and other.cell.goes_first == @cell.goes_first
 }
 
 pub fn Plan.with_keyframe(self, side: Side, index: Int, keyframe: Keyframe) -> Plan {

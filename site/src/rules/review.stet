@@ -7,8 +7,9 @@ import ./motion { Motion, has_places, is_at }
 import ./plan { Cell }
 import ./program { Program }
 import ./run { is_fair_step, is_prompt_tick, is_safe_tick, run }
+import ./turns { Choices, follow_choices, with_choices }
 import ./waits { Verdict, Waits, can_reach, check }
-import ./zones { find_zones, is_free, is_needed }
+import ./zones { Zone, find_zones, is_free, is_needed }
 
 pub type Review {
   pub readonly amber: Motion,
@@ -16,6 +17,9 @@ pub type Review {
   pub readonly clearance: F64,
   pub readonly stops_only_at_keyframes: Bool,
   pub readonly clashes: Clashes,
+  pub readonly goes_first: Choices,
+  // The zones as they'd be if either arm could go first in each.
+  pub readonly unchosen: List<Zone>,
   pub readonly waits: Waits,
   verdict: Verdict,
 }
@@ -23,6 +27,7 @@ pub type Review {
   claim @waits.amber == @amber.route and @waits.blue == @blue.route
   claim has_places(@amber.route, @amber.program, @stops_only_at_keyframes)
   claim has_places(@blue.route, @blue.program, @stops_only_at_keyframes)
+  claim follow_choices(@waits.zones, @unchosen, @goes_first)
   claim if @verdict is :accepted(interlock) { interlock.waits == @waits }
 
   claim every i in 0..@amber.samples.size {
@@ -45,6 +50,7 @@ pub fn Review.new(cell: Cell) -> Review {
   claim result.amber.program == cell.amber and result.blue.program == cell.blue
   claim identical(result.clearance, F64(cell.clearance))
   claim result.stops_only_at_keyframes == cell.stops_only_at_keyframes
+  claim result.goes_first == cell.goes_first
   claim (result.jam() is none) == (is_free(result.waits.zones, 0, 0) and not result.waits.can_jam())
   claim if result.jam() is some(jam) and is_free(result.waits.zones, 0, 0) {
     can_reach(result.waits.zones, jam.amber, jam.blue)
@@ -53,10 +59,11 @@ pub fn Review.new(cell: Cell) -> Review {
 
   claim is_free(result.waits.zones, 0, 0) or result.jam() == Progress { amber: 0, blue: 0 }
 
-  // A plan isn't made to wait, or rejected, for zones that are bigger than its clashes call for.
+  // But for its choices, a plan isn't made to wait, or rejected, for zones that are bigger than its
+  // clashes call for.
   claim cell.joins_tangled_zones
     or cell.stops_only_at_keyframes
-    or every zone in result.waits.zones {
+    or every zone in result.unchosen {
       every side: Side {
         is_needed(zone, side, result.waits.route(side), result.clashes)
       }
@@ -67,14 +74,14 @@ pub fn Review.new(cell: Cell) -> Review {
   spec found = find_zones(result.clashes, result.amber.route, result.blue.route)
   claim cell.joins_tangled_zones
     or if cell.stops_only_at_keyframes {
-      every zone in result.waits.zones {
+      every zone in result.unchosen {
         is_grown_from(zone, found, result.amber.route, result.blue.route)
       }
     } else {
-      result.waits.zones == found
+      result.unchosen == found
     }
 
-  claim if cell.stops_only_at_keyframes { are_numbered(result.waits.zones) }
+  claim if cell.stops_only_at_keyframes { are_numbered(result.unchosen) }
 
   claim result.waits.zones.is_empty() or any i in 0..result.amber.samples.size {
     any j in 0..result.blue.samples.size { result.clashes.has(i, j) }
@@ -95,7 +102,11 @@ pub fn Review.new(cell: Cell) -> Review {
 
   if cell.joins_tangled_zones { waits.join_tangled_zones() }
   if stops_only_at_keyframes { number(edit waits.zones) }
-  Review { amber, blue, clearance, stops_only_at_keyframes, clashes, waits, verdict: check(waits) }
+
+  // The choices come last, so that they never add, drop or renumber a zone.
+  (goes_first, unchosen) = (cell.goes_first, waits.zones)
+  waits.zones = with_choices(unchosen, goes_first)
+  Review { amber, blue, clearance, stops_only_at_keyframes, clashes, goes_first, unchosen, waits, verdict: check(waits) }
 }
 
 pub fn Review.motion(self, side: Side) -> read Motion {
