@@ -14,7 +14,7 @@ const switch = "Stop only at keyframes"
 fn total(tab: BrowserTab) -> Text { tab.texts(css(".total")).join("") }
 
 fn rows(tab: BrowserTab) -> List<Text> {
-  tab.texts(css(".zones td")).chunks(6).map(row => row[..3].join(" | "))
+  tab.texts(css(".zones td")).chunks(7).map(row => row[..3].join(" | "))
 }
 
 test "a plan from before the switch opens with it off, and the switch is saved and downloaded" {
@@ -54,7 +54,7 @@ test "a delay is served at the keyframe before it, and Undo or switching off put
   tab.click(switch)
   expect total(tab) == "10.0 s" and tab.texts(css(".figures dd")) == ["6.0 s", "+5.0 s", "−1.0 s"]
   expect tips(tab, ".delayed") == ["Delayed from 0.0 s to 2.0 s"]
-  expect tab.texts(css(".zones td"))[3] == "Blue"
+  expect tab.texts(css(".zones td"))[4] == "Blue"
 
   match each(0..3) {
     0 => tab.click("Undo")

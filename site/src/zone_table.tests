@@ -14,16 +14,16 @@ with test_tabs
 // Blue is out of zone 2 at 3.1 s, and Amber, 2.5 s late, is at its gate at 7.0 s.
 test "the table gives each zone's stretches, and how it went in this cycle" {
   expect open_tab("/").texts(css(".zones td")) == [
-    "Z1", "0.9 s to 3.1 s", "4.5 s to 6.2 s", "Amber", "1.1 s", "0.0 s",
-    "Z2", "4.5 s to 6.2 s", "0.9 s to 3.1 s", "Blue", "0.0 s", "3.9 s",
+    "Z1", "0.9 s to 3.1 s", "4.5 s to 6.2 s", "Either", "Amber", "1.1 s", "0.0 s",
+    "Z2", "4.5 s to 6.2 s", "0.9 s to 3.1 s", "Either", "Blue", "0.0 s", "3.9 s",
   ]
 }
 
 test "a rejected plan's zones have no figures, and an empty cell has no zones" {
   tab = open_tab("/")
   open_example(tab, "Sunroof standoff")
-  expect tab.texts(css(".zones td"))[..6]
-    == ["Z1", "0.8 s to 2.3 s", "1.4 s to 6.7 s", "–", "–", "–"]
+  expect tab.texts(css(".zones td"))[..7]
+    == ["Z1", "0.8 s to 2.3 s", "1.4 s to 6.7 s", "Either", "–", "–", "–"]
   open_example(tab, "Empty cell")
   expect tab.is_visible("The arms never come near each other, so they need no waits.")
 }
@@ -41,7 +41,7 @@ fn move(x: Int, y: Int) -> Keyframe { Keyframe { spot: Spot { x, y }, travel: 10
 fn seam(x: Int, y: Int) -> Keyframe { Keyframe { ..move(x, y), travel: 20, is_seam: true } }
 
 fn cells_on(tab: BrowserTab) -> List<(Text, Text)> {
-  tab.texts(css(".zones td")).chunks(6).map(row => (row[1], row[2]))
+  tab.texts(css(".zones td")).chunks(7).map(row => (row[1], row[2]))
 }
 
 fn rules_on(tab: BrowserTab) -> Rules { read_rules(tab.texts(css(".zones aside p")).join(" ")) }
@@ -127,7 +127,7 @@ test "more clearance makes the arms reserve more, and is one step to undo" {
 }
 
 // A cell that holds more than it has room for ends in "…", or else has to be scrolled to.
-fn is_all_readable(tab: BrowserTab) -> Bool {
+pub fn is_all_readable(tab: BrowserTab) -> Bool {
   not tab.overflows_horizontally(css("html, .zones, .zones :is(div, td, th span)"))
 }
 
@@ -156,6 +156,6 @@ test "every cell is shown in full, whatever the plan and the window" {
   for (width, height) in windows {
     tab.resize(width, height)
     tab.hover(css(".zones aside p:last-child"))
-    expect tab.count(css(".zones td")) >= 6 and is_all_readable(tab)
+    expect tab.count(css(".zones td")) >= 7 and is_all_readable(tab)
   }
 }

@@ -61,13 +61,11 @@ pub fn Review.new(cell: Cell) -> Review {
 
   // But for its choices, a plan isn't made to wait, or rejected, for zones that are bigger than its
   // clashes call for.
-  claim cell.joins_tangled_zones
-    or cell.stops_only_at_keyframes
-    or every zone in result.unchosen {
-      every side: Side {
-        is_needed(zone, side, result.waits.route(side), result.clashes)
-      }
+  claim cell.joins_tangled_zones or cell.stops_only_at_keyframes or every zone in result.unchosen {
+    every side: Side {
+      is_needed(zone, side, result.waits.route(side), result.clashes)
     }
+  }
 
   // With the switch off, the zones are just the ones that were found. With it on, each is one of
   // those, grown no further than to its places.
@@ -106,7 +104,17 @@ pub fn Review.new(cell: Cell) -> Review {
   // The choices come last, so that they never add, drop or renumber a zone.
   (goes_first, unchosen) = (cell.goes_first, waits.zones)
   waits.zones = with_choices(unchosen, goes_first)
-  Review { amber, blue, clearance, stops_only_at_keyframes, clashes, goes_first, unchosen, waits, verdict: check(waits) }
+  Review {
+    amber,
+    blue,
+    clearance,
+    stops_only_at_keyframes,
+    clashes,
+    goes_first,
+    unchosen,
+    waits,
+    verdict: check(waits),
+  }
 }
 
 pub fn Review.motion(self, side: Side) -> read Motion {

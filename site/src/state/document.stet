@@ -75,6 +75,8 @@ pub fn change_cell(make_change: fn(edit Cell)) {
   change(next)
 }
 
+pub fn choose(number: Int, first: Side?) { change(@settled.with_choice(number, first)) }
+
 // Shows a change to the saved plan without saving it. If it's refused, the last draft stays.
 pub fn preview(changed: fn(Plan) -> Plan fails Refusal) {
   @refusal = none

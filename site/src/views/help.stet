@@ -14,7 +14,7 @@ pub view Help() {
         </li>
         <li>
           <b>"Each red patch becomes a zone."</b>
-          " An arm waits at a zone's purple tag while the other is inside, and takes all of a tag's zones together or none. Whichever gets there first goes first, and Amber wins a tie."
+          " An arm waits at a zone's purple tag while the other is inside, and takes all of a tag's zones together or none. Unless you choose who goes first, it's whichever gets there first, and Amber wins a tie."
         </li>
         <li>
           <b>"Welds are never broken."</b>

@@ -14,6 +14,15 @@ aside .unsafe { color: var(--crash); }
 .zones :global(:is(div, table, thead, tr, th, td)) { background-color: var(--panel); }
 .zones :global(th span) { white-space: normal; }
 
+
+/* A choice is never squeezed, since its name would be cut short. */
+select { width: max-content; min-width: 92px; max-width: none; }
+
+/* Where the rows aren't cards, the table's wide gap before "Goes first" would leave it too little room. */
+@media (width > 768px) {
+  .zones :global(tr > :nth-child(4)) { padding-inline: 20px 4px; }
+}
+
 @media (width < 1180px) {
   .zones { display: flex; flex-direction: column; }
   .zones > :global(div) { align-self: stretch; }

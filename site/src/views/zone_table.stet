@@ -11,6 +11,7 @@ data Row {
   zone: Int,
   amber: Size,
   blue: Size,
+  choice: Text,
   first: Text? = none,
   waited: Int? = none,
   spare: Int? = none,
@@ -20,7 +21,8 @@ Row is fields.Fields
 
 fn row_for(index: Int) -> Row {
   zone = document.review.waits.zones[index]
-  row = Row { zone: index, amber: zone.amber.first, blue: zone.blue.first }
+  choice = document.cell.goes_first.get(index + 1)?.label else "Either"
+  row = Row { zone: index, amber: zone.amber.first, blue: zone.blue.first, choice }
   if document.jam is not none { return row }
   turn = handover(document.film, zone)
   waited =
@@ -51,12 +53,13 @@ pub view ZoneTable() {
 
   // The reservations can be any length, so they wrap, and share all the room that the rest leave.
   live columns = [
-    data_table.column("zone", "Zone", width: 80),
+    data_table.column("zone", "Zone", width: 72),
     data_table.column("amber", "Amber reserves it", cell_class: "wrap"),
     data_table.column("blue", "Blue reserves it", cell_class: "wrap"),
-    data_table.column("first", "First in", width: 120),
-    data_table.column("waited", "Waited", width: 96, numeric: true),
-    data_table.column("spare", "Time to spare", width: 140, numeric: true),
+    data_table.column("choice", "Goes first", width: 120),
+    data_table.column("first", "First in", width: 84),
+    data_table.column("waited", "Waited", width: 88, numeric: true),
+    data_table.column("spare", "Time to spare", width: 100, numeric: true),
   ]
   live table = data_table.table(@rows, row => "{row.zone}", @columns, is_paged: false)
 
@@ -68,9 +71,22 @@ pub view ZoneTable() {
       label="Zones and waits"
       empty="The arms never come near each other, so they need no waits."
     >
-      view cell(row, field) { {cell_text(row, field)} }
+      view cell(row, field) {
+        if field == "choice" { <GoesFirst number={row.zone + 1}/> } else { {cell_text(row, field)} }
+      }
     </data_table.Table>
   </section>
+}
+
+view GoesFirst(number: Int) {
+  <select
+    aria-label="Goes first in Z{number}"
+    value={document.cell.goes_first.get(number)?.name else "either"}
+    on.change={document.choose(number, Side.from_name(value))}
+  >
+    <option value="either">"Either"</option>
+    for side in Side.all { <option value={side.name}>{side.label}</option> }
+  </select>
 }
 
 // These are the rules of the robots in rules/sheet.stet, which are proved safe. Change both
@@ -90,6 +106,9 @@ view Instructions() {
     </p>
     <p>
       "A cycle starts once both arms are home, and each already has the zones that are its from “The start”, and no others."
+    </p>
+    <p>
+      "An arm that's chosen to go first has its zone from “The start”, so the other waits for it however late it is."
     </p>
     if document.cell.stops_only_at_keyframes {
       <p>
