@@ -1,4 +1,6 @@
 import test_tabs { css, open_tab }
+import ./as_before { mixed_plan }
+import ./busy_plans { plan_e, switched_on }
 import ./helpers { open_example, open_with, scrub_to }
 import ./rules/arm { Side, Spot }
 import ./rules/examples { Example }
@@ -122,4 +124,47 @@ test "a delay that saves time is shown as a saving" {
   expect tab.texts(css(".total")) == ["10.0 s"]
   expect tab.texts(css(".figures dd")) == ["10.0 s", waits, waits.replace("+", "−")]
   expect tab.has_text(css(".verdict"), "Running late saves time here")
+}
+
+test "choices that leave each arm waiting are named, and can be taken back but not joined" {
+  tab = open_with(Example.near_miss.plan().with_choice(1, :blue))
+  tab.type("Goes first in Z2", "Amber")
+  expect tab.texts(css(".verdict :is(h2, p, li, .note > div)")) == [
+    "Plan rejected",
+    "Each arm could be left waiting for the other, in the poses shown.",
+    "Amber, 0.9 s into its program, holds zone 2 and needs zone 1.",
+    "Blue, 0.9 s into its program, holds zone 1 and needs zone 2.",
+    "Blue has to go first in zone 1. Let either",
+    "Amber has to go first in zone 2. Let either",
+  ]
+
+  expect not tab.is_visible("Join the two zones")
+  expect tab.is_disabled("Play") and tab.texts(css(".zones td"))[10] == "Amber"
+  tab.click("Let either go first in zone 2")
+  expect tab.texts(css(".total")) == ["16.3 s"]
+}
+
+test "an arm that's chosen for a zone that the other starts in is told so, and has no program" {
+  tab = open_with(switched_on(plan_e()).with_choice(1, :amber))
+  expect tab.texts(css(".verdict p"))
+    == ["Amber can't go first in zone 1, since Blue starts inside it. Let either"]
+  tab.click("Robot programs")
+  expect tab.is_disabled("Download programs.txt")
+  tab.click("Close")
+  tab.click("Let either go first in zone 1")
+  expect tab.texts(css(".total")) == ["9.0 s"]
+}
+
+test "a deadlock that a choice has no part in can still be joined, and the choice stays" {
+  tab = open_with(Example.standoff.plan().with_choice(1, :amber))
+  tab.click("Join the two zones")
+  expect tab.is_visible("Safe for any delay")
+    and tab.texts(css(".zones td"))[3..5] == ["Amber", "Amber"]
+}
+
+// With no choice this plan is rejected for a home that's in the way, and joining stops there.
+test "joining isn't offered where it would do nothing" {
+  tab = open_with(mixed_plan(78).with_choice(2, :amber))
+  expect tab.is_visible("These two zones can't be joined. Try letting one arm go first in both.")
+  expect tab.count(css(".verdict button")) == 0
 }

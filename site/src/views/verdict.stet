@@ -1,8 +1,10 @@
 // Says whether the plan is accepted, and what its cycle costs or why it can't run.
 import icons { Icon }
 import ../rules/arm { Side }
+import ../rules/blame { Culprit, culprits, has_zones_to_join }
 import ../rules/clashes { Progress }
 import ../rules/costs { Costs, costs_of }
+import ../rules/zones { is_free }
 import ../state/document
 import ../state/outlines
 import ../words { seconds, signed_seconds }
@@ -69,15 +71,24 @@ view WithoutWaits() {
   }
 }
 
+live blamed = culprits(document.review)
+
 view Rejection(jam: Progress) {
   live waits = document.review.waits
-  live shared = @waits.zones.find_where(zone => zone.holds_both(jam.amber, jam.blue))
+  live shared = document.review.unchosen.find_where(zone => zone.holds_both(jam.amber, jam.blue))
 
   <h2 role="alert"><Icon name={icons.octagon_x}/>"Plan rejected"</h2>
   if @shared is some(zone) {
     <p>
       "Both arms start inside zone {zone + 1}, so neither has anywhere to wait. Move their homes, or what's next to them, apart."
     </p>
+  } else if not is_free(@waits.zones, 0, 0) {
+    for culprit in @blamed {
+      <p>
+        "{culprit.first.label} can't go first in zone {culprit.zone + 1}, since {culprit.first.other().label} starts inside it. "
+        <TakeBack culprit={culprit}/>
+      </p>
+    }
   } else {
     match (@waits.zone_ahead(:amber, jam), @waits.zone_ahead(:blue, jam)) {
       (some(for_amber), some(for_blue)) => <Deadlock
@@ -98,8 +109,27 @@ view Deadlock(jam: Progress, for_amber: Int, for_blue: Int) {
     <Stuck side={:amber} jam={jam} holds={for_blue} needs={for_amber}/>
     <Stuck side={:blue} jam={jam} holds={for_amber} needs={for_blue}/>
   </ul>
-  <button on.click={document.change_cell(cell => cell.joins_tangled_zones = true)}>
-    <Icon name={icons.combine}/>"Join the two zones"
+  if not @blamed.is_empty() {
+    <div class="note">
+      for culprit in @blamed {
+        <div>
+          "{culprit.first.label} has to go first in zone {culprit.zone + 1}. "
+          <TakeBack culprit={culprit}/>
+        </div>
+      }
+    </div>
+  } else if document.cell.goes_first.is_empty() or has_zones_to_join(document.review) {
+    <button on.click={document.change_cell(cell => cell.joins_tangled_zones = true)}>
+      <Icon name={icons.combine}/>"Join the two zones"
+    </button>
+  } else {
+    <p>"These two zones can't be joined. Try letting one arm go first in both."</p>
+  }
+}
+
+view TakeBack(culprit: Culprit) {
+  <button class="link" aria-label="Let either go first in zone {culprit.zone + 1}" on.click={document.choose(culprit.zone + 1, none)}>
+    "Let either"
   </button>
 }
 
