@@ -8,6 +8,7 @@ import ./rules/as_written { shape_as_written }
 import ./rules/helpers { Sketch }
 import ./rules/plan { Cell, Clearance }
 import ./rules/program { Keyframe, Program }
+import ./rules/turns { Choices }
 
 // `has` is the zones that the robot has until it's done with the line, and `shapes` is where it can
 // be meanwhile.
@@ -67,10 +68,17 @@ fn is_in_a_weld(lines: [Line], at: Int) -> Bool {
   ].all(line => line is some(it) and it.word != "MOVE")
 }
 
-type Outcome = safe | shared_a_zone | came_too_close | waited_in_a_weld | stuck
+// The other robot has the zone, and the one that should go first hasn't yet been through it.
+fn is_out_of_turn(programs: [List<Line>], at: [Int; 2], zone: Str, first: Side) -> Bool {
+  (own, other) = (Int(first), Int(first.other()))
+  programs[other][at[other]].has.has(zone)
+    and not programs[own][..at[own]].any(line => line.word == "GIVE" and line.rest.has(zone))
+}
+
+type Outcome = safe | shared_a_zone | out_of_turn | came_too_close | waited_in_a_weld | stuck
 
 // Tries every order in which the robots could finish their lines.
-fn follow(file: Str, clearance: Int) -> Outcome {
+fn follow(file: Str, clearance: Int, goes_first: Choices = Map()) -> Outcome {
   programs = Side.all.map(side => read_lines(file, side))
   var pending: List<[Int; 2]> = [[0, 0]], seen = Set<[Int; 2]>()
   while pending.pop() is some(at) {
@@ -78,6 +86,10 @@ fn follow(file: Str, clearance: Int) -> Outcome {
     seen.add(at)
     now = [0, 1].map(arm => programs[arm][at[arm]])
     if now[0].has.any(zone => now[1].has.has(zone)) { return :shared_a_zone }
+    if goes_first.any((zone, first) => is_out_of_turn(programs, at, "Z{zone}", first)) {
+      return :out_of_turn
+    }
+
     if now[0].shapes.any(one => now[1].shapes.any(other => one.gap_to(other) < F64(clearance))) {
       return :came_too_close
     }
@@ -106,13 +118,14 @@ test "the robots come to harm if a line is wrong" {
     == :stuck
   expect follow(plan_e_file.replace(" Z1", "").replace(" Z2", ""), 100) == :came_too_close
   expect follow(plan_b_file.replace("MOVE 3 -600", "SEAM 3 -600"), 0) == :waited_in_a_weld
+  expect follow(plan_b_file, 100, goes_first: Map.of_pairs([(4, Side.blue)])) == :out_of_turn
 }
 
 // Returns how many programs there were.
 fn expect_safe_programs(cell: Cell) -> Int {
   file = file_for(Cell { ..cell, stops_only_at_keyframes: true })
   if file.is_empty() { return 0 }
-  expect follow(file, cell.clearance) == :safe
+  expect follow(file, cell.clearance, goes_first: cell.goes_first) == :safe
   for side in Side.all {
     lines = words_of(file, side)
     expect read_program(lines) == cell.program(side)
@@ -134,6 +147,16 @@ test "robots that know only the file are safe, and make the plan's own moves and
   set_time_limit(120s)
   expect List.filled_by(150, seed => mixed_plan(seed)).sum(plan => expect_safe_programs(plan.cell))
     > 75
+}
+
+test "so they are with choices, and the chosen robot always goes first" {
+  set_time_limit(120s)
+  plans = List.filled_by(150, seed => {
+    plan = mixed_plan(seed).with_choice(1, Side.all[seed % 2])
+    plan.with_choice(2 + seed % 3, Side.all[seed / 2 % 2])
+  })
+
+  expect plans.sum(plan => expect_safe_programs(plan.cell)) > 60
 }
 
 test "so they are for crowded plans" {

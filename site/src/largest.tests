@@ -40,3 +40,14 @@ test "the largest plan's programs are shown and downloaded whole" {
     and lines.count(line => line == "SPOT 0.6") == 60
   expect tab.texts(css(".listing > :not(h3)")).join(" ") == lines.join(" ")
 }
+
+test "the largest plan runs with a choice for every zone, and is rejected for one that's changed" {
+  set_time_limit(120s)
+  var plan = longest_plan()
+  plan.cell.goes_first = Map.of(List.filled_by(114, it => it + 1), zone => (zone, Side.amber))
+  tab = open_with(plan)
+  expect tab.is_visible("Safe for any delay")
+  tab.hover(css(".zones aside p:last-child"))
+  tab.type("Goes first in Z2", "Blue")
+  expect tab.is_visible("Let either go first in zone 2")
+}

@@ -3,6 +3,7 @@ import ./arm { Elbow, Side, Spot }
 import ./geometry { Point }
 import ./program { Keyframe, Program, SpotWeld, Travel, fits }
 import ./route { Route }
+import ./turns { Choices }
 import ./zones { Stretch, Zone }
 
 type Along = Int where -5 <= it <= 5
@@ -48,6 +49,13 @@ fn Stop.keyframe(self, side: Side) -> Keyframe {
   spot = side.spot_near(Point { x: F64(@x), y: F64((@ahead - 1050) * side.facing) })
   Keyframe { spot, travel: @travel, is_seam: @is_seam, spot_weld: @spot_weld }
 }
+
+type LowZone = Int where 1 <= it <= 6
+
+// A choice for a zone that a generated plan is likely to have.
+pub data Pick { zone: LowZone, first: Side }
+
+pub fn choices_of(picks: [Pick]) -> Choices { Map.of(picks, pick => (Int(pick.zone), pick.first)) }
 
 // Reads a route such as "..ww.", which has a "w" for each step that welds.
 pub fn route(steps: Str) -> Route { Route { welds: steps.bytes.map(step => step == 'w') } }

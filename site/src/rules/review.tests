@@ -3,7 +3,7 @@ import ./as_written { shape_as_written }
 import ./delay { DelayLength }
 import ./examples { Example }
 import ./film { Film, without_waits }
-import ./helpers { Sketch, Tour }
+import ./helpers { Pick, Sketch, Tour, choices_of }
 import ./plan { Clearance, widest_clearance }
 import ./program { Keyframe }
 
@@ -62,6 +62,19 @@ test "so do any programs that the page allows, with any clearance and any delays
   cell = Cell { amber, blue, clearance, joins_tangled_zones }
   expect_a_safe_cycle(cell, delays)
   expect_a_safe_cycle(Cell { ..cell, stops_only_at_keyframes: true }, delays)
+}
+
+test "so they do whoever is chosen to go first" (
+  one: Tour,
+  other: Tour,
+  stops_only_at_keyframes: Bool,
+  picks: [Pick; 2],
+  late: List<(Side, Early, Short)>,
+) {
+  (amber, blue) = (one.program(:amber), other.program(:blue))
+  delays = late.map(((side, at, length)) => Delay { id: 0, side, at, length })
+  cell = Cell { amber, blue, stops_only_at_keyframes, goes_first: choices_of(picks) }
+  expect_a_safe_cycle(cell, delays)
 }
 
 fn expect_a_safe_cycle(cell: Cell, delays: [Delay]) {

@@ -1,6 +1,6 @@
 import ./clashes { Progress }
 import ./film { with_waits }
-import ./helpers { Tour, route, zone }
+import ./helpers { Pick, Tour, choices_of, route, zone }
 import ./plan { Cell }
 import ./review { Review }
 import ./run { run }
@@ -24,6 +24,7 @@ test "the bars agree with the film, each delay is served in full, and no wait is
   one: Tour,
   other: Tour,
   stops_only_at_keyframes: Bool,
+  picks: [Pick; 2],
   late: List<(Side, Early, Short)>,
 ) {
   review = Review(Cell {
@@ -31,6 +32,7 @@ test "the bars agree with the film, each delay is served in full, and no wait is
     blue: other.program(:blue),
     joins_tangled_zones: true,
     stops_only_at_keyframes,
+    goes_first: if each(false, true) { choices_of(picks) } else { Map() },
   })
 
   delays = List.filled_by(late.size, id => Delay {

@@ -1,6 +1,7 @@
-import ./helpers { route, zone }
+import ./helpers { Pick, choices_of, route, zone }
 import ./clashes { Clashes }
 import ./growth { grow }
+import ./turns { with_choices }
 import ./zones { find_zones }
 
 fn with_zones(zones: List<Zone>) -> Waits {
@@ -88,6 +89,7 @@ test "a plan is rejected just when real delays could leave it stuck" (
   amber_places: [Bool; 10],
   blue_places: [Bool; 10],
   clashing: [(Inner, Inner); 4],
+  picks: [Pick; 2],
 ) {
   (amber, blue) = (Route { welds: amber_welds }, Route { welds: blue_welds })
   rows =
@@ -98,6 +100,11 @@ test "a plan is rejected just when real delays could leave it stuck" (
   // The same again, for arms that stop only at keyframes.
   (one, other) = (Route { ..amber, places: amber_places }, Route { ..blue, places: blue_places })
   expect_real_verdict(Waits { amber: one, blue: other, zones: grow(zones, one, other) })
+
+  // And again, with arms that are chosen to go first.
+  expect_real_verdict(Waits { amber, blue, zones: with_choices(zones, choices_of(picks)) })
+  chosen = with_choices(grow(zones, one, other), choices_of(picks))
+  expect_real_verdict(Waits { amber: one, blue: other, zones: chosen })
 }
 
 fn expect_real_verdict(waits: Waits) {
