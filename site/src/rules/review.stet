@@ -7,7 +7,7 @@ import ./motion { Motion, has_places, is_at }
 import ./plan { Cell }
 import ./program { Program }
 import ./run { is_fair_step, is_prompt_tick, is_safe_tick, run }
-import ./turns { Choices, follow_choices, with_choices }
+import ./turns { Choices, follow_choices, keeps_turns, turns_are_kept, with_choices }
 import ./waits { Verdict, Waits, can_reach, check }
 import ./zones { Zone, find_zones, is_free, is_needed }
 
@@ -117,6 +117,16 @@ pub fn Review.new(cell: Cell) -> Review {
   }
 }
 
+// A choice never adds, drops or renumbers a zone, and with no choices the zones are left as they
+// are.
+pub proof fn choices_keep_the_zones(cell: Cell, other: Cell) {
+  require other.goes_first.is_empty()
+    and identical(cell, Cell { ..other, goes_first: cell.goes_first })
+  claim if Review(cell) returns chosen and Review(other) returns plain {
+    chosen.unchosen == plain.waits.zones
+  }
+}
+
 pub fn Review.motion(self, side: Side) -> read Motion {
   if side == :amber { @amber } else { @blue }
 }
@@ -195,6 +205,15 @@ pub fn Review.frames(self, delays: [Delay]) -> List<Progress>? {
     stands_only_at_keyframes(frames, @amber) and stands_only_at_keyframes(frames, @blue)
   }
 
+  // A chosen arm is through its zone before the other sets out into it, whichever of them finishes
+  // its step first.
+  claim if result is some(frames) {
+    every tick in 1..frames.size {
+      keeps_turns(@unchosen, @goes_first, frames[tick - 1].amber, frames[tick].blue)
+        and keeps_turns(@unchosen, @goes_first, frames[tick].amber, frames[tick - 1].blue)
+    }
+  }
+
   // This is the harm that it's all for, stated with no mention of zones.
   claim if result is some(frames) {
     every at in frames {
@@ -211,6 +230,14 @@ pub fn Review.frames(self, delays: [Delay]) -> List<Progress>? {
 
   :accepted(interlock) = @verdict else return none
   frames = run(interlock, delays)
+  prove every tick in 1..frames.size {
+    keeps_turns(@unchosen, @goes_first, frames[tick - 1].amber, frames[tick].blue)
+      and keeps_turns(@unchosen, @goes_first, frames[tick].amber, frames[tick - 1].blue)
+  } by {
+    turns_are_kept(@waits.zones, @unchosen, @goes_first, frames[tick - 1].amber, frames[tick].blue)
+    turns_are_kept(@waits.zones, @unchosen, @goes_first, frames[tick].amber, frames[tick - 1].blue)
+  }
+
   proof if @stops_only_at_keyframes {
     stops_are_keyframes(frames, @amber)
     stops_are_keyframes(frames, @blue)

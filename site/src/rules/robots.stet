@@ -5,6 +5,7 @@ import ./clashes { are_too_close }
 import ./listing { Leg, Listing, listing_for }
 import ./motion { Motion, welds_as_marked }
 import ./review { Review }
+import ./turns { keeps_turns, turns_are_kept }
 import ./waits { Waits, can_reach }
 import ./zones { Stretch, Zone, is_free, keeps_to_places }
 
@@ -82,6 +83,20 @@ pub proof fn the_programs_are_safe(
     }
   }
 
+  // In each cycle, a chosen robot is through its zone before the other sets out on a leg into it.
+  claim keeps_turns(
+    review.unchosen,
+    review.goes_first,
+    now.amber.place(amber),
+    now.blue.furthest(blue),
+  )
+  claim keeps_turns(
+    review.unchosen,
+    review.goes_first,
+    now.amber.furthest(amber),
+    now.blue.place(blue),
+  )
+
   // Until both are done, one of them can go on.
   claim (now.amber.is_done(amber) and now.blue.is_done(blue))
     or now.amber.can_go_on(amber, now.blue)
@@ -90,6 +105,7 @@ pub proof fn the_programs_are_safe(
   are_listed(review, amber, blue)
   stays_on_course(review.waits, amber, blue, history)
   one_can_go_on(review.waits, amber, blue, now)
+  keep_their_turns(review, amber, blue, now)
 }
 
 spec fn is_weld(listing: Listing, leg: Leg) -> Bool {
@@ -227,6 +243,21 @@ proof fn reaches(zones: [Zone], amber: Int, blue: Int, to_amber: Int, to_blue: I
   } else if blue < to_blue {
     reaches(zones, amber, blue, to_amber, to_blue - 1)
   }
+}
+
+proof fn keep_their_turns(review: Review, amber: Listing, blue: Listing, now: Robots) {
+  require are_checked(review.waits, amber, blue) and is_on_course(review.waits, amber, blue, now)
+
+  spec (i, j) = (now.amber.place(amber), now.blue.place(blue))
+  spec (next_i, next_j) = (now.amber.furthest(amber), now.blue.furthest(blue))
+  claim keeps_turns(review.unchosen, review.goes_first, i, next_j)
+  claim keeps_turns(review.unchosen, review.goes_first, next_i, j)
+
+  keep_apart(review.waits, amber, blue, now)
+  reaches(review.waits.zones, i, j, i, next_j)
+  reaches(review.waits.zones, i, j, next_i, j)
+  turns_are_kept(review.waits.zones, review.unchosen, review.goes_first, i, next_j)
+  turns_are_kept(review.waits.zones, review.unchosen, review.goes_first, next_i, j)
 }
 
 proof fn one_can_go_on(waits: Waits, amber: Listing, blue: Listing, now: Robots) {

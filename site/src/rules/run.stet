@@ -56,6 +56,7 @@ pub fn run(interlock: Interlock, delays: [Delay]) -> List<Progress> {
   claim result.size >= 1 and result[0].amber == 0 and result[0].blue == 0
   claim waits.is_finished(result[result.size - 1].amber, result[result.size - 1].blue)
   claim every frame in result { is_free(waits.zones, frame.amber, frame.blue) }
+  claim every frame in result { can_reach(waits.zones, frame.amber, frame.blue) }
   claim every tick in 1..result.size { is_safe_tick(waits, result[tick - 1], result[tick]) }
   claim every tick in 1..result.size { is_prompt_tick(result, tick, waits, delays) }
   claim every side: Side {

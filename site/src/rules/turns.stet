@@ -1,6 +1,7 @@
 // Lets a chosen arm go first in a zone, by giving it that zone from the start of the cycle.
 import ./arm { Side }
-import ./zones { Stretch, Zone }
+import ./waits { can_reach }
+import ./zones { Stretch, Zone, is_free }
 
 // The arm that goes first, by zone number, which counts from 1. In any other zone, either may.
 pub type Choices = Map<Int, Side>
@@ -19,6 +20,9 @@ pub spec fn follow_choices(zones: [Zone], unchosen: [Zone], choices: Choices) ->
 
 pub fn with_choices(zones: [Zone], choices: Choices) -> List<Zone> {
   claim follow_choices(result, zones, choices)
+  claim every amber: Int, blue: Int {
+    if is_free(result, amber, blue) { is_free(zones, amber, blue) }
+  }
 
   List.filled_by(zones.size, index => {
     zone = zones[index]
@@ -28,4 +32,35 @@ pub fn with_choices(zones: [Zone], choices: Choices) -> List<Zone> {
       none => zone
     }
   })
+}
+
+// With the arms in these poses, neither has got as far as a zone that the other is chosen for,
+// unless the other is through it.
+pub spec fn keeps_turns(unchosen: [Zone], choices: Choices, amber: Int, blue: Int) -> Bool {
+  every index, zone in unchosen {
+    match choices.get(index + 1) {
+      some(:amber) => blue < zone.blue.first or amber > zone.amber.last
+      some(:blue) => amber < zone.amber.first or blue > zone.blue.last
+      none => true
+    }
+  }
+}
+
+// That's so wherever any delays could bring them.
+pub proof fn turns_are_kept(
+  zones: [Zone],
+  unchosen: [Zone],
+  choices: Choices,
+  amber: Int,
+  blue: Int,
+) {
+  require follow_choices(zones, unchosen, choices) and can_reach(zones, amber, blue)
+  claim keeps_turns(unchosen, choices, amber, blue)
+  decreases max(amber + blue + 1, 0)
+
+  if can_reach(zones, amber - 1, blue) {
+    turns_are_kept(zones, unchosen, choices, amber - 1, blue)
+  } else if can_reach(zones, amber, blue - 1) {
+    turns_are_kept(zones, unchosen, choices, amber, blue - 1)
+  }
 }

@@ -128,7 +128,11 @@ view Deadlock(jam: Progress, for_amber: Int, for_blue: Int) {
 }
 
 view TakeBack(culprit: Culprit) {
-  <button class="link" aria-label="Let either go first in zone {culprit.zone + 1}" on.click={document.choose(culprit.zone + 1, none)}>
+  <button
+    class="link"
+    aria-label="Let either go first in zone {culprit.zone + 1}"
+    on.click={document.choose(culprit.zone + 1, none)}
+  >
     "Let either"
   </button>
 }
