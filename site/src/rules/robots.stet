@@ -254,9 +254,13 @@ proof fn keep_their_turns(review: Review, amber: Listing, blue: Listing, now: Ro
   claim keeps_turns(review.unchosen, review.goes_first, next_i, j)
 
   keep_apart(review.waits, amber, blue, now)
+
+  // Blue could finish its leg while Amber stays where it is, and that keeps the turns.
   reaches(review.waits.zones, i, j, i, next_j)
-  reaches(review.waits.zones, i, j, next_i, j)
   turns_are_kept(review.waits.zones, review.unchosen, review.goes_first, i, next_j)
+  reaches(review.waits.zones, i, j, next_i, j)
+
+  // So does Amber's leg.
   turns_are_kept(review.waits.zones, review.unchosen, review.goes_first, next_i, j)
 }
 
