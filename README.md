@@ -29,7 +29,7 @@ Each zone in "Zones and waits" has a choice, "Goes first": Either, Amber or Blue
 - **The chosen arm has the zone from the start of each cycle,** and gives it back where it would have. Its cell reads "The start to …", its `START` names the zone, and it has no tag for it on the floor.
 - **The other arm asks where it would have,** and waits there until the zone has been given back.
 - **A choice never adds, drops or renumbers a zone.** Zones are found, grown, joined and numbered as if there were no choices. The verdict, the figures, the programs and all that's drawn then follow from the choices.
-- **So a choice can get a plan rejected, or accepted.** An arm can't go first in a zone that the other starts in, and a choice can leave each arm waiting for the other. The rejection then names the choice and offers to take it back, in place of joining zones or moving a home.
+- **So a choice can get a plan rejected, or accepted.** An arm can't go first in a zone that the other starts in, and a choice can leave each arm waiting for the other. The rejection then names one or two choices that keep the arms stuck, and "Let either" takes one back. "Join the two zones" is only offered for a deadlock that isn't down to a choice, and only if it would join some.
 - **A choice belongs to its zone's number, and not to a space.** It stays through any other edit, and does nothing while there's no zone of that number. So an edit that renumbers the zones can leave it on another space, with no warning. That includes the clearance, the switch and joining. Check the choices after such an edit, and before downloading the programs.
 
 ## Stopping only at keyframes
@@ -68,20 +68,22 @@ Each place has at most one `GIVE` and one `TAKE`, in that order, and neither is 
 These are proved for every plan and any delays. The claims are in site/src/rules.
 
 - **The arms are never inside the same zone at once** (run.stet). Every pair of sampled poses that's too close is in a zone, so at each tick of a cycle the measured gap is wider than the clearance that was set (review.stet).
+- **An arm that's chosen to go first is through its zone before the other sets out into it,** however late it is. That holds on the page, and in every cycle of the robots' programs (turns.stet, review.stet, robots.stet).
+- **A choice never adds, drops or renumbers a zone.** It makes the chosen arm's stretch begin at the start, and changes nothing else about the zones (turns.stet, review.stet).
 - **Nothing stops an arm in the middle of a weld,** neither a wait nor a delay. The welds are exactly the seams and spot welds that the keyframes mark, home's included (motion.stet, review.stet).
 - **With "Stop only at keyframes" on, an arm only ever stands at a place,** with its gun on a keyframe (review.stet).
 - **A plan is rejected exactly when its waits could leave the arms stuck,** or they start in the same zone. A rejection gives those starting poses, or else poses that can be reached and from which neither arm can move. Checking a plan always ends, and a rejected plan has no cycle (waits.stet, review.stet).
 - **A cycle takes each arm from home, through every keyframe, and home again** (motion.stet, review.stet).
 - **Each delay is served in full and in its place, and no wait is needless.** An arm steps exactly when it has stood for its delays and the other arm isn't in a zone that it's about to enter (delay.stet, run.stet, review.stet).
 - **The cycle time is that cycle's length.** Its three parts are the longer program, what the waits add with no delays, and what the delays add to that (costs.stet).
-- **A zone is no bigger than its poses call for,** unless zones have been joined. Each arm's stretch of it ends at a pose that's too close, and starts at one or in the weld that leads to one. With the switch on, each zone is one of those, grown just as far as the rule above says. Arms that are never too close have no zones (zones.stet, growth.stet, review.stet).
-- **With the switch on, the zones are numbered as the rule above says,** whether or not they're joined (growth.stet, review.stet).
+- **A zone is no bigger than its poses call for,** unless zones have been joined, or an arm is chosen to go first in it. Each arm's stretch of it ends at a pose that's too close, and starts at one or in the weld that leads to one. With the switch on, each zone is one of those, grown just as far as the rule above says. Arms that are never too close have no zones (zones.stet, growth.stet, review.stet).
+- **With the switch on, the zones are numbered as the rule above says,** whether or not they're joined, going by the times with no choices (growth.stet, review.stet).
 - **Robots that follow an accepted plan's "Zones and waits" table never share a zone, are never made to wait in a weld, and never get stuck,** however long either takes over anything (sheet.stet). That needs all of the table's rules:
   - Zones that an arm asks for at the same time are taken **all together or not at all.** If it takes them one at a time, each arm can be left waiting for the other.
   - An arm gives zones back before it asks for more.
   - A cycle starts with both arms home, each having just the zones that it has from "The start".
 - **Robots that run the programs never share a zone, come too close, wait in a weld or get stuck,** however long either takes over any line, and for any number of cycles (robots.stet). There are programs just when the switch is on and the plan is accepted, and they go through each move and spot weld in turn (listing.stet). That's proved of the programs as lists of steps and zones. Their text is only tested.
-- **An edit to a keyframe or an elbow changes nothing else,** and one to a delay keeps the programs, the settings and the other delays. An edit is refused just when it would go past a limit on keyframes, time or delays (plan.stet).
+- **An edit to a keyframe or an elbow changes nothing else,** and one to a delay keeps the programs, the settings, the choices and the other delays. Making a choice changes just that choice. An edit is refused just when it would go past a limit on keyframes, time or delays (plan.stet).
 - **The box that's given to a tag, or to a name on the map, is inside its area and shares no point with another's,** or with anything that it was told to keep clear of. It's only left out if none of the places that were tried has room (labels.stet).
 
 The compiler also checks that nothing writes to the browser's storage but saving the plan and the offer's download and discard (site/src/app.stet). It's proved that the download erases only the text that it was given, and only after starting a download (site/src/state/unreadable.stet).
@@ -95,9 +97,10 @@ They're about sampled poses, and take the geometry's answers on trust. These are
 - That each patch of poses has a zone of its own, and that joining zones can get a plan accepted.
 - That a real delay, which can't fall in a weld, or between places with the switch on, could bring about each rejection. The proof lets an arm pause anywhere, and a test compares that with a plain search.
 - The table's words. Its times, and which zones go together, are proved as numbers. A test reads them back from the text, and tries every order in which two robots could follow it. Those robots keep a rule only if they find its key words in the sentences beside the table. Only a reader checks the rest of the wording.
-- The text of programs.txt. A test gives that alone to two robots, tries every order in which they could finish their lines, and measures the gap where the lines put them. Only a reader checks how the page explains the words.
+- The text of programs.txt. A test gives that alone to two robots, tries every order in which they could finish their lines, measures the gap where the lines put them, and sees that a chosen arm goes first. Only a reader checks how the page explains the words.
 - That a grown zone goes if it's inside another, and only then, which is compared with a plain model. The names of the places in the table, and that the outlines with no waits stand only at keyframes too.
-- That plans with the switch off have the zones, verdicts and figures that they had before there was one. A test has those of 300 plans.
+- That plans with no choices have the zones, verdicts, figures and programs that they had before there were any, and with the switch off those from before there was one. A test has those of 300 plans, with the switch off and on.
+- Which choices a rejection names, and when it offers joining.
 - The other figures: what one delay costs, the table's last three columns, and how near the arms would come with no waits. That last is measured on the arms as they're drawn, to half a millimeter.
 - That no name or cell is cut off or overprinted on the screen. That takes in which places are tried, what a tag keeps clear of, the tags' lines, the bands and the table. It's measured in Chromium, with one font, for plans of up to 114 zones and windows from 320 to 1,440 pixels wide.
 - That a plan that can't be read is found, offered byte for byte, and set aside before a save, which is the work of Stet's storage.
@@ -126,8 +129,9 @@ The programs rely on robots that move as the page draws them, with `MOVE` turnin
 
 site/src/rules has the types and functions, with no page in them, and review.stet is the place to start. site/src/state has the vars, and site/src/views has the views, each with its style sheet.
 
-It uses Stet's look, data table, code view, sortable list, undo history, tabs, menus, dialog, toasts, tooltips, shortcuts, file button and icons. It leaves out three parts that might have fit:
+It uses Stet's look, data table, code view, sortable list, undo history, tabs, menus, dialog, toasts, tooltips, shortcuts, file button and icons. It leaves out four parts that might have fit:
 
 - extra/zoomable, since the whole cell fits in view, and a drag or a double-click there edits a keyframe.
+- The combobox, since "Goes first" has three fixed choices and nothing to type, which suits a plain select.
 - extra/panes, since the floor scales to the room that it has, and the panels have to rearrange themselves on a phone.
 - extra/sortable's `dragging` for the timeline, since it has a finger rest before it lifts anything, and scrubbing has to start at once.
