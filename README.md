@@ -65,32 +65,32 @@ Each place has at most one `GIVE` and one `TAKE`, in that order, and neither is 
 
 ## The rules, and what's proved
 
-These are proved for every plan and any delays. The claims are in site/src/rules.
+These are proved for every plan and any delays. They're about the poses that are sampled every 0.1 s, and about the rules behind the page. What the page shows, and the text of the table and the programs, are only tested. The claims are in site/src/rules, and "the switch" is "Stop only at keyframes".
 
-- **The arms are never inside the same zone at once** (run.stet). Every pair of sampled poses that's too close is in a zone, so at each tick of a cycle the measured gap is wider than the clearance that was set (review.stet).
-- **An arm that's chosen to go first is through its zone before the other sets out into it,** however late it is. That holds on the page, and in every cycle of the robots' programs (turns.stet, review.stet, robots.stet).
+- **The arms are never inside the same zone at once** (run.stet). Every pair of sampled poses that's too close is in a zone, so at every sample of a cycle the measured gap is wider than the clearance that was set (review.stet).
+- **An arm that's chosen to go first is through its zone before the other sets out into it,** however late it is. That holds on the page, and in every cycle of the robots' programs (turns.stet, review.stet, robots.stet). "Its zone" is whichever has the chosen number now. After an edit, or turning the switch on, that may not be the space that it was chosen for.
 - **A choice never adds, drops or renumbers a zone.** It makes the chosen arm's stretch begin at the start, and changes nothing else about the zones (turns.stet, review.stet).
-- **Nothing stops an arm in the middle of a weld,** neither a wait nor a delay. The welds are exactly the seams and spot welds that the keyframes mark, home's included (motion.stet, review.stet).
+- **Nothing stops an arm in the middle of a weld,** neither a wait nor a delay. The welds are exactly the seams and spot welds that the keyframes mark, home's included (motion.stet, review.stet). An arm may still wait at home between one cycle's last weld and the next one's first.
 - **With "Stop only at keyframes" on, an arm only ever stands at a place,** with its gun on a keyframe (review.stet).
 - **A plan is rejected exactly when its waits could leave the arms stuck,** or they start in the same zone. A rejection gives those starting poses, or else poses that can be reached and from which neither arm can move. Checking a plan always ends, and a rejected plan has no cycle (waits.stet, review.stet).
 - **A cycle takes each arm from home, through every keyframe, and home again** (motion.stet, review.stet).
-- **Each delay is served in full and in its place, and no wait is needless.** An arm steps exactly when it has stood for its delays and the other arm isn't in a zone that it's about to enter (delay.stet, run.stet, review.stet).
+- **Each delay is served in full and in its place, and an arm waits for nothing else but a zone.** It goes on as soon as its delays are over and the other arm doesn't have a zone that it's about to enter (delay.stet, run.stet, review.stet). That doesn't make the cycle the shortest that's safe, since a zone can hold an arm back when the two wouldn't have come close.
 - **The cycle time is that cycle's length.** Its three parts are the longer program, what the waits add with no delays, and what the delays add to that (costs.stet).
-- **A zone is no bigger than its poses call for,** unless zones have been joined, or an arm is chosen to go first in it. Each arm's stretch of it ends at a pose that's too close, and starts at one or in the weld that leads to one. With the switch on, each zone is one of those, grown just as far as the rule above says. Arms that are never too close have no zones (zones.stet, growth.stet, review.stet).
-- **With the switch on, the zones are numbered as the rule above says,** whether or not they're joined, going by the times with no choices (growth.stet, review.stet).
+- **Each arm's stretch of a zone ends at a pose that's too close, and starts at one or in the weld that leads to one.** The switch grows it only as far as "Stopping only at keyframes" says. Joining zones, or choosing who goes first, can make it longer. Arms that are never too close have no zones (zones.stet, growth.stet, review.stet).
+- **With the switch on, the zones are numbered by when Amber asks, then when Blue asks, then when Amber gives back.** That's after any joining, and before any choices (growth.stet, review.stet).
 - **Robots that follow an accepted plan's "Zones and waits" table never share a zone, are never made to wait in a weld, and never get stuck,** however long either takes over anything (sheet.stet). That needs all of the table's rules:
   - Zones that an arm asks for at the same time are taken **all together or not at all.** If it takes them one at a time, each arm can be left waiting for the other.
   - An arm gives zones back before it asks for more.
   - A cycle starts with both arms home, each having just the zones that it has from "The start".
-- **Robots that run the programs never share a zone, come too close, wait in a weld or get stuck,** however long either takes over any line, and for any number of cycles (robots.stet). There are programs just when the switch is on and the plan is accepted, and they go through each move and spot weld in turn (listing.stet). That's proved of the programs as lists of steps and zones. Their text is only tested.
-- **An edit to a keyframe or an elbow changes nothing else,** and one to a delay keeps the programs, the settings, the choices and the other delays. Making a choice changes just that choice. An edit is refused just when it would go past a limit on keyframes, time or delays (plan.stet).
-- **The box that's given to a tag, or to a name on the map, is inside its area and shares no point with another's,** or with anything that it was told to keep clear of. It's only left out if none of the places that were tried has room (labels.stet).
+- **Robots that run the programs never share a zone, come too close, wait in a weld or get stuck,** however long either takes over any line, and for any number of cycles (robots.stet). There are programs just when the switch is on and the plan is accepted, and they go through each move and spot weld in turn (listing.stet).
+- **An edit to a keyframe, an elbow, a delay or a choice changes nothing else in the plan,** though the zones are then worked out again. It's refused just when it would go past a limit on keyframes, time or delays (plan.stet). Which keyframe the page edits, and with what place, is only tested. A place that's out of reach is moved to the edge of reach, so typing an x can change y too.
+- **The boxes for the floor's tags never overlap each other, or run off their area,** and nor do those for the map's names. A tag's box also misses all that it's told to keep clear of. A label is only left out if none of the places that were tried has room (labels.stet).
 
-The compiler also checks that nothing writes to the browser's storage but saving the plan and the offer's download and discard (site/src/app.stet). It's proved that the download erases only the text that it was given, and only after starting a download (site/src/state/unreadable.stet).
+The compiler also checks that nothing writes to the browser's storage but saving the plan and the offer's download and discard (site/src/app.stet). It's proved that "Download it" starts a download before it erases a plan that can't be read (site/src/state/unreadable.stet). That the file has that plan's text, and that no other plan is erased, are only tested.
 
 ### Where the proofs stop
 
-They're about sampled poses, and take the geometry's answers on trust. These are only tested:
+They take the geometry's answers on trust. These are only tested:
 
 - Working out the joints for a place, the poses on the way between keyframes, and the gap between two arms. Each is compared with a plain model.
 - Keeping the clearance between one sample and the next. That's measured on the straight seams and eased moves themselves, and on the arms as they're drawn. The generated plans have any clearance, homes, places and times.
