@@ -1,7 +1,9 @@
 // What a double-click does when its first click closes something.
 import test_tabs { css, open_tab }
-import ./helpers { open_example, saved_plan }
+import ./busy_plans { switched_on }
+import ./helpers { open_example, open_with, saved_plan }
 import ./rules/examples { Example }
+import ./rules/plan { Plan }
 
 with test_tabs
 
@@ -40,4 +42,61 @@ test "a double-click on the car adds a keyframe there, after the one that's pick
   tab.double_click(css("#floor"))
   keyframes = saved_plan(tab).cell.amber.keyframes
   expect keyframes.size == 9 and keyframes[1].spot.point().length() < 20.0
+}
+
+fn hers() -> Plan { switched_on(Example.near_miss.plan()) }
+
+// Each button that goes away when it's pressed, the ones that bring it up, and the plan after it.
+fn vanishing() -> List<(Text, List<Text>, Plan)> {
+  [
+    ("Discard it", [], hers()),
+    ("Download it", [], hers()),
+    ("Close", ["Robot programs"], hers()),
+    ("Close", ["Help"], hers()),
+    ("Keep it", ["Examples", "Crowded roof"], hers()),
+    ("Replace it", ["Examples", "Crowded roof"], Example.crowded.plan()),
+    ("Remove the keyframe", ["Keyframe 2"], hers().without_keyframe(:amber, 1)),
+    ("Remove the delay", ["Amber's delay at 0.9 s"], hers().without_delay(1)),
+  ]
+}
+
+// An earlier click on the floor mustn't count as the start of a double-click.
+test "whatever the window, a double-click on a button that goes away does just what it says" {
+  set_time_limit(120s)
+  (width, height) = each((390, 844), (1000, 700), (1440, 900))
+  tab = open_with(hers())
+  tab.resize(width, height)
+  for (button, openers, wanted) in vanishing() {
+    if openers.is_empty() { tab.store(:local, "plan", "nonsense") }
+    tab.click(css("#floor"))
+    for opener in openers { tab.click(opener) }
+    tab.double_click(button)
+    expect saved_plan(tab) == wanted
+    if wanted != hers() { tab.click("Undo") }
+  }
+}
+
+// A click outside the help closes it, and the window is big enough for these all to be outside it.
+test "a double-click that closes a dialog changes nothing, whatever is behind it" {
+  set_time_limit(120s)
+  tab = open_with(hers())
+  tab.resize(1800, 1400)
+  tab.click("Keyframe 1")
+  for behind in [
+    css("#floor"), "Clearance", "Stop only at keyframes", "Add keyframe", "Flip elbow", "Travel",
+    "Spot weld", "Weld a seam on the way here", "Remove the keyframe", "Delay Blue at the playhead",
+  ] {
+    box = tab.bounding_box(behind)
+    tab.click("Help")
+    help = tab.bounding_box(css("dialog"))
+    tab.point_at(css("dialog"), box.x + box.width * 0.6 - help.x, box.y + 8.0 - help.y)
+    tab.double_click(css("dialog"))
+    expect not tab.is_visible("Close") and saved_plan(tab) == hers()
+  }
+}
+
+test "a double-click that begins on a slider still sets it" {
+  tab = open_tab("/")
+  tab.double_click("Clearance")
+  expect saved_plan(tab).cell.clearance == 200
 }
