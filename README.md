@@ -11,7 +11,7 @@ It's written in Stet, whose pages are experimental, and it has only been tried i
 
 ## Using it
 
-- **Keyframe an arm.** Drag a numbered circle on the car, or double-click to add one. Drag its diamond on the timeline to retime it. Pick it to mark a spot weld, or a seam on the way to it.
+- **Keyframe an arm.** Drag a numbered circle on the car, or double-click to add one. A double-click or double-tap that begins on something else, such as a dialog's button, adds no keyframe and moves no slider. Drag its diamond on the timeline to retime it. Pick it to mark a spot weld, or a seam on the way to it.
 - **Make an arm late.** Drag a delay onto either track, and drag its end to stretch it. Play or scrub the result, and read the cycle time. Picking a delay charts what it would cost at each length.
 - **See why.** The map has every pose of one arm against every pose of the other, and pointing at it shows those two poses. So do the arrow keys, when it has the focus. "Show me" outlines the collision that the waits prevented.
 - **Say who goes first.** Choose Amber or Blue under "Goes first" in "Zones and waits".

@@ -3,6 +3,7 @@ import widgets/toasts
 import widgets/tooltips
 import ./state/commands
 import ./state/document
+import ./state/presses
 import ./state/unreadable
 import ./views/editor { Editor }
 import ./views/floor { Floor }
@@ -21,7 +22,7 @@ import ./views/zone_table { ZoneTable }
 claim never uses Storage.set except [unreadable.download, unreadable.discard, document.save]
 
 view Page() {
-  <div class="app dark" on.keydown={commands.press(event)}>
+  <div class="app dark" on.mount={presses.watch()} on.keydown={commands.press(event)}>
     <header class="masthead">
       <h1>"Robots Sharing One Car"</h1>
       <p>"Waits that still work when either arm runs late."</p>

@@ -25,7 +25,7 @@ test "double-clicking a dialog's button does just what the button says" {
   expect saved_plan(tab) == Example.crowded.plan()
 }
 
-// A test's taps never count as a double-tap, so this uses the mouse.
+// A test's taps are too far apart in time to be a double-tap, so this uses the mouse.
 test "double-clicking “Discard it” on a phone's screen leaves the open plan alone" {
   tab = open_tab("/")
   tab.resize(390, 844)

@@ -1,5 +1,6 @@
 // The controls that the editors share.
 import ../state/document
+import ../state/presses
 
 // The plan follows the slider as it moves, through `on.slide`, and is saved when it's let go.
 pub view Slider(
@@ -21,6 +22,8 @@ pub view Slider(
       max={most}
       step={step}
       value={amount}
+      on.mousedown={if presses.is_stray(event) { event.prevent_default() }}
+      on.touchstart={if presses.is_stray_touch() { event.prevent_default() }}
       on.input={on.slide(value)}
       on.change={document.keep_draft()}
     />

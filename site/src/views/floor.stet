@@ -5,6 +5,7 @@ import ../state/document
 import ../state/keyframes
 import ../state/outlines
 import ../state/playback
+import ../state/presses
 import ../state/selection
 import ../state/viewport { place_of, view_box }
 import ../words
@@ -17,7 +18,7 @@ import ./robot { Outline, Robot, Sparks, Stuck }
 // The scenery has a layer of its own, so that it isn't painted again each time that an arm moves.
 pub view Floor() {
   <section class="floor" aria-label="Plan view">
-    <div id="floor" on.dblclick={keyframes.add_at(viewport.point_at(place_of(event)))}>
+    <div id="floor" on.dblclick={add_keyframe(event)}>
       <Scenery/>
       <Arms/>
       for side in Side.all {
@@ -36,6 +37,11 @@ pub view Floor() {
     <TagsLeftOut/>
     <Options/>
   </section>
+}
+
+fn add_keyframe(double_click: PointerEvent) {
+  if presses.is_stray(double_click) { return }
+  keyframes.add_at(viewport.point_at(place_of(double_click)))
 }
 
 view Scenery() {
