@@ -40,6 +40,7 @@ test "a place that's half typed stays with its weld when a finger reorders the l
   tab = touch_screen(390, 844)
   tab.tap(typed_for)
   tab.type("x in mm", "1200")
+  tab.hover("Add keyframe")  // This scrolls the whole list into view.
   drag_by_finger(tab, 5, 6)
   tab.tap(css(".editor h2"))
   tab.reload()
@@ -61,7 +62,7 @@ fn reorder(tab: BrowserTab, way: Way, from: Int, to: Int) {
     }
     :taps => {
       tab.tap(grip(from))
-      tab.tap(grip(to))
+      tab.tap("Keyframe {to + 1}")
     }
     :keys => {
       tab.press_in(grip(from), "space")

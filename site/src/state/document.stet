@@ -21,6 +21,10 @@ var history = History<Plan>.new()
 var draft: Plan? = none
 var refusal: Refusal? = none
 
+// How often the keyframes have been given other numbers by a reorder, or may have been by another
+// tab. An edit knows its keyframe by number, so one that's under way can't go on past that.
+pub var renumberings = 0
+
 pub live settled = @saved.value
 pub live has_saved_plan = @saved.found is not none or @older.found is not none
 pub live plan = @draft else @settled
@@ -77,6 +81,11 @@ pub fn change_cell(make_change: fn(edit Cell)) {
 
 pub fn choose(number: Int, first: Side?) { change(@settled.with_choice(number, first)) }
 
+pub fn reorder(side: Side, from: Int, to: Int) {
+  change(@settled.with_keyframe_moved(side, from, to))
+  @renumberings += 1
+}
+
 // Shows a change to the saved plan without saving it. If it's refused, the last draft stays.
 pub fn preview(changed: fn(Plan) -> Plan fails Refusal) {
   @refusal = none
@@ -109,4 +118,5 @@ pub fn redo() {
 fn start_afresh() {
   drop_draft()
   @history.clear()
+  @renumberings += 1
 }

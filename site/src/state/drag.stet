@@ -1,6 +1,5 @@
 // Follows the pointer through a drag. The plan shows each move at once, but it's only saved, as one
 // step for Undo, when the pointer is let go.
-import browser
 import page
 import widgets/toasts
 import ../rules/arm { Side }
@@ -52,12 +51,7 @@ pub fn begin(held: Held, pointer: PointerEvent) {
 action pick_up(held: Held, x: F64) {
   restart if running
 
-  // Picking something else takes the editor away, so a number that's being typed is saved first.
-  if page.rect("input[type=number]:focus") is not none {
-    if browser.document.active_element is some(field) { field.blur() }
-    await next_draw()
-  }
-
+  await keyframes.finish_typing()
   match held {
     :playhead => playback.seek(scale.moment_at(x))
     :new_delay(delay) | :delay(delay, _) | :end_of_delay(delay) => selection.pick_delay(delay.id)
@@ -129,6 +123,12 @@ task cancel_on_leaving {
   run while @is_active
 
   await Window.wait_for(["blur"])
+  cancel()
+}
+
+task cancel_on_renumbering {
+  restart on document.renumberings
+
   cancel()
 }
 

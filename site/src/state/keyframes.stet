@@ -1,4 +1,6 @@
 // Picking, adding, changing and removing keyframes.
+import browser
+import page
 import ../rules/arm { Side }
 import ../rules/geometry { Point }
 import ../rules/program { Keyframe, keyframe_between }
@@ -25,6 +27,14 @@ pub fn preview(side: Side, index: Int, keyframe: Keyframe) {
 pub fn change(side: Side, index: Int, keyframe: Keyframe) {
   preview(side, index, keyframe)
   document.keep_draft()
+}
+
+// A finger that drags doesn't take the focus. So before it picks or moves a keyframe, this has to
+// save any place that's being typed.
+pub fn finish_typing() {
+  if page.rect("input[type=number]:focus") is none { return }
+  if browser.document.active_element is some(field) { field.blur() }
+  await next_draw()
 }
 
 // A new keyframe goes after the one that's picked, and always before home.
@@ -55,9 +65,12 @@ pub fn remove_picked() {
   selection.clear()
 }
 
-pub fn reorder(from: Int, to: Int) {
+pub action reorder(from: Int, to: Int) {
+  queue if running
+
   side = selection.side
-  document.change(document.settled.with_keyframe_moved(side, from, to))
+  await finish_typing()
+  document.reorder(side, from, to)
   pick(side, to)
 }
 

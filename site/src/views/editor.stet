@@ -11,7 +11,7 @@ pub view Editor() {
     } else if selection.keyframe is some(index) {
       keyframe = document.cell.program(selection.side).keyframes[index]
       <KeyframeEditor
-        key={(selection.side, index)}
+        key={(selection.side, index, document.renumberings)}
         side={selection.side}
         index={index}
         keyframe={keyframe}
