@@ -117,6 +117,7 @@ The programs rely on robots that move as the page draws them, with `MOVE` turnin
 - Welds with no move between them count as one. But an arm may stand at home between a seam that ends there and one that starts there, since the car changes then.
 - With the switch off, a wait or a delay that would fall in a weld moves to its start, and either may stop an arm in the middle of a move, at once and whatever its speed.
 - An arm takes all the zones at one place together, and holds none of them while it waits. The owner's controllers take several zones all or none, and the table is only for controllers that do.
+- A typed x or y is rounded to the nearest millimeter, with halves away from zero. A field that's empty or isn't a number changes nothing, and goes back to the plan's value on Enter or when it's left. So does one with a comma that could be read in two ways, such as 1,200.
 - A place that's being typed is saved before the list is reordered. It's dropped if another tab changes the plan first. A drag that's under way is canceled by either.
 - A delay is tied to a time in its arm's own program. It stays at that time if the keyframes change, and so can end up in another move.
 - A home that's in the other arm's way is rejected too, since that arm could wait for ever.

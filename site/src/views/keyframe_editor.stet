@@ -1,4 +1,5 @@
 // Edits the keyframe that's picked.
+import browser
 import icons { Icon }
 import ../rules/arm { Side }
 import ../rules/geometry { Point }
@@ -31,24 +32,8 @@ pub view KeyframeEditor(side: Side, index: Int, keyframe: Keyframe) {
     }
   </header>
   <div class="place">
-    <label>
-      "x"
-      <input
-        type="number"
-        aria-label="x in mm"
-        value={Int(keyframe.spot.x)}
-        on.change={move_to(value, keyframe.spot.y)}
-      />
-    </label>
-    <label>
-      "y"
-      <input
-        type="number"
-        aria-label="y in mm"
-        value={Int(keyframe.spot.y)}
-        on.change={move_to(keyframe.spot.x, value)}
-      />
-    </label>
+    <Millimeters axis="x" amount={keyframe.spot.x} on.enter={move_to(value, keyframe.spot.y)}/>
+    <Millimeters axis="y" amount={keyframe.spot.y} on.enter={move_to(keyframe.spot.x, value)}/>
     "mm"
   </div>
   <p class="joints">
@@ -78,4 +63,41 @@ pub view KeyframeEditor(side: Side, index: Int, keyframe: Keyframe) {
     />
     "Weld a seam on the way here"
   </label>
+}
+
+view Millimeters(axis: Str, amount: Int, on.enter: Int) {
+  var field: HTMLInputElement? = none
+
+  // Text that changes nothing, such as "01200" or none at all, would otherwise stay in the field.
+  action show_amount() {
+    restart if running
+
+    await next_draw()
+    if @field is some(input) { input.value = "{amount}" }
+  }
+
+  <label>
+    {axis}
+    <input
+      type="number"
+      step="any"
+      aria-label="{axis} in mm"
+      value={F64(amount)}
+      on.mount={
+        @field = element
+        element.on_beforeinput(typing => keep_minus(typing))
+      }
+      on.change={on.enter(value.round().to_int_clamped())}
+      on.keyup.enter={show_amount()}
+      on.blur={show_amount()}
+    />
+  </label>
+}
+
+// A drawing may have a true minus sign, which the browser would drop from a number.
+fn keep_minus(typing: InputEvent) {
+  text = typing.data else return
+  if not text.contains("−") { return }
+  typing.prevent_default()
+  _ = browser.document.exec_command(:insert_text, text.replace("−", "-"))
 }
