@@ -137,6 +137,21 @@ test "whichever shortcut is pressed while a slider is held, the plan that's show
   }
 }
 
+// Slides a finger most of the way along, until a call or the like interrupts it.
+fn interrupt_slide(tab: BrowserTab, label: Str) {
+  box = tab.bounding_box(label)
+  tab.finger_down(label, box.width * 0.4, box.height / 2.0)
+  tab.finger_move(label, box.width * 0.7, box.height / 2.0)
+  tab.cancel_touch()
+}
+
+test "the clearance goes back when a touch on its slider is canceled" {
+  tab = open_tab("/")
+  tab.resize(390, 844)
+  interrupt_slide(tab, "Clearance")
+  expect tab.texts(css(".options .slider b")) == ["100 mm"] and tab.value("Clearance") == "100"
+}
+
 test "a file that's damaged, or that asks the impossible, is refused" {
   tab = open_tab("/")
   good = json.encode(Example.near_miss.plan())
