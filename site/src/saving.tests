@@ -152,6 +152,18 @@ test "the clearance goes back when a touch on its slider is canceled" {
   expect tab.texts(css(".options .slider b")) == ["100 mm"] and tab.value("Clearance") == "100"
 }
 
+test "after a canceled touch on any slider, it and the page show the plan that's saved" {
+  set_time_limit(120s)
+  tab = open_tab("/")
+  for (picked, slider) in sliders {
+    tab.click(picked)
+    before = tab.value(slider)
+    interrupt_slide(tab, slider)
+    expect shown_plan(tab) == saved_plan(tab)
+    expect tab.value(slider) == before and tab.is_disabled("Undo")
+  }
+}
+
 test "a file that's damaged, or that asks the impossible, is refused" {
   tab = open_tab("/")
   good = json.encode(Example.near_miss.plan())
