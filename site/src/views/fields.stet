@@ -26,6 +26,7 @@ pub view Slider(
       on.touchstart={if presses.is_stray_touch() { event.prevent_default() }}
       on.input={on.slide(value)}
       on.change={document.keep_draft()}
+      on.touchcancel={document.drop_draft()}
     />
     <b aria-hidden="true">{shown}</b>
   </div>
