@@ -30,7 +30,9 @@ Each zone in "Zones and waits" has a choice, "Goes first": Either, Amber or Blue
 - **The other arm asks where it would have,** and waits there until the zone has been given back.
 - **A choice never adds, drops or renumbers a zone.** Zones are found, grown, joined and numbered as if there were no choices. The verdict, the figures, the programs and all that's drawn then follow from the choices.
 - **So a choice can get a plan rejected, or accepted.** An arm can't go first in a zone that the other starts in, and a choice can leave each arm waiting for the other. The rejection then names one or two choices that keep the arms stuck, and "Let either" takes one back. "Join the two zones" is only offered for a deadlock that isn't down to a choice, and only if it would join some.
-- **A choice belongs to its zone's number, and not to a space.** It stays through any other edit, and does nothing while there's no zone of that number. So an edit that renumbers the zones can leave it on another space, with no warning. That includes the clearance, the switch and joining. Check the choices after such an edit, and before downloading the programs.
+- **A choice belongs to its zone's number, and not to a space.** It stays through any other edit, and does nothing while there's no zone of that number. So an edit that renumbers the zones can leave it on another space.
+- **The page warns of that when the switch is flipped, or any other edit changes how many zones there are:** "The zones may have new numbers. Check who goes first." It does so only if the table shows a choice other than Either, before or after the edit. A drag is one edit, when it's let go. Undo, Redo and opening a plan give no warning.
+- **Other edits can still move a choice, with no warning.** Moving, retiming or reordering keyframes, say, can leave as many zones in another order. So check the choices before downloading the programs.
 
 ## Stopping only at keyframes
 

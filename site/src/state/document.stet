@@ -6,6 +6,7 @@ import ../rules/arm { Side }
 import ../rules/examples { Example }
 import ../rules/film { with_waits, without_waits }
 import ../rules/listing { listing_for }
+import ../rules/numbering { Numbering, needs_warning, numbering_of }
 import ../rules/plan { Cell, Plan, Refusal }
 import ../rules/review { Review }
 import ../rules/spans { Span, track }
@@ -17,8 +18,11 @@ live older = storage.slot("plan", Example.near_miss.plan())
 live saved = storage.slot("plan", @older.value, area: :unsent, on.outside_change: start_afresh())
 var history = History<Plan>.new()
 
+// A draft keeps the saved plan's numbering, since it would be slow to find those zones again.
+data Draft { plan: Plan, settled_numbering: Numbering }
+
 // What a drag has made of the plan so far, or why it can't go on.
-var draft: Plan? = none
+var draft: Draft? = none
 var refusal: Refusal? = none
 
 // How often the keyframes have been given other numbers by a reorder, or may have been by another
@@ -27,7 +31,7 @@ pub var renumberings = 0
 
 pub live settled = @saved.value
 pub live has_saved_plan = @saved.found is not none or @older.found is not none
-pub live plan = @draft else @settled
+pub live plan = @draft?.plan else @settled
 pub live has_draft = @draft is not none
 pub live can_undo = @history.can_undo()
 pub live can_redo = @history.can_redo()
@@ -56,8 +60,19 @@ pub fn track_of(side: Side) -> List<Span> {
 
 fn save(version: Plan) { @saved.set(version) }
 
-// Saves a new version of the plan, as one step for Undo.
+fn settled_numbering() -> Numbering { @draft?.settled_numbering else numbering_of(@review) }
+
+// Saves an edit, and warns if it may have moved a choice.
 pub fn change(take next: Plan) {
+  before = settled_numbering()
+  replace_with(next)
+  if needs_warning(before, settled_numbering()) {
+    toasts.show("The zones may have new numbers. Check who goes first.", kind: :warning)
+  }
+}
+
+// Saves a plan in place of this one, as one step for Undo.
+pub fn replace_with(take next: Plan) {
   drop_draft()
   if next == @settled { return }
   @history.record(@settled)
@@ -89,10 +104,12 @@ pub fn reorder(side: Side, from: Int, to: Int) {
 // Shows a change to the saved plan without saving it. If it's refused, the last draft stays.
 pub fn preview(changed: fn(Plan) -> Plan fails Refusal) {
   @refusal = none
-  @draft = changed(@settled) catch reason {
+  next = changed(@settled) catch reason {
     @refusal = reason
     return
   }
+
+  @draft = Draft { plan: next, settled_numbering: settled_numbering() }
 }
 
 pub fn keep_draft() {

@@ -61,7 +61,7 @@ fn open(take plan: Plan, name: Str) {
     toasts.show("Opened {name}. Undo brings back your last plan.")
   }
 
-  document.change(plan)
+  document.replace_with(plan)
   selection.clear()
   playback.seek_first_wait()
 }
