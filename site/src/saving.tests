@@ -66,6 +66,19 @@ test "whatever is opened, a plan that has no other copy is only replaced if the 
   expect saved_plan(tab) == mine
 }
 
+const question_detail = "This may be your only copy of it. Undo can bring it back, but not once this page has been closed or reloaded, or the plan has been changed in another tab."
+
+test "the question says when Undo can bring her plan back, and until then it can" {
+  tab = open_tab("/")
+  tab.click("Keyframe 7")
+  tab.type("x in mm", "1234")
+  open_example(tab, "Crowded roof")
+  expect tab.has_text(css("dialog"), question_detail)
+  tab.click("Replace it")
+  tab.click("Undo")
+  expect saved_plan(tab).cell.amber.keyframes[6].spot.x == 1234
+}
+
 test "a plan that has just been downloaded or opened from a file is replaced with no question" {
   tab = open_tab("/")
   tab.click("Flip elbow")
