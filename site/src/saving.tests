@@ -79,6 +79,46 @@ test "the question says when Undo can bring her plan back, and until then it can
   expect saved_plan(tab).cell.amber.keyframes[6].spot.x == 1234
 }
 
+// What may happen before she wants her plan back, and the words that would have warned her of it.
+table Meanwhile       | excuse: Str {
+  edit_here           | ""
+  look_away           | ""
+  other_tab_reloads   | ""
+  other_tab_downloads | ""
+  other_tab_closes    | ""
+  reload              | "reloaded"
+  other_tab_edits     | "changed in another tab"
+  other_tab_opens_one | "changed in another tab"
+}
+
+test "whatever happens after a plan is replaced, Undo brings it back unless the question said not" {
+  set_time_limit(120s)
+  meanwhile = Meanwhile.all[each(0..Meanwhile.all.size)]
+  (other, tab) = (open_tab("/"), open_tab("/"))
+  other.click("Flip elbow")
+  mine = saved_plan(other)
+  open_example(tab, "Crowded roof")
+  question = tab.texts(css("dialog")).join("")
+  tab.click("Replace it")
+  match meanwhile {
+    :edit_here => tab.click("Stop only at keyframes")
+    :look_away => {
+      tab.hide()
+      tab.show()
+    }
+    :other_tab_reloads => other.reload()
+    :other_tab_downloads => other.click("Download the plan")
+    :other_tab_closes => other.close()
+    :reload => tab.reload()
+    :other_tab_edits => other.click("Stop only at keyframes")
+    :other_tab_opens_one => open_example(other, "Empty cell")
+  }
+
+  while tab.is_enabled("Undo") { tab.click("Undo") }
+  was_warned = not meanwhile.excuse.is_empty() and question.contains(meanwhile.excuse)
+  expect saved_plan(tab) == mine or was_warned
+}
+
 test "a plan that has just been downloaded or opened from a file is replaced with no question" {
   tab = open_tab("/")
   tab.click("Flip elbow")
