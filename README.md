@@ -18,7 +18,7 @@ It's written in Stet, whose pages are experimental, and it has only been tried i
 - **Program the robots.** Turn on "Stop only at keyframes", and open "Robot programs".
 - **Get rejected.** Open "Sunroof standoff" from Examples.
 
-The plan is kept in the browser, and can be downloaded and opened again. The page asks before an example or a file replaces a plan that hasn't been downloaded. Press `?` for the keys.
+The plan is kept in the browser, and can be downloaded and opened again. The page asks before an example or a file replaces a plan that hasn't been downloaded. Undo can bring that plan back, but not once the page has been closed or reloaded, or the plan has been changed in another tab. Press `?` for the keys.
 
 If a saved plan can't be read, the page offers to download its exact text, as unreadable-plan.json, or to discard it. That goes for one that an older version of the page left, too. The offer lasts until one of those buttons is pressed, and meanwhile work is saved as usual, unless the browser has no room for both. Several such plans are offered one at a time. The page can't tell whether a download was canceled, so either button ends the offer.
 

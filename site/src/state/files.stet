@@ -49,7 +49,7 @@ fn may_replace_with(plan: Plan, name: Str) -> Bool {
   if not @is_only_copy or plan == document.plan { return true }
   await dialog.confirm(
     "Replace your plan with {name}?",
-    detail: "This may be your only copy of it. Undo can bring it back, but not once this page has been closed or reloaded.",
+    detail: "This may be your only copy of it. Undo can bring it back, but not once this page has been closed or reloaded, or the plan has been changed in another tab.",
     accept: "Replace it",
     decline: "Keep it",
     is_destructive: true,
