@@ -1,6 +1,7 @@
 import test_tabs { BrowserTab, css, open_tab, role, wait }
 import ./busy_plans { busy_plans, plan_a, scattered, windows }
 import ./helpers { are_apart, boxes, is_inside, open_with, point_on, scrub_to, tips }
+import ./rules/examples { Example }
 import ./rules/review { Review }
 
 with test_tabs
@@ -44,6 +45,36 @@ test "a mark for being stuck at the end of a program stays on its track" {
   tab = open_with(scattered(14, 0))
   tab.resize(390, 844)
   expect tab.count(css(".stuck-at")) == 2 and not tab.overflows_horizontally(css("html, .timeline"))
+}
+
+// Both marks are whole, and clear of every diamond and of all the other words on the timeline.
+fn expect_clear_marks(tab: BrowserTab) {
+  (marks, lanes) = (boxes(tab, ".stuck-at"), tab.bounding_box(css("#lanes")))
+  expect tab.texts(css(".stuck-at")) == ["Stuck here", "Stuck here"] and are_apart(marks)
+  others = boxes(tab, ".diamond, .caption, .band-name, .ruler span")
+  for mark in marks {
+    expect is_inside(mark, lanes) and not others.any(other => other.overlaps(mark))
+  }
+}
+
+test "no diamond hides “Stuck here”, and each can still be taken hold of" {
+  set_time_limit(120s)
+  tab = open_with(Example.crowded.plan().with_choice(4, :blue))
+  tab.resize(1200, 800)
+  expect_clear_marks(tab)
+  for arm in ["amber", "blue"] {
+    for number in 1..=9 {
+      tab.click(css("#track-{arm} :nth-child({number} of .diamond)"))
+      expect tab.count(css("#track-{arm} :nth-child({number} of .diamond).picked")) == 1
+    }
+  }
+}
+
+test "“Stuck here” doesn't hide a delay that's at the same place" {
+  tab = open_with(Example.near_miss.plan().with_choice(1, :blue).with_choice(2, :amber))
+  tab.resize(1440, 900)
+  expect tab.texts(css(".caption")) == ["Delay 2.5 s"]
+  expect_clear_marks(tab)
 }
 
 // A name's letters need 11 pixels from top to bottom.
