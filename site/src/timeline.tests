@@ -1,7 +1,10 @@
 import test_tabs { BrowserTab, css, open_tab, role, wait }
-import ./busy_plans { busy_plans, plan_a, scattered, windows }
+import ./busy_plans { busy_plans, longest_plan, plan_a, plan_d, scattered, switched_on, windows }
 import ./helpers { are_apart, boxes, is_inside, open_with, point_on, scrub_to, tips }
+import ./rules/arm { Side }
+import ./rules/delay { Delay }
 import ./rules/examples { Example }
+import ./rules/plan { Plan }
 import ./rules/review { Review }
 
 with test_tabs
@@ -51,7 +54,7 @@ test "a mark for being stuck at the end of a program stays on its track" {
 fn expect_clear_marks(tab: BrowserTab) {
   (marks, lanes) = (boxes(tab, ".stuck-at"), tab.bounding_box(css("#lanes")))
   expect tab.texts(css(".stuck-at")) == ["Stuck here", "Stuck here"] and are_apart(marks)
-  others = boxes(tab, ".diamond, .caption, .band-name, .ruler span")
+  others = boxes(tab, ".diamond, .bar .caption, .band-name, .ruler span")
   for mark in marks {
     expect is_inside(mark, lanes) and not others.any(other => other.overlaps(mark))
   }
@@ -73,8 +76,29 @@ test "no diamond hides “Stuck here”, and each can still be taken hold of" {
 test "“Stuck here” doesn't hide a delay that's at the same place" {
   tab = open_with(Example.near_miss.plan().with_choice(1, :blue).with_choice(2, :amber))
   tab.resize(1440, 900)
-  expect tab.texts(css(".caption")) == ["Delay 2.5 s"]
+  expect tab.texts(css(".bar .caption")) == ["Delay 2.5 s"]
   expect_clear_marks(tab)
+}
+
+// These are stuck at the start, in the middle and at the end, and have from 2 to 114 zones.
+fn rejected_plans() -> List<Plan> {
+  [
+    Example.standoff.plan(),
+    Example.crowded.plan().with_choice(4, :blue),
+    switched_on(plan_d()),
+    scattered(14, 0),
+    longest_plan().with_choice(1, :amber).with_choice(2, :blue),
+  ]
+}
+
+test "whatever the rejected plan and the window, “Stuck here” is clear of all else" {
+  set_time_limit(120s)
+  delays = List.filled_by(8, id => Delay { id, side: Side.all[id % 2], at: id * 4, length: 30 })
+  tab = open_with(Plan { ..rejected_plans()[each(0..5)], delays })
+  for (width, height) in windows {
+    tab.resize(width, height)
+    expect_clear_marks(tab)
+  }
 }
 
 // A name's letters need 11 pixels from top to bottom.
