@@ -104,7 +104,7 @@ They take the geometry's answers on trust. These are only tested:
 - That plans with no choices have the zones, verdicts, figures and programs that they had before there were any, and with the switch off those from before there was one. A test has those of 300 plans, with the switch off and on.
 - Which choices a rejection names, and when it offers joining.
 - The other figures: what one delay costs, the table's last three columns, and how near the arms would come with no waits. That last is measured on the arms as they're drawn, to half a millimeter.
-- That no name or cell is cut off or overprinted on the screen. That takes in which places are tried, what a tag keeps clear of, the tags' lines, the bands and the table. It's measured in Chromium, with one font, for plans of up to 114 zones and windows from 320 to 1,440 pixels wide.
+- That no name or cell is cut off or overprinted on the screen. That takes in which places are tried, what a tag keeps clear of, the tags' lines, the bands, "Stuck here" and the table. It's measured in Chromium, with one font, for plans of up to 114 zones and windows from 320 to 1,440 pixels wide.
 - That a plan that can't be read is found, offered byte for byte, and set aside before a save, which is the work of Stet's storage.
 - That the page passes the right plan, arm and keyframe to the rules, and shows their answers. That covers all that's written, drawn, dragged or saved. That the plan outlasts a crash of the browser was only tried by hand.
 

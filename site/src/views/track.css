@@ -79,22 +79,37 @@
 @container (width < 4.3ch) { .letters-4 { display: none; } }
 @container (width < 5.3ch) { .letters-5 { display: none; } }
 
+/* The flag has a row to itself, which is taken from the bars so that the timeline keeps its height. */
+.jammed { --flag-height: 12px; }
+.jammed .bars { height: calc(var(--bar-height) - var(--flag-height)); }
+.jammed.amber .bars { margin-bottom: var(--flag-height); }
+.jammed.blue .bars { margin-top: var(--flag-height); }
+
 .stuck-at {
   position: absolute;
-  top: 0;
-  bottom: 0;
-  display: grid;
-  place-content: center;
-  padding: 0 8px 0 14px;
-  border-radius: 0 5px 5px 0;
+  z-index: 1;
+  padding: 0 6px;
   background: var(--crash);
   color: #2a0300;
   font-size: 12px;
   font-weight: 600;
+  line-height: calc(var(--flag-height) + 2px);
   white-space: nowrap;
   pointer-events: none;
 }
 
-.stuck-at.late { padding: 0 14px 0 8px; border-radius: 5px 0 0 5px; translate: -100%; }
+.amber .stuck-at { top: 100%; }
+.blue .stuck-at { bottom: 100%; }
+.stuck-at.late { translate: -100%; }
+
+.pole {
+  position: absolute;
+  top: 0;
+  bottom: 0;
+  width: 2px;
+  margin-left: -1px;
+  background: var(--crash);
+  pointer-events: none;
+}
 
 @media (width < 800px) { .diamond { width: 10px; height: 10px; border-width: 1px; } }

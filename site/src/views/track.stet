@@ -11,6 +11,7 @@ import ../words
 pub view Track(side: Side) {
   <div
     class="track {side.name}"
+    class.jammed={document.jam is not none}
     id="track-{side.name}"
     role="group"
     aria-label="{side.label}'s track"
@@ -25,6 +26,7 @@ pub view Track(side: Side) {
       }
       if document.jam is some(jam) {
         left = percent(document.film.arrival(side, jam.of(side)))
+        <div class="pole" style.left="{left}%"></div>
         <div class="stuck-at" class.late={left > 50.0} style.left="{left}%">"Stuck here"</div>
       }
       <Diamonds side={side}/>
