@@ -32,6 +32,16 @@ test "flipping the switch warns if she has made a choice, though there are as ma
   expect warnings(tab) == 0
 }
 
+test "warnings don't pile up over the switch, and the latest gets its full time" {
+  tab = open_with(with_blue_first(:near_miss, 1))
+  tab.resize(1440, 900)
+  for _ in 0..3 {
+    tab.click(switch)
+    wait(3s)
+    expect warnings(tab) == 1
+  }
+}
+
 // The slider's thumb is 16 pixels wide.
 fn point_at_clearance(tab: BrowserTab, millimeters: F64) {
   box = tab.bounding_box("Clearance")

@@ -66,9 +66,16 @@ fn settled_numbering() -> Numbering { @draft?.settled_numbering else numbering_o
 pub fn change(take next: Plan) {
   before = settled_numbering()
   replace_with(next)
-  if needs_warning(before, settled_numbering()) {
-    toasts.show("The zones may have new numbers. Check who goes first.", kind: :warning)
-  }
+  if needs_warning(before, settled_numbering()) { warn_of_new_numbers() }
+}
+
+// Each warning takes the last one's place, since two would cover the switch. Only a toast that has
+// a button can be taken back.
+action warn_of_new_numbers() {
+  restart if running
+
+  warning = "The zones may have new numbers. Check who goes first."
+  _ = await toasts.show_with_button(warning, "OK", kind: :warning, duration: 5s)
 }
 
 // Saves a plan in place of this one, as one step for Undo.
