@@ -72,6 +72,7 @@ These are proved for every plan and any delays. They're about the poses that are
 - **The arms are never inside the same zone at once** (run.stet). Every pair of sampled poses that's too close is in a zone, so at every sample of a cycle the measured gap is wider than the clearance that was set (review.stet).
 - **An arm that's chosen to go first is through its zone before the other sets out into it,** however late it is. That holds on the page, and in every cycle of the robots' programs (turns.stet, review.stet, robots.stet). "Its zone" is whichever has the chosen number now. After an edit, or turning the switch on, that may not be the space that it was chosen for.
 - **A choice never adds, drops or renumbers a zone.** It makes the chosen arm's stretch begin at the start, and changes nothing else about the zones (turns.stet, review.stet).
+- **The rule for the warning about new numbers misses no choice that an edit takes out of the table or brings back into it,** nor a flip of the switch with a choice in the table before or after. It never warns when the table shows no choice either time (numbering.stet). That it warns of any other change in how many zones there are, that it's quiet otherwise, and that the page asks it once for each edit, are only tested.
 - **Nothing stops an arm in the middle of a weld,** neither a wait nor a delay. The welds are exactly the seams and spot welds that the keyframes mark, home's included (motion.stet, review.stet). An arm may still wait at home between one cycle's last weld and the next one's first.
 - **With "Stop only at keyframes" on, an arm only ever stands at a place,** with its gun on a keyframe (review.stet).
 - **A plan is rejected exactly when its waits could leave the arms stuck,** or they start in the same zone. A rejection gives those starting poses, or else poses that can be reached and from which neither arm can move. Checking a plan always ends, and a rejected plan has no cycle (waits.stet, review.stet).
@@ -106,7 +107,7 @@ They take the geometry's answers on trust. These are only tested:
 - The other figures: what one delay costs, the table's last three columns, and how near the arms would come with no waits. That last is measured on the arms as they're drawn, to half a millimeter.
 - That no name or cell is cut off or overprinted on the screen. That takes in which places are tried, what a tag keeps clear of, the tags' lines, the bands, "Stuck here" and the table. It's measured in Chromium, with one font, for plans of up to 114 zones and windows from 320 to 1,440 pixels wide.
 - That a plan that can't be read is found, offered byte for byte, and set aside before a save, which is the work of Stet's storage.
-- That the page passes the right plan, arm and keyframe to the rules, and shows their answers. That covers all that's written, drawn, dragged or saved. That the plan outlasts a crash of the browser was only tried by hand.
+- That the page passes the right plan, arm and keyframe to the rules, and shows their answers. That covers all that's written, drawn, typed, double-clicked, dragged or saved. Double-taps, and that the plan outlasts a crash of the browser, were only tried by hand.
 
 The limits on reach, times, keyframes and delays are checked at run time, whenever a plan is opened or changed.
 
@@ -120,7 +121,7 @@ The programs rely on robots that move as the page draws them, with `MOVE` turnin
 - With the switch off, a wait or a delay that would fall in a weld moves to its start, and either may stop an arm in the middle of a move, at once and whatever its speed.
 - An arm takes all the zones at one place together, and holds none of them while it waits. The owner's controllers take several zones all or none, and the table is only for controllers that do.
 - A typed x or y is rounded to the nearest millimeter, with halves away from zero. A field that's empty or isn't a number changes nothing, and goes back to the plan's value on Enter or when it's left. So does one with a comma that could be read in two ways, such as 1,200.
-- A place that's being typed is saved before the list is reordered. It's dropped if another tab changes the plan first. A drag that's under way is canceled by either.
+- A place that's being typed is saved before the list is reordered. It's dropped if another tab changes the plan first. Either of those cancels a drag that's under way, and a slider goes back if its touch is interrupted.
 - A delay is tied to a time in its arm's own program. It stays at that time if the keyframes change, and so can end up in another move.
 - A home that's in the other arm's way is rejected too, since that arm could wait for ever.
 - A rejected plan can't be played. Its arms stay in the stuck poses, and scrubbing moves only their outlines. "Join the two zones" makes one zone of any two that could jam, and stays on until they're separated again, even if the switch is turned on or off.
