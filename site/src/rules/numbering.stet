@@ -1,4 +1,5 @@
-// A choice belongs to its zone's number, so this says when an edit may have left it on another space.
+// A choice belongs to its zone's number, so this says when an edit may have left it on another
+// space.
 import ./arm { Side }
 import ./review { Review }
 import ./turns { Choices }
@@ -37,7 +38,9 @@ pub fn needs_warning(before: Numbering, after: Numbering) -> Bool {
   }
 
   claim if result {
-    any number: Int { before.shown(number) is not none or after.shown(number) is not none }
+    any number: Int {
+      before.shown(number) is not none or after.shown(number) is not none
+    }
   }
 
   may_be_renumbered = before.zone_count != after.zone_count
