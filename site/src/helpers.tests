@@ -1,6 +1,6 @@
 // Steps and questions that the page's tests share.
 import json
-import test_tabs { BoundingBox, BrowserTab, css, open_tab }
+import test_tabs { BoundingBox, BrowserTab, css, open_blank_tab, open_tab }
 import ./rules/examples { Example }
 import ./rules/plan { Plan }
 
@@ -37,6 +37,14 @@ pub fn open_with(plan: Plan) -> BrowserTab {
   tab = open_tab("/")
   tab.store(:unsent, "plan", json.encode(plan), is_heard: false)
   tab.reload()
+  tab
+}
+
+pub fn touch_screen(width: Int, height: Int) -> BrowserTab {
+  tab = open_blank_tab()
+  tab.add_touch_screen()
+  tab.resize(width, height)
+  tab.visit("/")
   tab
 }
 

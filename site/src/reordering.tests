@@ -1,20 +1,12 @@
 // An edit that's under way when the keyframes are put in another order.
 import json
-import test_tabs { BrowserTab, css, open_blank_tab, open_tab, wait }
-import ./helpers { saved_plan }
+import test_tabs { BrowserTab, css, open_tab, wait }
+import ./helpers { saved_plan, touch_screen }
 import ./rules/arm { Spot }
 import ./rules/examples { Example }
 import ./rules/plan { Plan }
 
 with test_tabs
-
-fn touch_screen(width: Int, height: Int) -> BrowserTab {
-  tab = open_blank_tab()
-  tab.add_touch_screen()
-  tab.resize(width, height)
-  tab.visit("/")
-  tab
-}
 
 fn row(index: Int) -> Text { css(".rows li:nth-child({index + 1})") }
 fn grip(index: Int) -> Text { css(".rows li:nth-child({index + 1}) button:not(.keyframe)") }
