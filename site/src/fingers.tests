@@ -2,7 +2,7 @@
 import test_tabs { BrowserTab, css }
 import ./helpers { saved_plan, touch_screen }
 import ./rules/examples { Example }
-import ./rules/geometry { Point }
+import ./rules/geometry { Point, polar }
 
 with test_tabs
 
@@ -22,15 +22,56 @@ fn slide(tab: BrowserTab, from: Point, right: F64, down: F64) {
   tab.finger_move(css(app), from.x + right, from.y + down)
 }
 
-// The circle's radius takes in its unpainted rim, by which a mouse can drag it too.
-fn beside(tab: BrowserTab, circle: Str, pixels: F64) -> Point {
+// A place that's so many pixels outside a circle's edge, or inside it if that's negative. The edge
+// is that of the unpainted rim, by which a mouse can drag it too.
+fn off_edge(tab: BrowserTab, circle: Str, pixels: F64, angle: F64 = 0.0) -> Point {
   radius = tab.bounding_box(css("{circle} .target")).width / 2.0
-  middle_of(tab, circle) + Point { x: radius + pixels, y: 0.0 }
+  middle_of(tab, circle) + polar(radius + pixels, angle)
+}
+
+fn scrolled(tab: BrowserTab) -> F64 { -tab.bounding_box(css(app)).y }
+
+fn scroll_to_top(tab: BrowserTab) {
+  tab.scroll_by(css("#floor"), 0.0, -2000.0)
+  expect scrolled(tab) == 0.0
 }
 
 test "a short swipe that begins beside a circle leaves its keyframe alone" {
   tab = touch_screen(390, 844)
-  slide(tab, beside(tab, amber_7, 3.0), 0.0, -12.0)
+  slide(tab, off_edge(tab, amber_7, 3.0), 0.0, -12.0)
   tab.finger_up()
   expect saved_plan(tab) == Example.near_miss.plan()
+}
+
+// The first 12 pixels are too few for the browser to start scrolling.
+fn expect_only_scrolling(tab: BrowserTab, from: Point) {
+  before = tab.texts(css(".editor h2, .clock, .slider b, .zones td"))
+  slide(tab, from, 0.0, -12.0)
+  expect tab.texts(css(".editor h2, .clock, .slider b, .zones td")) == before
+  tab.finger_move(css(app), from.x, from.y - 60.0)
+  tab.finger_up()
+  expect scrolled(tab) > 0.0 and tab.is_disabled("Undo")
+  scroll_to_top(tab)
+}
+
+test "a swipe that misses the circles, however narrowly, scrolls the page and does nothing else" {
+  set_time_limit(120s)
+  (width, height) = each((390, 844), (1024, 768), (1440, 900))
+  tab = touch_screen(width, height)
+  for circle in [amber_7, "#handle-blue-7"] {
+    for (pixels, angle) in [(2.0, 0.0), (2.0, 0.8), (2.0, 3.9), (5.0, 1.6), (8.0, 3.1)] {
+      expect_only_scrolling(tab, off_edge(tab, circle, pixels, angle: angle))
+    }
+  }
+
+  for part in ["#floor", ".arm-status.blue", ".options .slider b", "[role=switch]"] {
+    expect_only_scrolling(tab, middle_of(tab, part))
+  }
+}
+
+test "a tap that just misses a circle still picks its keyframe, and changes nothing" {
+  tab = touch_screen(390, 844)
+  slide(tab, off_edge(tab, amber_7, 3.0), 0.0, -1.0)
+  tab.finger_up()
+  expect tab.texts(css(".editor h2")) == ["Amber: Keyframe 7"] and tab.is_disabled("Undo")
 }
