@@ -1,8 +1,10 @@
 // The keyframes on the floor, which are dragged to pose an arm.
+import browser
 import ../rules/arm { Side, longest_reach, shortest_reach }
 import ../rules/tags { circle_radius, handle_radius }
 import ../state/document
 import ../state/drag
+import ../state/keyframes
 import ../state/playback
 import ../state/selection
 import ../words
@@ -15,11 +17,13 @@ pub view Handles(side: Side) {
       class="handle"
       class.picked={selection.is_keyframe(side, index)}
       id="handle-{side.name}-{index}"
+      role="presentation"
       transform="translate({keyframe.spot.x} {keyframe.spot.y})"
-      on.pointerdown={drag.begin(:spot(side, index), event)}
+      on.pointerdown={if not has_missed(event) { drag.begin(:spot(side, index), event) }}
       on.pointermove={drag.follow(event)}
       on.pointerup={drag.release(event)}
       on.pointercancel={drag.cancel()}
+      on.click={if event.touch { keyframes.pick(side, index) }}
       on.dblclick={event.stop_propagation()}
     >
       <circle class="target" r={handle_radius}/>
@@ -27,6 +31,13 @@ pub view Handles(side: Side) {
       <text>{words.keyframe_mark(@program, index)}</text>
     </g>
   }
+}
+
+// The browser gives a circle any finger that lands near it. One that missed may be about to scroll,
+// so it drags nothing, and only picks the keyframe if it turns out to be a tap.
+fn has_missed(press: PointerEvent) -> Bool {
+  press.touch
+    and browser.document.element_from_point(press.client_x, press.client_y)?.closest(".handle") is none
 }
 
 // The edge of the area that a gun can be put in.
