@@ -75,3 +75,10 @@ test "a tap that just misses a circle still picks its keyframe, and changes noth
   tab.finger_up()
   expect tab.texts(css(".editor h2")) == ["Amber: Keyframe 7"] and tab.is_disabled("Undo")
 }
+
+test "scrolling the page from the clearance's slider leaves the clearance alone" {
+  tab = touch_screen(390, 844)
+  slide(tab, middle_of(tab, ".options .slider input"), 0.0, -80.0)
+  tab.finger_up()
+  expect scrolled(tab) > 0.0 and saved_plan(tab).cell.clearance == 100
+}
