@@ -1,6 +1,6 @@
 // What a finger drags, and where it scrolls the page instead.
 import test_tabs { BrowserTab, css }
-import ./helpers { saved_plan, touch_screen }
+import ./helpers { saved_plan, sliders, touch_screen }
 import ./rules/examples { Example }
 import ./rules/geometry { Point, polar }
 
@@ -81,4 +81,42 @@ test "scrolling the page from the clearance's slider leaves the clearance alone"
   slide(tab, middle_of(tab, ".options .slider input"), 0.0, -80.0)
   tab.finger_up()
   expect scrolled(tab) > 0.0 and saved_plan(tab).cell.clearance == 100
+}
+
+// Brings a control into view, and swipes from it by way of each of these offsets.
+fn expect_scrolling_from(tab: BrowserTab, control: Str, way: [(F64, F64)]) {
+  tab.hover(control)
+  tab.scroll_by(control, 0.0, min(tab.bounding_box(control).y - 400.0, 0.0))
+  (box, before) = (tab.bounding_box(control), scrolled(tab))
+  shown = tab.texts(css(".slider b, .zones td"))
+  from = Point { x: box.x + box.width * 0.6, y: box.y + box.height / 2.0 + before }
+  tab.finger_down(css(app), from.x, from.y)
+  for (right, down) in way { tab.finger_move(css(app), from.x + right, from.y + down) }
+  tab.finger_up()
+  expect scrolled(tab) != before and tab.is_disabled("Undo")
+  expect tab.texts(css(".slider b, .zones td")) == shown
+}
+
+test "scrolling from any slider changes nothing, even by a swipe that slants or turns along it" {
+  set_time_limit(120s)
+  (picked, slider) = sliders[each(0..sliders.size)]
+  tab = touch_screen(390, 844)
+  tab.click(picked)
+  before = tab.value(slider)
+  expect_scrolling_from(tab, slider, [(0.0, -60.0)])
+  expect_scrolling_from(tab, slider, [(-50.0, -60.0)])
+  expect_scrolling_from(tab, slider, [(0.0, -40.0), (-80.0, -40.0)])
+  expect tab.value(slider) == before
+}
+
+test "nor does scrolling from any other control that edits the plan" {
+  set_time_limit(120s)
+  tab = touch_screen(390, 844)
+  tab.click("Keyframe 3")
+  for control in [
+    "Delay Blue at the playhead", "x in mm", "Remove the keyframe", "Weld a seam on the way here",
+    "Keyframe 5", "Add keyframe", "Flip elbow", "Goes first in Z1",
+  ] {
+    expect_scrolling_from(tab, control, [(0.0, -60.0)])
+  }
 }

@@ -53,6 +53,15 @@ pub fn saved_plan(tab: BrowserTab) -> Plan {
   json.decode<Plan>(tab.stored(:unsent, "plan") else return Example.near_miss.plan())
 }
 
+// What to pick for each slider to show, and its label.
+pub const sliders: List<(Text, Text)> = [
+  ("Keyframe 3", "Travel"),
+  ("Keyframe 3", "Spot weld"),
+  ("Keyframe 3", "Clearance"),
+  ("Amber's delay at 0.9 s", "Comes at"),
+  ("Amber's delay at 0.9 s", "Lasts"),
+]
+
 // Takes hold of a slider, and drags it most of the way along without letting go.
 pub fn hold_slider(tab: BrowserTab, label: Str) {
   box = tab.bounding_box(label)

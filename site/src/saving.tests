@@ -1,6 +1,6 @@
 import json
 import test_tabs { BrowserTab, TabStorageArea, css, open_blank_tab, open_tab, wait }
-import ./helpers { hold_slider, open_example, saved_plan }
+import ./helpers { hold_slider, open_example, saved_plan, sliders }
 import ./rules/examples { Example }
 import ./rules/plan { Plan }
 import ./state/commands
@@ -166,14 +166,6 @@ fn shown_plan(tab: BrowserTab) -> Plan {
   tab.click("Download the plan")
   json.decode<Plan>(tab.downloads().last()?.text() else "")
 }
-
-const sliders: List<(Text, Text)> = [
-  ("Keyframe 3", "Travel"),
-  ("Keyframe 3", "Spot weld"),
-  ("Keyframe 3", "Clearance"),
-  ("Amber's delay at 0.9 s", "Comes at"),
-  ("Amber's delay at 0.9 s", "Lasts"),
-]
 
 test "whichever shortcut is pressed while a slider is held, the plan that's shown is saved" {
   set_time_limit(120s)
