@@ -2,7 +2,8 @@
 import ../state/document
 import ../state/presses
 
-// The plan follows the slider as it moves, through `on.slide`, and is saved when it's let go.
+// The plan follows the slider as it moves, through `on.slide`, and is saved when it's let go. It
+// jumps to a finger as that lands, so it has to go back if the browser takes the touch to scroll.
 pub view Slider(
   label: Str,
   amount: Int,
@@ -26,7 +27,7 @@ pub view Slider(
       on.touchstart={if presses.is_stray_touch() { event.prevent_default() }}
       on.input={on.slide(value)}
       on.change={document.keep_draft()}
-      on.touchcancel={document.drop_draft()}
+      on.pointercancel={document.drop_draft()}
     />
     <b aria-hidden="true">{shown}</b>
   </div>
