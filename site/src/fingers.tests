@@ -1,8 +1,10 @@
 // What a finger drags, and where it scrolls the page instead.
 import test_tabs { BrowserTab, css }
 import ./helpers { saved_plan, sliders, touch_screen }
+import ./rules/arm { Spot }
 import ./rules/examples { Example }
 import ./rules/geometry { Point, polar }
+import ./rules/plan { Plan }
 
 with test_tabs
 
@@ -36,11 +38,98 @@ fn scroll_to_top(tab: BrowserTab) {
   expect scrolled(tab) == 0.0
 }
 
+fn drag_circle(tab: BrowserTab, circle: Str, right: F64, down: F64) {
+  slide(tab, middle_of(tab, circle), right, down)
+  tab.finger_up()
+}
+
+fn with_amber_at(take plan: Plan, index: Int, x: Int, y: Int) -> Plan {
+  plan.cell.amber.keyframes[index].spot = Spot { x, y }
+  plan
+}
+
+fn near_miss() -> Plan { Example.near_miss.plan() }
+fn zone_count(tab: BrowserTab) -> Int { tab.count(css(".zones select:has(option[value=either])")) }
+fn total(tab: BrowserTab) -> Text { tab.texts(css(".total")).join("") }
+
+test "a finger drags a keyframe on the car, as one step to undo, and it's saved" {
+  tab = touch_screen(1440, 900)
+  drag_circle(tab, amber_7, -60.0, 0.0)
+  expect saved_plan(tab) == with_amber_at(near_miss(), 6, 1130, -700)
+  expect zone_count(tab) == 2 and total(tab) == "13.5 s"
+  tab.tap("Undo")
+  expect saved_plan(tab) == near_miss() and tab.is_disabled("Undo")
+  tab.tap("Redo")
+  tab.reload()
+  expect tab.attribute(css(amber_7), "transform") == "translate(1130 -700)"
+}
+
+test "a finger drags a keyframe up a phone's screen, and the page doesn't scroll" {
+  tab = touch_screen(390, 844)
+  drag_circle(tab, "#handle-blue-6", 0.0, -30.0)
+  expect saved_plan(tab).cell.blue.keyframes[6].spot == Spot { x: -800, y: 410 }
+  expect scrolled(tab) == 0.0
+}
+
+test "a finger drags a home" {
+  tab = touch_screen(390, 844)
+  drag_circle(tab, "#handle-amber-7", 30.0, 0.0)
+  expect saved_plan(tab) == with_amber_at(near_miss(), 7, 390, -1050)
+  expect zone_count(tab) == 3 and total(tab) == "13.5 s"
+}
+
+test "a finger's keyframe stops at the edge of reach" {
+  tab = touch_screen(1440, 900)
+  drag_circle(tab, amber_7, 60.0, 200.0)
+  expect saved_plan(tab) == with_amber_at(near_miss(), 6, 1491, 116) and zone_count(tab) == 4
+}
+
+fn warnings(tab: BrowserTab) -> Int {
+  tab.count(css(".toast"), showing: "The zones may have new numbers.")
+}
+
+test "the arm and the zones follow a finger, and only lifting it saves the plan and warns" {
+  is_canceled = each(false, true)
+  tab = touch_screen(1440, 900)
+  tab.type("Goes first in Z1", "Blue")
+  scroll_to_top(tab)
+  chosen = saved_plan(tab)
+  slide(tab, middle_of(tab, amber_7), -100.0, 100.0)
+  expect (tab.attribute(css(".robot.amber .shadow"), "d") else "").ends_with("L 850 0")
+  expect zone_count(tab) == 3 and warnings(tab) == 0 and saved_plan(tab) == chosen
+  if is_canceled {
+    tab.cancel_touch()
+    expect tab.attribute(css(amber_7), "transform") == "translate(1550 -700)"
+    expect zone_count(tab) == 2 and warnings(tab) == 0 and saved_plan(tab) == chosen
+  } else {
+    tab.finger_up()
+    expect saved_plan(tab) == with_amber_at(chosen, 6, 850, 0)
+    expect total(tab) == "16.3 s" and warnings(tab) == 1
+  }
+}
+
+test "a place that's half typed is kept when a finger drags another keyframe" {
+  tab = touch_screen(1440, 900)
+  tab.tap("Keyframe 3")
+  tab.type("x in mm", "-400")
+  drag_circle(tab, amber_7, -60.0, 0.0)
+  expect saved_plan(tab) == with_amber_at(with_amber_at(near_miss(), 2, -400, -800), 6, 1130, -700)
+}
+
+test "a tap on a circle only picks its keyframe, and a swipe from the car only scrolls" {
+  tab = touch_screen(390, 844)
+  tab.tap(css(amber_7))
+  expect tab.texts(css(".editor h2")) == ["Amber: Keyframe 7"] and tab.is_disabled("Undo")
+  slide(tab, middle_of(tab, "#floor"), 0.0, -80.0)
+  tab.finger_up()
+  expect scrolled(tab) > 0.0 and tab.is_disabled("Undo")
+}
+
 test "a short swipe that begins beside a circle leaves its keyframe alone" {
   tab = touch_screen(390, 844)
   slide(tab, off_edge(tab, amber_7, 3.0), 0.0, -12.0)
   tab.finger_up()
-  expect saved_plan(tab) == Example.near_miss.plan()
+  expect saved_plan(tab) == near_miss()
 }
 
 // The first 12 pixels are too few for the browser to start scrolling.
