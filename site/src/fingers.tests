@@ -1,5 +1,5 @@
 // What a finger drags, and where it scrolls the page instead.
-import test_tabs { BrowserTab, css }
+import test_tabs { BrowserTab, css, wait }
 import ./helpers { saved_plan, sliders, touch_screen }
 import ./rules/arm { Spot }
 import ./rules/examples { Example }
@@ -8,6 +8,7 @@ import ./rules/plan { Plan }
 
 with test_tabs
 
+const screens: List<(Int, Int)> = [(390, 844), (1024, 768), (1440, 900)]
 const amber_7 = "#handle-amber-6"
 
 // Places are in pixels from the top left corner of this element, which has all the rest in it.
@@ -125,6 +126,71 @@ test "a tap on a circle only picks its keyframe, and a swipe from the car only s
   expect scrolled(tab) > 0.0 and tab.is_disabled("Undo")
 }
 
+// What a drag has left behind, which is then undone in one step.
+fn outcome(tab: BrowserTab) -> (Plan, List<Text>) {
+  left = (saved_plan(tab), tab.texts(css(".clock")))
+  if tab.is_enabled("Undo") { tab.click("Undo") }
+  expect saved_plan(tab) == near_miss() and scrolled(tab) == 0.0
+  left
+}
+
+fn expect_same_as_mouse(tab: BrowserTab, from: Point, by: Point) {
+  tab.click("Back to the start")
+  untouched = outcome(tab)
+  tab.point_at(css(app), from.x, from.y)
+  tab.pointer_down()
+  tab.point_at(css(app), from.x + by.x, from.y + by.y)
+  tab.pointer_up()
+  by_mouse = outcome(tab)
+  tab.click("Back to the start")
+  slide(tab, from, by.x, by.y)
+  tab.finger_up()
+  expect scrolled(tab) == 0.0
+  expect outcome(tab) == by_mouse and by_mouse != untouched
+}
+
+// Amber's keyframe 2 is right on top of Blue's 4.
+test "a finger drags a circle as a mouse does, from any part of it and in any direction" {
+  set_time_limit(120s)
+  (width, height) = screens[each(0..screens.size)]
+  tab = touch_screen(width, height)
+  for turn, circle in ["amber-1", "amber-6", "amber-7", "blue-2", "blue-6", "blue-7"] {
+    angle = F64(turn) * 1.05
+    from = off_edge(tab, "#handle-{circle}", -2.0 - F64(turn), angle: 2.0 * angle)
+    expect_same_as_mouse(tab, from, polar(40.0, angle))
+  }
+}
+
+test "a finger drags all that's on the timeline as a mouse does" {
+  set_time_limit(120s)
+  tab = touch_screen(each(390, 1024, 1440), 900)  // That's tall enough to show both tracks.
+  for (held, onto) in [
+    (".delay-source", "#track-amber .bars"),
+    (".delayed", "#track-blue .bars"),
+    (".delayed .grip", "#track-amber .bars"),
+    ("#track-blue :nth-child(3 of .diamond)", ".ruler"),
+    (".ruler", "#track-blue :nth-child(3 of .diamond)"),
+  ] {
+    from = middle_of(tab, held)
+    expect_same_as_mouse(tab, from, middle_of(tab, onto) - from)
+  }
+}
+
+test "a finger that rests first drags just the same, and a second can't scroll or drag meanwhile" {
+  second_lands_on = each("#floor", "#handle-blue-6")
+  tab = touch_screen(390, 844)
+  (first, second) = (middle_of(tab, "#handle-amber-7"), middle_of(tab, second_lands_on))
+  tab.finger_down(css(app), first.x, first.y)
+  wait(1s)
+  tab.finger_move(css(app), first.x + 20.0, first.y)
+  tab.finger_down(css(app), second.x, second.y, finger: 2)
+  tab.finger_move(css(app), second.x, second.y - 60.0, finger: 2)
+  tab.finger_up(finger: 2)
+  tab.finger_move(css(app), first.x + 30.0, first.y)
+  tab.finger_up()
+  expect saved_plan(tab) == with_amber_at(near_miss(), 7, 390, -1050) and scrolled(tab) == 0.0
+}
+
 test "a short swipe that begins beside a circle leaves its keyframe alone" {
   tab = touch_screen(390, 844)
   slide(tab, off_edge(tab, amber_7, 3.0), 0.0, -12.0)
@@ -145,7 +211,7 @@ fn expect_only_scrolling(tab: BrowserTab, from: Point) {
 
 test "a swipe that misses the circles, however narrowly, scrolls the page and does nothing else" {
   set_time_limit(120s)
-  (width, height) = each((390, 844), (1024, 768), (1440, 900))
+  (width, height) = screens[each(0..screens.size)]
   tab = touch_screen(width, height)
   for circle in [amber_7, "#handle-blue-7"] {
     for (pixels, angle) in [(2.0, 0.0), (2.0, 0.8), (2.0, 3.9), (5.0, 1.6), (8.0, 3.1)] {
