@@ -1,4 +1,4 @@
-.handle { cursor: grab; pointer-events: auto; touch-action: none; }
+.handle { cursor: grab; pointer-events: auto; }
 .handle:active { cursor: grabbing; }
 .target { fill: transparent; }
 .dot { fill: #10151ce0; stroke: var(--arm); stroke-width: 12; }

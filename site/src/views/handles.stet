@@ -9,6 +9,8 @@ import ../state/playback
 import ../state/selection
 import ../words
 
+// A finger that has taken hold of a circle mustn't scroll. `touch-action` can't say that, since
+// Chromium ignores it on a `<g>`, and on the `<svg>` it would stop the swipes that just miss too.
 pub view Handles(side: Side) {
   live program = document.cell.program(side)
 
@@ -20,6 +22,7 @@ pub view Handles(side: Side) {
       role="presentation"
       transform="translate({keyframe.spot.x} {keyframe.spot.y})"
       on.pointerdown={if not has_missed(event) { drag.begin(:spot(side, index), event) }}
+      on.touchstart={if drag.is_active { event.prevent_default() }}
       on.pointermove={drag.follow(event)}
       on.pointerup={drag.release(event)}
       on.pointercancel={drag.cancel()}
