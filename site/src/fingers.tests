@@ -275,3 +275,21 @@ test "nor does scrolling from any other control that edits the plan" {
     expect_scrolling_from(tab, control, [(0.0, -60.0)])
   }
 }
+
+// A test can't leave the page coasting after a swipe, so a first finger keeps it scrolling.
+fn land_mid_scroll(tab: BrowserTab, control: Str) {
+  margin = Point { x: 4.0, y: scrolled(tab) + 600.0 }
+  slide(tab, margin, 0.0, -40.0)
+  box = tab.bounding_box(control)
+  (x, y) = (box.x + box.width * 0.6, box.y + box.height / 2.0 + scrolled(tab))
+  tab.finger_down(css(app), x, y, finger: 2)
+  tab.finger_move(css(app), x + 6.0, y, finger: 2)
+  tab.finger_up(finger: 2)
+  tab.finger_up()
+}
+
+test "a finger that lands on the clearance's slider while the page scrolls leaves it alone" {
+  tab = touch_screen(390, 844)
+  land_mid_scroll(tab, "Clearance")
+  expect saved_plan(tab).cell.clearance == 100 and tab.value("Clearance") == "100"
+}
