@@ -238,13 +238,22 @@ test "scrolling the page from the clearance's slider leaves the clearance alone"
   expect scrolled(tab) > 0.0 and saved_plan(tab).cell.clearance == 100
 }
 
-// Brings a control into view, and swipes from it by way of each of these offsets.
-fn expect_scrolling_from(tab: BrowserTab, control: Str, way: [(F64, F64)]) {
+fn part_way_along(tab: BrowserTab, control: Str) -> Point {
+  box = tab.bounding_box(control)
+  Point { x: box.x + box.width * 0.6, y: box.y + box.height / 2.0 + scrolled(tab) }
+}
+
+// Leaves room above it to swipe.
+fn bring_into_view(tab: BrowserTab, control: Str) {
   tab.hover(control)
   tab.scroll_by(control, 0.0, min(tab.bounding_box(control).y - 400.0, 0.0))
-  (box, before) = (tab.bounding_box(control), scrolled(tab))
+}
+
+// Swipes from a control, by way of each of these offsets.
+fn expect_scrolling_from(tab: BrowserTab, control: Str, way: [(F64, F64)]) {
+  bring_into_view(tab, control)
+  (from, before) = (part_way_along(tab, control), scrolled(tab))
   shown = tab.texts(css(".slider b, .zones td"))
-  from = Point { x: box.x + box.width * 0.6, y: box.y + box.height / 2.0 + before }
   tab.finger_down(css(app), from.x, from.y)
   for (right, down) in way { tab.finger_move(css(app), from.x + right, from.y + down) }
   tab.finger_up()
@@ -278,12 +287,12 @@ test "nor does scrolling from any other control that edits the plan" {
 
 // A test can't leave the page coasting after a swipe, so a first finger keeps it scrolling.
 fn land_mid_scroll(tab: BrowserTab, control: Str) {
+  bring_into_view(tab, control)
   margin = Point { x: 4.0, y: scrolled(tab) + 600.0 }
   slide(tab, margin, 0.0, -40.0)
-  box = tab.bounding_box(control)
-  (x, y) = (box.x + box.width * 0.6, box.y + box.height / 2.0 + scrolled(tab))
-  tab.finger_down(css(app), x, y, finger: 2)
-  tab.finger_move(css(app), x + 6.0, y, finger: 2)
+  at = part_way_along(tab, control)
+  tab.finger_down(css(app), at.x, at.y, finger: 2)
+  tab.finger_move(css(app), at.x + 6.0, at.y, finger: 2)
   tab.finger_up(finger: 2)
   tab.finger_up()
 }
@@ -292,4 +301,19 @@ test "a finger that lands on the clearance's slider while the page scrolls leave
   tab = touch_screen(390, 844)
   land_mid_scroll(tab, "Clearance")
   expect saved_plan(tab).cell.clearance == 100 and tab.value("Clearance") == "100"
+}
+
+test "no slider or circle takes a finger while the page scrolls, and each does once it has stopped" {
+  set_time_limit(120s)
+  tab = touch_screen(390, 844)
+  for (picked, control) in sliders + [("Keyframe 3", css(amber_7))] {
+    tab.click(picked)
+    shown = tab.texts(css(".slider b, .zones td"))
+    land_mid_scroll(tab, control)
+    expect tab.texts(css(".slider b, .zones td")) == shown and tab.is_disabled("Undo")
+    slide(tab, part_way_along(tab, control), 30.0, 0.0)
+    tab.finger_up()
+    expect saved_plan(tab) != near_miss()
+    tab.click("Undo")
+  }
 }
