@@ -3,7 +3,7 @@ import ../state/document
 import ../state/presses
 
 // The plan follows the slider as it moves, through `on.slide`, and is saved when it's let go. It
-// jumps to a finger as that lands, so it has to go back if the browser takes the touch to scroll.
+// jumps to a finger as that lands, so it has to go back if the touch is part of a scroll.
 pub view Slider(
   label: Str,
   amount: Int,
@@ -13,6 +13,14 @@ pub view Slider(
   step: Int = 1,
   on.slide: Int,
 ) {
+  // A second finger that lands during a scroll comes with no `pointerdown`, so it isn't meant.
+  var is_touch_meant = false
+
+  fn end_touch(is_kept: Bool) {
+    if not is_kept { document.drop_draft() }
+    @is_touch_meant = false
+  }
+
   <div class="slider">
     <span aria-hidden="true">{label}</span>
     <input
@@ -24,10 +32,12 @@ pub view Slider(
       step={step}
       value={amount}
       on.mousedown={if presses.is_stray(event) { event.prevent_default() }}
+      on.pointerdown={@is_touch_meant = (event.touch or event.pen) and not presses.is_mid_scroll(event)}
       on.touchstart={if presses.is_stray_touch() { event.prevent_default() }}
       on.input={on.slide(value)}
       on.change={document.keep_draft()}
-      on.pointercancel={document.drop_draft()}
+      on.pointercancel={end_touch(is_kept: false)}
+      on.touchend={end_touch(is_kept: @is_touch_meant)}
     />
     <b aria-hidden="true">{shown}</b>
   </div>

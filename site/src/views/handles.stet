@@ -6,6 +6,7 @@ import ../state/document
 import ../state/drag
 import ../state/keyframes
 import ../state/playback
+import ../state/presses
 import ../state/selection
 import ../words
 
@@ -21,7 +22,11 @@ pub view Handles(side: Side) {
       id="handle-{side.name}-{index}"
       role="presentation"
       transform="translate({keyframe.spot.x} {keyframe.spot.y})"
-      on.pointerdown={if not has_missed(event) { drag.begin(:spot(side, index), event) }}
+      on.pointerdown={
+        if not has_missed(event) and not presses.is_mid_scroll(event) {
+          drag.begin(:spot(side, index), event)
+        }
+      }
       on.touchstart={if drag.is_active { event.prevent_default() }}
       on.pointermove={drag.follow(event)}
       on.pointerup={drag.release(event)}
