@@ -1,6 +1,6 @@
 import test_tabs { css, wait }
 import ./busy_plans { longest_plan, switched_on, zigzag }
-import ./helpers { open_with }
+import ./helpers { open_with, saved_plan }
 import ./rules/arm { Side }
 import ./rules/delay { Delay }
 import ./rules/plan { Cell, Plan }
@@ -50,4 +50,19 @@ test "the largest plan runs with a choice for every zone, and is rejected for on
   tab.hover(css(".zones aside p:last-child"))
   tab.type("Goes first in Z2", "Blue")
   expect tab.is_visible("Let either go first in zone 2")
+}
+
+test "a finger drags a keyframe of the largest plan" {
+  set_time_limit(120s)
+  tab = open_with(longest_plan())
+  tab.resize(390, 844)
+  (floor, home) = (css("#floor"), css("#handle-amber-29"))
+  (frame, box) = (tab.bounding_box(floor), tab.bounding_box(home))
+  (x, y) = (box.x + box.width / 2.0 - frame.x, box.y + box.height / 2.0 - frame.y)
+  tab.finger_down(floor, x, y)
+  tab.finger_move(floor, x + 30.0, y)
+  tab.finger_up()
+  var wanted = longest_plan()
+  wanted.cell.amber.keyframes[29].spot.x += 390
+  expect saved_plan(tab) == wanted and tab.bounding_box(floor) == frame
 }
