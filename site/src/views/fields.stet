@@ -16,6 +16,10 @@ pub view Slider(
   // A second finger that lands during a scroll comes with no `pointerdown`, so it isn't meant.
   var is_touch_meant = false
 
+  fn begin_touch(press: PointerEvent) {
+    @is_touch_meant = (press.touch or press.pen) and not presses.is_mid_scroll(press)
+  }
+
   fn end_touch(is_kept: Bool) {
     if not is_kept { document.drop_draft() }
     @is_touch_meant = false
@@ -32,7 +36,7 @@ pub view Slider(
       step={step}
       value={amount}
       on.mousedown={if presses.is_stray(event) { event.prevent_default() }}
-      on.pointerdown={@is_touch_meant = (event.touch or event.pen) and not presses.is_mid_scroll(event)}
+      on.pointerdown={begin_touch(event)}
       on.touchstart={if presses.is_stray_touch() { event.prevent_default() }}
       on.input={on.slide(value)}
       on.change={document.keep_draft()}

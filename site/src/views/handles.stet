@@ -44,8 +44,9 @@ pub view Handles(side: Side) {
 // The browser gives a circle any finger that lands near it. One that missed may be about to scroll,
 // so it drags nothing, and only picks the keyframe if it turns out to be a tap.
 fn has_missed(press: PointerEvent) -> Bool {
-  press.touch
-    and browser.document.element_from_point(press.client_x, press.client_y)?.closest(".handle") is none
+  if not press.touch { return false }
+  under = browser.document.element_from_point(press.client_x, press.client_y)
+  under?.closest(".handle") is none
 }
 
 // The edge of the area that a gun can be put in.
