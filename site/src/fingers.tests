@@ -126,6 +126,14 @@ test "a tap on a circle only picks its keyframe, and a swipe from the car only s
   expect scrolled(tab) > 0.0 and tab.is_disabled("Undo")
 }
 
+test "a tap on a circle takes the focus off a button, so that Space plays and doesn't press it" {
+  tab = touch_screen(1440, 900)
+  tab.focus("Flip elbow")
+  tab.tap(css(amber_7))
+  tab.press("space")
+  expect tab.is_visible("Pause") and tab.is_disabled("Undo")
+}
+
 // What a drag has left behind, which is then undone in one step.
 fn outcome(tab: BrowserTab) -> (Plan, List<Text>) {
   left = (saved_plan(tab), tab.texts(css(".clock")))

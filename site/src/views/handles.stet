@@ -10,8 +10,6 @@ import ../state/presses
 import ../state/selection
 import ../words
 
-// A finger that has taken hold of a circle mustn't scroll. `touch-action` can't say that, since
-// Chromium ignores it on a `<g>`, and on the `<svg>` it would stop the swipes that just miss too.
 pub view Handles(side: Side) {
   live program = document.cell.program(side)
 
@@ -27,7 +25,7 @@ pub view Handles(side: Side) {
           drag.begin(:spot(side, index), event)
         }
       }
-      on.touchstart={if drag.is_active { event.prevent_default() }}
+      on.touchstart={if drag.is_active { keep_page_still(event) }}
       on.pointermove={drag.follow(event)}
       on.pointerup={drag.release(event)}
       on.pointercancel={drag.cancel()}
@@ -47,6 +45,15 @@ fn has_missed(press: PointerEvent) -> Bool {
   if not press.touch { return false }
   under = browser.document.element_from_point(press.client_x, press.client_y)
   under?.closest(".handle") is none
+}
+
+// A finger that has taken hold of a circle mustn't scroll. `touch-action` can't say that, since
+// Chromium ignores it on a `<g>`, and on the `<svg>` it would stop the swipes that just miss too.
+fn keep_page_still(landing: BasicEvent) {
+  landing.prevent_default()
+
+  // That also stops a tap from moving the focus, as a click would.
+  if browser.document.active_element is some(control) { control.blur() }
 }
 
 // The edge of the area that a gun can be put in.
