@@ -12,6 +12,7 @@ It's written in Stet, whose pages are experimental, and it has only been tried i
 ## Using it
 
 - **Keyframe an arm.** Drag a numbered circle on the car, or double-click to add one. A double-click or double-tap that begins on something else, such as a dialog's button, adds no keyframe and moves no slider. Drag its diamond on the timeline to retime it. Pick it to mark a spot weld, or a seam on the way to it.
+- **Use a finger as you would a mouse.** It drags a circle at once and in any direction, and the page stays still meanwhile. The plan is saved when it lifts, as one step to undo, and the keyframe goes back if the touch is canceled. A tap only picks a keyframe. A swipe from anywhere else on the floor scrolls the page, and scrolling never changes the plan.
 - **Make an arm late.** Drag a delay onto either track, and drag its end to stretch it. Play or scrub the result, and read the cycle time. Picking a delay charts what it would cost at each length.
 - **See why.** The map has every pose of one arm against every pose of the other, and pointing at it shows those two poses. So do the arrow keys, when it has the focus. "Show me" outlines the collision that the waits prevented.
 - **Say who goes first.** Choose Amber or Blue under "Goes first" in "Zones and waits".
@@ -107,7 +108,7 @@ They take the geometry's answers on trust. These are only tested:
 - The other figures: what one delay costs, the table's last three columns, and how near the arms would come with no waits. That last is measured on the arms as they're drawn, to half a millimeter.
 - That no name or cell is cut off or overprinted on the screen. That takes in which places are tried, what a tag keeps clear of, the tags' lines, the bands, "Stuck here" and the table. It's measured in Chromium, with one font, for plans of up to 114 zones and windows from 320 to 1,440 pixels wide.
 - That a plan that can't be read is found, offered byte for byte, and set aside before a save, which is the work of Stet's storage.
-- That the page passes the right plan, arm and keyframe to the rules, and shows their answers. That covers all that's written, drawn, typed, double-clicked, dragged or saved. Double-taps, and that the plan outlasts a crash of the browser, were only tried by hand.
+- That the page passes the right plan, arm and keyframe to the rules, and shows their answers. That covers all that's written, drawn, typed, double-clicked, dragged or saved. A finger's drags are compared with a mouse's, and swipes are tried from the floor and the controls, all with emulated touch. Double-taps, a finger that stops a coasting page, and that the plan outlasts a crash of the browser, were only tried by hand.
 
 The limits on reach, times, keyframes and delays are checked at run time, whenever a plan is opened or changed.
 
@@ -122,6 +123,8 @@ The programs rely on robots that move as the page draws them, with `MOVE` turnin
 - An arm takes all the zones at one place together, and holds none of them while it waits. The owner's controllers take several zones all or none, and the table is only for controllers that do.
 - A typed x or y is rounded to the nearest millimeter, with halves away from zero. A field that's empty or isn't a number changes nothing, and goes back to the plan's value on Enter or when it's left. So does one with a comma that could be read in two ways, such as 1,200.
 - A place that's being typed is saved before the list is reordered. It's dropped if another tab changes the plan first. Either of those cancels a drag that's under way, and a slider goes back if its touch is interrupted.
+- A circle can be dragged by an unpainted rim too, out to 135 mm from its middle. A finger that just misses that drags nothing, though a tap there picks the keyframe. A press that moves less than 4 pixels is a click or a tap.
+- A slider jumps to a finger as it lands, and goes back if the page then scrolls. A finger that lands on a slider or a circle while the page is still scrolling changes nothing. A swipe that begins on the timeline's tracks is a drag, and doesn't scroll.
 - A delay is tied to a time in its arm's own program. It stays at that time if the keyframes change, and so can end up in another move.
 - A home that's in the other arm's way is rejected too, since that arm could wait for ever.
 - A rejected plan can't be played. Its arms stay in the stuck poses, and scrubbing moves only their outlines. "Join the two zones" makes one zone of any two that could jam, and stays on until they're separated again, even if the switch is turned on or off.
@@ -139,4 +142,4 @@ It uses Stet's look, data table, code view, sortable list, undo history, tabs, m
 - extra/zoomable, since the whole cell fits in view, and a drag or a double-click there edits a keyframe.
 - The combobox, since "Goes first" has three fixed choices and nothing to type, which suits a plain select.
 - extra/panes, since the floor scales to the room that it has, and the panels have to rearrange themselves on a phone.
-- extra/sortable's `dragging` for the timeline, since it has a finger rest before it lifts anything, and scrubbing has to start at once.
+- extra/sortable's `dragging` for the timeline and the floor, since it has a finger rest before it lifts anything, and a drag there has to start at once.
