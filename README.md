@@ -131,6 +131,8 @@ The programs rely on robots that move as the page draws them, with `MOVE` turnin
 - Tags are placed on the floor in the order of their lowest zones, with Amber's first in a tie. Each is tried all round its arm's wait, out to about a meter, and is left out if it has no room there. Room means on the floor between the robots' bases, and clear of the keyframes' circles, the other waits, and the earlier tags and their lines, with its own line clear of those tags too. The floor says how many are left out, and the table has every zone.
 - A track grows to fit the names of up to four rows of bands. With more rows, or on a band that's too short, the name is left out, and the band's tooltip gives it.
 - On the map, a zone's name is at its top left corner, and is left out if it would touch that of a lower zone that's shown.
+- After a keyframe is moved by keys, the focus is on the row that took its place.
+- Following "Try letting one arm go first in both" may leave the plan rejected, whichever arm is chosen.
 - An arm has at most 30 keyframes and 60 s, and a plan has at most 12 delays of up to 8 s. At that size, a change to a keyframe takes about a fifth of a second to check, or over half a second if there are hundreds of zones.
 
 ## The code
