@@ -1,8 +1,6 @@
 // Robots that are given only programs.txt. They're measured where its lines put them, with no
 // knowledge of the plan's zones or samples.
-import ./as_before { mixed_plan }
-import ./busy_plans { busy_plans, switched_on }
-import ./robot_text { file_for, plan_b_file, plan_e_file }
+import ./plans { accepted_with_switch_file, busy_plans, close_waits_file, file_for, mixed_plan }
 import ./rules/arm { Elbow, Shape, Side, Spot }
 import ./rules/as_written { shape_as_written }
 import ./rules/helpers { Sketch }
@@ -112,13 +110,16 @@ fn follow(file: Str, clearance: Int, goes_first: Choices = Map()) -> Outcome {
 }
 
 test "the robots come to harm if a line is wrong" {
-  expect follow(plan_b_file, 100) == :safe and follow(plan_e_file, 100) == :safe
-  expect follow(plan_e_file.replace("START\n", "START Z1\n"), 100) == :shared_a_zone
-  expect follow(plan_e_file.replace("MOVE H 0 1050 1.0\nGIVE Z2", "MOVE H 0 1050 1.0"), 100)
-    == :stuck
-  expect follow(plan_e_file.replace(" Z1", "").replace(" Z2", ""), 100) == :came_too_close
-  expect follow(plan_b_file.replace("MOVE 3 -600", "SEAM 3 -600"), 0) == :waited_in_a_weld
-  expect follow(plan_b_file, 100, goes_first: Map.of_pairs([(4, Side.blue)])) == :out_of_turn
+  expect follow(close_waits_file, 100) == :safe and follow(accepted_with_switch_file, 100) == :safe
+  expect follow(accepted_with_switch_file.replace("START\n", "START Z1\n"), 100) == :shared_a_zone
+  expect follow(
+    accepted_with_switch_file.replace("MOVE H 0 1050 1.0\nGIVE Z2", "MOVE H 0 1050 1.0"),
+    100,
+  ) == :stuck
+  expect follow(accepted_with_switch_file.replace(" Z1", "").replace(" Z2", ""), 100)
+    == :came_too_close
+  expect follow(close_waits_file.replace("MOVE 3 -600", "SEAM 3 -600"), 0) == :waited_in_a_weld
+  expect follow(close_waits_file, 100, goes_first: Map.of_pairs([(4, Side.blue)])) == :out_of_turn
 }
 
 // Returns how many programs there were.

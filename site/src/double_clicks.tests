@@ -1,7 +1,7 @@
 // What a double-click does when its first click closes something.
 import test_tabs { css, open_tab }
-import ./busy_plans { switched_on }
 import ./helpers { open_example, open_with, saved_plan }
+import ./plans { switched_on }
 import ./rules/examples { Example }
 import ./rules/plan { Plan }
 

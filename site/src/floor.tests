@@ -1,6 +1,6 @@
 import test_tabs { BrowserTab, css, open_tab }
-import ./busy_plans { busy_plans, plan_b, plan_c, windows }
-import ./helpers { are_apart, boxes, is_inside, open_example, open_with, scrub_to }
+import ./helpers { are_apart, boxes, is_inside, open_example, open_with, scrub_to, windows }
+import ./plans { busy_plans, close_waits, twelve_together }
 import ./rules/arm { Side }
 import ./rules/plan { Plan }
 import ./rules/review { Review }
@@ -74,7 +74,7 @@ fn left_out(tab: BrowserTab) -> Int {
 }
 
 test "tags for places that are close together are all shown, and all clear" {
-  tab = open_with(plan_b())
+  tab = open_with(close_waits())
   tab.resize(1440, 900)
   expect tab.texts(css(".total")) == ["7.4 s"]
   expect tab.texts(css(".gate")) == ["Z1", "Z2", "Z3", "Z4", "Z5", "Z1 Z3 Z5", "Z2", "Z4"]
@@ -84,7 +84,7 @@ test "tags for places that are close together are all shown, and all clear" {
 
 // Amber has one tag, and Blue has twelve.
 test "a tag for twelve zones fits the floor, and so do tags that all lead to one place" {
-  tab = open_with(plan_c())
+  tab = open_with(twelve_together())
   tab.resize(1440, 900)
   expect tab.texts(css(".gate"))[0] == "Z1 Z2 Z3 Z4 Z5 Z6 Z7 Z8 Z9 Z10 Z11 Z12"
   expect_clear_tags(tab)

@@ -1,9 +1,8 @@
 // "Goes first", as the page shows it.
 import json
 import test_tabs { BrowserTab, css, open_tab }
-import ./busy_plans { longest_plan, plan_a, plan_b, switched_on, windows }
-import ./helpers { boxes, is_inside, open_example, open_with, saved_plan, scrub_to, tips }
-import ./robot_text { plan_b_file }
+import ./helpers { boxes, is_inside, open_example, open_with, saved_plan, scrub_to, tips, windows }
+import ./plans { close_waits, close_waits_file, longest_plan, switched_on, three_together }
 import ./rules/delay { Delay }
 import ./rules/examples { Example }
 import ./rules/plan { Plan }
@@ -70,18 +69,18 @@ const blue_first_in_z4 = """
   """
 
 test "the chosen arm starts with its zone, and doesn't take it with any other" {
-  tab = open_with(switched_on(plan_b()))
+  tab = open_with(switched_on(close_waits()))
   expect total(tab) == "8.8 s"
   choose(tab, 4, "Blue")
   expect total(tab) == "7.8 s" and rows(tab)[1][2] == "3.2 s (after 2) to 4.2 s (at 3), with Z5"
-  expect programs(tab) == plan_b_file.cut_text("ARM Blue").0 + blue_first_in_z4
+  expect programs(tab) == close_waits_file.cut_text("ARM Blue").0 + blue_first_in_z4
   choose(tab, 1, "Amber")
   expect total(tab) == "7.8 s" and programs(tab).lines()[1..3] == ["START Z1", "TAKE Z2"]
 }
 
 test "choices are saved and downloaded with their plan, and no other plan gets them" {
   both: List<Text> = ["Amber", "Either", "Either", "Blue", "Either"]
-  tab = open_with(switched_on(plan_b()))
+  tab = open_with(switched_on(close_waits()))
   choose(tab, 4, "Blue")
   choose(tab, 1, "Amber")
   tab.reload()
@@ -97,8 +96,8 @@ test "choices are saved and downloaded with their plan, and no other plan gets t
 
 test "the examples have no choices, and nor does a plan from before there were any" {
   expect Example.all.all(example => example.plan().cell.goes_first.is_empty())
-  older = json.encode(plan_a()).replace(`,"goes_first":[]`, "")
-  expect older != json.encode(plan_a())
+  older = json.encode(three_together()).replace(`,"goes_first":[]`, "")
+  expect older != json.encode(three_together())
   tab = open_tab("/")
   tab.store(:unsent, "plan", older, is_heard: false)
   tab.reload()
@@ -107,7 +106,7 @@ test "the examples have no choices, and nor does a plan from before there were a
 
 test "Blue stays home until a late Amber is done" {
   delays = [Delay { id: 1, side: :amber, at: 5, length: 20 }]
-  tab = open_with(Plan { ..switched_on(plan_a()), delays })
+  tab = open_with(Plan { ..switched_on(three_together()), delays })
   expect total(tab) == "10.0 s" and rows(tab)[0][4] == "Blue"
   choose(tab, 1, "Amber")
   expect total(tab) == "13.0 s" and tab.texts(css(".figures dd")) == ["6.0 s", "+5.0 s", "+2.0 s"]
@@ -117,7 +116,7 @@ test "Blue stays home until a late Amber is done" {
 }
 
 test "a zone stays even if a choice leaves it inside another" {
-  tab = open_with(switched_on(plan_a()))
+  tab = open_with(switched_on(three_together()))
   expect total(tab) == "11.0 s"
   choose(tab, 3, "Blue")
   expect total(tab) == "10.0 s"
@@ -129,7 +128,7 @@ test "a zone stays even if a choice leaves it inside another" {
 }
 
 test "a choice does nothing while there's no zone of its number, and then comes back" {
-  tab = open_with(plan_a())
+  tab = open_with(three_together())
   choose(tab, 4, "Amber")
   expect total(tab) == "9.6 s" and rows(tab)[3][1] == "The start to 5.1 s"
   tab.click(switch)
@@ -170,20 +169,20 @@ test "Tab gets to the last of over a hundred zones" {
 }
 
 test "a choice can be made on a phone" {
-  tab = open_with(plan_a())
+  tab = open_with(three_together())
   tab.resize(390, 844)
   tab.hover(css(".zones aside p:last-child"))
   choose(tab, 2, "Blue")
   expect total(tab) == "7.7 s" and is_all_readable(tab)
   choose(tab, 2, "Either")
-  expect total(tab) == "9.5 s" and saved_plan(tab) == plan_a()
+  expect total(tab) == "9.5 s" and saved_plan(tab) == three_together()
 }
 
 // A select that's too narrow doesn't overflow, so it's measured: "Amber" and the arrow need 84
 // pixels. At 769, the table is as narrow as it gets before its rows become cards.
 test "each choice can be read in full, whatever the window" {
   set_time_limit(120s)
-  tab = open_with(plan_a().with_choice(2, :blue).with_choice(4, :amber))
+  tab = open_with(three_together().with_choice(2, :blue).with_choice(4, :amber))
   for (width, height) in windows + [(769, 900)] {
     tab.resize(width, height)
     tab.hover(css(".zones aside p:last-child"))

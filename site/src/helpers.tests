@@ -70,6 +70,11 @@ pub fn hold_slider(tab: BrowserTab, label: Str) {
   tab.point_at(label, box.width * 0.6, box.height / 2.0)
 }
 
+// These are a small phone, a laptop, and a window on each side of each change of layout.
+pub const windows: List<(Int, Int)> = [
+  (320, 568), (390, 844), (700, 900), (799, 600), (800, 600), (1179, 700), (1180, 600), (1440, 900),
+]
+
 // Where each match that shows is, if there are any.
 pub fn boxes(tab: BrowserTab, selector: Str) -> List<BoundingBox> {
   if tab.texts(css(selector)).is_empty() { [] } else { tab.bounding_boxes(css(selector)) }

@@ -1,6 +1,6 @@
 import test_tabs { css, wait }
-import ./busy_plans { longest_plan, switched_on, zigzag }
 import ./helpers { open_with, saved_plan }
+import ./plans { longest_plan, switched_on, zigzag }
 import ./rules/arm { Side }
 import ./rules/delay { Delay }
 import ./rules/plan { Cell, Plan }

@@ -1,8 +1,8 @@
 // The warning that an edit may have left a choice on another space.
 import json
 import test_tabs { BrowserTab, css, open_tab, wait }
-import ./busy_plans { plan_b, switched_on }
 import ./helpers { open_example, open_with, saved_plan }
+import ./plans { close_waits, switched_on }
 import ./rules/delay { Delay }
 import ./rules/examples { Example }
 import ./rules/plan { Plan }
@@ -18,7 +18,11 @@ fn total(tab: BrowserTab) -> Text { tab.texts(css(".total")).join("") }
 fn zone_count(plan: Plan) -> Int { Review(plan.cell).waits.zones.size }
 
 test "flipping the switch warns if she has made a choice, though there are as many zones" {
-  tab = open_with(Plan { ..plan_b(), delays: [Delay { id: 1, side: :amber, at: 0, length: 20 }] })
+  tab = open_with(Plan {
+    ..close_waits(),
+    delays: [Delay { id: 1, side: :amber, at: 0, length: 20 }],
+  })
+
   tab.type("Goes first in Z2", "Amber")
   expect zone_count(saved_plan(tab)) == 5 and total(tab) == "9.4 s" and warnings(tab) == 0
   tab.click(switch)

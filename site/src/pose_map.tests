@@ -1,6 +1,6 @@
 import test_tabs { BrowserTab, css, open_tab }
-import ./busy_plans { busy_plans, plan_a, windows }
-import ./helpers { are_apart, boxes, is_inside, open_example, open_with }
+import ./helpers { are_apart, boxes, is_inside, open_example, open_with, windows }
+import ./plans { busy_plans, three_together }
 import ./rules/review { Review }
 
 with test_tabs
@@ -74,7 +74,7 @@ test "a rejected plan has its dead end on the map, and no cycle" {
 }
 
 test "a name that would lie over another is left out, and its zone keeps its outline" {
-  tab = open_with(plan_a())
+  tab = open_with(three_together())
   tab.resize(390, 844)
   expect tab.count(css(".plot .zone")) == 4 and are_apart(boxes(tab, ".zone-name"))
   expect tab.texts(css(".zone-name")) == ["Z1", "Z2", "Z3"]

@@ -1,7 +1,9 @@
 import test_tabs { BrowserTab, css, open_tab }
-import ./busy_plans { plan_a, plan_b, plan_c, plan_d, plan_e, switched_on, windows }
-import ./helpers { boxes, is_inside, open_example, open_with, saved_plan }
-import ./robot_text { file_for, plan_b_file, plan_e_file }
+import ./helpers { boxes, is_inside, open_example, open_with, saved_plan, windows }
+import ./plans {
+  accepted_with_switch, accepted_with_switch_file, close_waits, close_waits_file, file_for,
+  rejected_with_switch, switched_on, three_together, twelve_together,
+}
 import ./rules/delay { Delay }
 import ./rules/examples { Example }
 import ./rules/plan { Plan }
@@ -36,20 +38,24 @@ fn why_none(tab: BrowserTab) -> Text {
 }
 
 test "the programs are shown and downloaded" {
-  expect programs(open_with(switched_on(plan_b()))) == plan_b_file
-  expect programs(open_with(switched_on(plan_e()))) == plan_e_file
+  expect programs(open_with(switched_on(close_waits()))) == close_waits_file
+  expect programs(open_with(switched_on(accepted_with_switch()))) == accepted_with_switch_file
 }
 
 test "with the switch off there are none, and with it on a delay makes no difference" {
-  tab = open_with(Plan { ..plan_a(), delays: [Delay { id: 1, side: :amber, at: 5, length: 20 }] })
+  tab = open_with(Plan {
+    ..three_together(),
+    delays: [Delay { id: 1, side: :amber, at: 5, length: 20 }],
+  })
+
   expect why_none(tab)
     == "There are no programs while “Stop only at keyframes” is off, since a real robot can't wait in the middle of a move."
   tab.click(switch)
-  expect programs(tab) == file_for(switched_on(plan_a()).cell)
+  expect programs(tab) == file_for(switched_on(three_together()).cell)
 }
 
 test "a rejected plan has none, until its zones are joined" {
-  tab = open_with(switched_on(plan_d()))
+  tab = open_with(switched_on(rejected_with_switch()))
   expect why_none(tab)
     == "There are no programs for a rejected plan, since the robots could get stuck or collide."
   tab.click("Join the two zones")
@@ -58,7 +64,7 @@ test "a rejected plan has none, until its zones are joined" {
 }
 
 test "the programs follow the plan while they're open, even if another tab changes it" {
-  (one, other) = (open_with(switched_on(plan_b())), open_tab("/"))
+  (one, other) = (open_with(switched_on(close_waits())), open_tab("/"))
   one.click("Robot programs")
   other.click("Keyframe 1")
   other.type("Travel", "12")
@@ -83,21 +89,22 @@ test "the page explains every word of the programs" {
   tab = open_tab("/")
   tab.click("Robot programs")
   explained = tab.texts(css(".robot-programs dt")).map(term => Text(term.cut(' ').0))
-  expect (plan_b_file + plan_e_file).lines().all(line => explained.has(line.cut(' ').0))
+  expect (close_waits_file + accepted_with_switch_file).lines()
+    .all(line => explained.has(line.cut(' ').0))
 }
 
 test "a key that's pressed while she reads the programs doesn't change the plan behind them" {
-  tab = open_with(switched_on(plan_b()))
+  tab = open_with(switched_on(close_waits()))
   tab.click("Keyframe 1")
   tab.click("Robot programs")
   tab.press("backspace")
-  expect downloaded(tab) == plan_b_file
+  expect downloaded(tab) == close_waits_file
 }
 
-// In plan C, one line takes twelve zones.
+// In the second plan, one line takes twelve zones.
 test "both programs can be read in full in any window, and nothing scrolls sideways" {
   set_time_limit(120s)
-  tab = open_with(switched_on([Example.near_miss.plan(), plan_c()][each(0..2)]))
+  tab = open_with(switched_on([Example.near_miss.plan(), twelve_together()][each(0..2)]))
   tab.click("Robot programs")
   for (width, height) in windows {
     tab.resize(width, height)

@@ -1,83 +1,22 @@
-import ./busy_plans { plan_a, plan_b, plan_d, plan_e, switched_on }
-import ./rules/arm { Side, Spot }
-import ./rules/examples { Example }
-import ./rules/listing { listing_for }
-import ./rules/plan { Cell, Plan }
-import ./rules/program { Keyframe }
-import ./rules/review { Review }
-
-pub fn file_for(cell: Cell) -> Text {
-  review = Review(cell)
-  Side.all.filter_map(side => listing_for(review, side)).map(robot_text).join("")
+import ./plans {
+  accepted_with_switch, accepted_with_switch_file, close_waits, close_waits_file, file_for,
+  rejected_with_switch, switched_on, three_together,
 }
-
-pub const plan_b_file = """
-  ARM Amber right 0 -1050
-  START
-  TAKE Z1 Z2
-  MOVE 1 -600 -400 1.0
-  SPOT 0.6
-  MOVE 2 0 -800 1.0
-  GIVE Z1 Z2
-  SPOT 0.6
-  TAKE Z3 Z4
-  MOVE 3 -600 -500 1.0
-  GIVE Z3
-  TAKE Z5
-  SPOT 0.6
-  GIVE Z4
-  MOVE H 0 -1050 1.0
-  GIVE Z5
-  END
-  ARM Blue right 0 1050
-  START
-  MOVE 1 0 -100 1.0
-  SPOT 0.6
-  TAKE Z1 Z3
-  MOVE 2 -1200 400 1.0
-  GIVE Z1 Z3
-  SPOT 0.6
-  TAKE Z2 Z4 Z5
-  MOVE 3 900 300 1.0
-  GIVE Z2 Z4 Z5
-  SPOT 0.6
-  MOVE H 0 1050 1.0
-  END
-
-  """
-
-pub const plan_e_file = """
-  ARM Amber right 0 -1050
-  START
-  TAKE Z1 Z2
-  MOVE 1 0 600 1.0
-  SEAM 2 300 -300 2.0
-  GIVE Z1
-  MOVE H 0 -1050 1.0
-  GIVE Z2
-  END
-  ARM Blue right 0 1050
-  START Z1
-  TAKE Z2
-  SEAM 1 1200 0 2.0
-  GIVE Z1
-  SEAM 2 -900 -300 2.0
-  MOVE H 0 1050 1.0
-  GIVE Z2
-  END
-
-  """
+import ./rules/arm { Spot }
+import ./rules/examples { Example }
+import ./rules/program { Keyframe }
 
 test "zones are given back and taken before a spot weld or after it" {
-  expect file_for(switched_on(plan_b()).cell) == plan_b_file
+  expect file_for(switched_on(close_waits()).cell) == close_waits_file
 }
 
 test "an arm can start with a zone, and give one back between two seams" {
-  expect file_for(switched_on(plan_e()).cell) == plan_e_file
+  expect file_for(switched_on(accepted_with_switch()).cell) == accepted_with_switch_file
 }
 
 test "there are no programs with the switch off, or for a rejected plan" {
-  expect file_for(plan_a().cell) == "" and file_for(switched_on(plan_d()).cell) == ""
+  expect file_for(three_together().cell) == ""
+    and file_for(switched_on(rejected_with_switch()).cell) == ""
 }
 
 test "a zone can be taken after the last weld, for the way home" {

@@ -1,8 +1,10 @@
 // "Stop only at keyframes", as the page shows it.
 import json
 import test_tabs { BrowserTab, css, open_tab }
-import ./busy_plans { plan_a, plan_b, plan_d, plan_e, switched_on }
 import ./helpers { open_example, open_with, point_on, saved_plan, scrub_to, tips }
+import ./plans {
+  accepted_with_switch, close_waits, rejected_with_switch, switched_on, three_together,
+}
 import ./rules/delay { Delay }
 import ./rules/examples { Example }
 import ./rules/plan { Plan }
@@ -18,8 +20,8 @@ fn rows(tab: BrowserTab) -> List<Text> {
 }
 
 test "a plan from before the switch opens with it off, and the switch is saved and downloaded" {
-  older = json.encode(plan_a()).replace(`,"stops_only_at_keyframes":false`, "")
-  expect older != json.encode(plan_a())
+  older = json.encode(three_together()).replace(`,"stops_only_at_keyframes":false`, "")
+  expect older != json.encode(three_together())
   tab = open_tab("/")
   tab.store(:unsent, "plan", older, is_heard: false)
   tab.reload()
@@ -48,7 +50,7 @@ test "the switch is off in every example" {
 }
 
 test "a delay is served at the keyframe before it, and Undo or switching off puts it back" {
-  plan = Plan { ..plan_a(), delays: [Delay { id: 1, side: :amber, at: 5, length: 20 }] }
+  plan = Plan { ..three_together(), delays: [Delay { id: 1, side: :amber, at: 5, length: 20 }] }
   tab = open_with(plan)
   expect total(tab) == "11.5 s"
   tab.click(switch)
@@ -83,14 +85,14 @@ test "a delay that's added or dragged with the switch on keeps the time where it
 }
 
 test "a zone can be asked for after a spot weld" {
-  tab = open_with(switched_on(plan_b()))
+  tab = open_with(switched_on(close_waits()))
   expect total(tab) == "8.8 s"
   expect rows(tab)[0]
     == "Z1 | 0.0 s (at H) to 2.6 s (at 2), with Z2 | 1.6 s (after 1) to 2.6 s (at 2), with Z3"
 }
 
 test "the switch can get a plan rejected, and joining works on the grown zones" {
-  tab = open_with(plan_d())
+  tab = open_with(rejected_with_switch())
   expect total(tab) == "4.1 s"
   tab.click(switch)
   expect tab.texts(css(".verdict li")) == [
@@ -106,7 +108,7 @@ test "the switch can get a plan rejected, and joining works on the grown zones" 
 }
 
 test "the switch can get a plan accepted" {
-  tab = open_with(plan_e())
+  tab = open_with(accepted_with_switch())
   expect tab.is_visible("Plan rejected")
   tab.click(switch)
   expect total(tab) == "9.0 s" and rows(tab)[0].ends_with("| The start to 2.0 s (at 1)")

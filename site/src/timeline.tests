@@ -1,6 +1,8 @@
 import test_tabs { BrowserTab, css, open_tab, role, wait }
-import ./busy_plans { busy_plans, longest_plan, plan_a, plan_d, scattered, switched_on, windows }
-import ./helpers { are_apart, boxes, is_inside, open_with, point_on, scrub_to, tips }
+import ./helpers { are_apart, boxes, is_inside, open_with, point_on, scrub_to, tips, windows }
+import ./plans {
+  busy_plans, longest_plan, rejected_with_switch, scattered, switched_on, three_together,
+}
 import ./rules/arm { Side }
 import ./rules/delay { Delay }
 import ./rules/examples { Example }
@@ -85,7 +87,7 @@ fn rejected_plans() -> List<Plan> {
   [
     Example.standoff.plan(),
     Example.crowded.plan().with_choice(4, :blue),
-    switched_on(plan_d()),
+    switched_on(rejected_with_switch()),
     scattered(14, 0),
     longest_plan().with_choice(1, :amber).with_choice(2, :blue),
   ]
@@ -111,7 +113,7 @@ fn expect_whole_names(tab: BrowserTab) {
 }
 
 test "bands that are three deep show their names, and one that's too narrow has only its tooltip" {
-  tab = open_with(plan_a())
+  tab = open_with(three_together())
   tab.resize(1440, 900)
   expect_whole_names(tab)
   expect tab.texts(css("#track-amber .band")) == ["Z1", "Z2", "Z3", "Z4"]

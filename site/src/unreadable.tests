@@ -1,8 +1,8 @@
 import json
 import random
 import test_tabs { BrowserTab, TabStorageArea, css, open_tab }
-import ./busy_plans { plan_a }
 import ./helpers { open_example, open_with, saved_plan }
+import ./plans { three_together }
 import ./rules/examples { Example }
 import ./rules/plan { Plan }
 
@@ -23,7 +23,7 @@ fn has_offer(tab: BrowserTab) -> Bool {
 }
 
 test "a plan with one wrong number is on offer through an edit, until it's downloaded" {
-  good = json.encode(plan_a())
+  good = json.encode(three_together())
   (before, some(after)) = good.cut_text(`"travel":10`) else panic("the first move takes 1.0 s")
   damaged = before + `"travel":0` + after
   flipped = Example.near_miss.plan().with_elbow_flipped(:amber)
@@ -54,8 +54,8 @@ test "what an older version left is on offer through an example, until it's disc
 
 test "a browser with a good plan, or with none, has no offer" {
   expect not has_offer(open_tab("/"))
-  expect not has_offer(open_after(:local, "plan", json.encode(plan_a())))
-  expect not has_offer(open_with(plan_a()))
+  expect not has_offer(open_after(:local, "plan", json.encode(three_together())))
+  expect not has_offer(open_with(three_together()))
 }
 
 const odd_texts: List<Text> = ["", " \r\n", "\u{feff}\{\"cell\":", "null", "é “nonsense” 🤖\n"]
@@ -123,10 +123,10 @@ test "one that an older version had already saved over is on offer too" {
 }
 
 test "a double-click discards just one, and leaves her own plan alone" {
-  tab = open_with(plan_a())
+  tab = open_with(three_together())
   tab.store(:local, "plan", "one")
   tab.store(:unsent, "plan.unread", "another")
   tab.double_click("Discard it")
   tab.reload()
-  expect has_offer(tab) and saved_plan(tab) == plan_a()
+  expect has_offer(tab) and saved_plan(tab) == three_together()
 }

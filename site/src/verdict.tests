@@ -1,7 +1,6 @@
 import test_tabs { css, open_tab }
-import ./as_before { mixed_plan }
-import ./busy_plans { plan_e, switched_on }
 import ./helpers { open_example, open_with, scrub_to }
+import ./plans { accepted_with_switch, mixed_plan, switched_on }
 import ./rules/arm { Side, Spot }
 import ./rules/examples { Example }
 import ./rules/plan { Cell, Plan }
@@ -145,7 +144,7 @@ test "choices that leave each arm waiting are named, and can be taken back but n
 }
 
 test "an arm that's chosen for a zone that the other starts in is told so, and has no program" {
-  tab = open_with(switched_on(plan_e()).with_choice(1, :amber))
+  tab = open_with(switched_on(accepted_with_switch()).with_choice(1, :amber))
   expect tab.texts(css(".verdict p"))
     == ["Amber can't go first in zone 1, since Blue starts inside it. Let either"]
   tab.click("Robot programs")

@@ -1,11 +1,8 @@
 import test_tabs { BrowserTab, css, open_tab }
-import ./busy_plans { busy_plans, plan_a, plan_c, windows }
 import ./by_the_table { Rules, cells_of, follow, read_rules }
-import ./helpers { open_example, open_with }
-import ./rules/arm { Spot }
+import ./helpers { open_example, open_with, windows }
+import ./plans { amber_starts_inside, busy_plans, three_together, twelve_together }
 import ./rules/helpers as rule_helpers { route, zone }
-import ./rules/plan { Cell, Plan }
-import ./rules/program { Keyframe, Program }
 import ./rules/review { Review }
 import ./rules/waits { Waits, check }
 
@@ -37,9 +34,6 @@ test "the table warns against using a rejected plan's waits" {
   expect not tab.is_visible(warning)
 }
 
-fn move(x: Int, y: Int) -> Keyframe { Keyframe { spot: Spot { x, y }, travel: 10 } }
-fn seam(x: Int, y: Int) -> Keyframe { Keyframe { ..move(x, y), travel: 20, is_seam: true } }
-
 fn cells_on(tab: BrowserTab) -> List<(Text, Text)> {
   tab.texts(css(".zones td")).chunks(7).map(row => (row[1], row[2]))
 }
@@ -48,7 +42,7 @@ fn rules_on(tab: BrowserTab) -> Rules { read_rules(tab.texts(css(".zones aside p
 
 // Blue takes Z4 and then Z3. If Amber kept Z3 while it waited for Z4, neither could go on.
 test "the table says which zones are taken together, and robots need that not to get stuck" {
-  tab = open_with(plan_a())
+  tab = open_with(three_together())
   expect tab.is_visible("Safe for any delay")
   expect tab.is_visible(
     "Zones that an arm asks for at the same time are taken all together or not at all."
@@ -62,7 +56,7 @@ test "the table says which zones are taken together, and robots need that not to
     ("1.0 s to 5.1 s, with Z2 and Z3", "0.5 s to 0.7 s, with Z1"),
   ]
 
-  waits = Review(plan_a().cell).waits
+  waits = Review(three_together().cell).waits
   expect follow(waits, cells) == :safe
 
   one_at_a_time: List<(Text, Text)> =
@@ -70,20 +64,13 @@ test "the table says which zones are taken together, and robots need that not to
   expect follow(waits, one_at_a_time) == :stuck
 }
 
-// Blue's path runs through Amber's home. If Amber had to ask for that zone, and hesitated first,
-// Blue would be given it.
+// If Amber had to ask for the zone that its home is in, and hesitated first, Blue would be given
+// it.
 test "robots that follow the table are safe when an arm's home is in a zone" {
-  cell = Cell {
-    amber: Program {
-      elbow: :right,
-      keyframes: [move(-100, -750), Keyframe { ..move(-300, 550), travel: 4 }],
-    },
-    blue: Program { elbow: :right, keyframes: [seam(-400, 650), move(-100, -150), move(0, 1050)] },
-  }
-
-  tab = open_with(Plan { cell })
+  tab = open_with(amber_starts_inside())
   expect tab.is_visible("Safe for any delay") and cells_on(tab)[0].0.starts_with("The start")
-  expect follow(Review(cell).waits, cells_on(tab), rules: rules_on(tab)) == :safe
+  waits = Review(amber_starts_inside().cell).waits
+  expect follow(waits, cells_on(tab), rules: rules_on(tab)) == :safe
 }
 
 // Every way to lay two zones over two programs of three steps, apart from those that are rejected.
@@ -132,14 +119,14 @@ pub fn is_all_readable(tab: BrowserTab) -> Bool {
 }
 
 test "a cell that names the zones that go together is shown in full" {
-  tab = open_with(plan_a())
+  tab = open_with(three_together())
   tab.resize(1440, 900)
   expect tab.texts(css(".total")) == ["9.5 s"]
   expect cells_on(tab)[1].0 == "1.0 s to 5.4 s, with Z3 and Z4" and is_all_readable(tab)
 }
 
 test "a cell that names eleven other zones is shown in full on a laptop, a tablet and a phone" {
-  tab = open_with(plan_c())
+  tab = open_with(twelve_together())
   expect tab.texts(css(".total")) == ["26.2 s"] and tab.count(css(".plot .zone")) == 12
   for (width, height) in [(1440, 900), (1024, 768), (390, 844)] {
     tab.resize(width, height)

@@ -1,5 +1,4 @@
-import ../as_before { mixed_plan }
-import ../busy_plans { plan_e, switched_on }
+import ../plans { accepted_with_switch, mixed_plan, switched_on }
 import ./examples { Example }
 import ./plan { Cell, Plan }
 
@@ -8,7 +7,7 @@ fn blamed(plan: Plan) -> List<(Int, Side)> {
 }
 
 test "a choice is blamed for a start or a deadlock that it brings about, and for no other" {
-  expect blamed(switched_on(plan_e()).with_choice(1, :amber)) == [(1, :amber)]
+  expect blamed(switched_on(accepted_with_switch()).with_choice(1, :amber)) == [(1, :amber)]
   expect blamed(Example.near_miss.plan().with_choice(1, :blue).with_choice(2, :amber))
     == [(1, :blue), (2, :amber)]
   standoff = Example.standoff.plan().with_choice(1, :amber)

@@ -1,4 +1,4 @@
-import ../as_before { mixed_plan }
+import ../plans { mixed_plan }
 import ./arm { Side }
 import ./helpers { taught, zone }
 import ./plan { Cell }

@@ -1,4 +1,4 @@
-import ../busy_plans { longest_plan, scattered }
+import ../plans { longest_plan, scattered }
 
 test "a hundred plans with fourteen welds an arm have room for all their tags" {
   set_time_limit(120s)

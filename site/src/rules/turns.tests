@@ -1,5 +1,4 @@
-import ../as_before { mixed_plan }
-import ../busy_plans { plan_a, plan_b, plan_e, switched_on }
+import ../plans { accepted_with_switch, close_waits, mixed_plan, switched_on, three_together }
 import ./costs { Costs, costs_of }
 import ./clashes { Progress }
 import ./delay { Delay }
@@ -20,13 +19,13 @@ fn costs(plan: Plan) -> Costs? { costs_of(Review(plan.cell), plan.delays) }
 test "a choice can cost time, or save it" {
   expect costs(Example.near_miss.plan().with_choice(1, :blue))
     == Costs { programs: 110, waits: 53, delays: 0 }
-  expect costs(switched_on(plan_b()).with_choice(4, :blue))?.total() == 78
-  expect costs(plan_a().with_choice(2, :blue))?.total() == 77
+  expect costs(switched_on(close_waits()).with_choice(4, :blue))?.total() == 78
+  expect costs(three_together().with_choice(2, :blue))?.total() == 77
 }
 
 test "the chosen arm goes first even when it's late" {
   plan = Plan {
-    ..switched_on(plan_a()),
+    ..switched_on(three_together()),
     delays: [Delay { id: 1, side: :amber, at: 5, length: 20 }],
   }
 
@@ -47,7 +46,7 @@ test "choices that leave each arm waiting for the other are rejected, even with 
 }
 
 test "an arm can't go first in a zone that the other starts in" {
-  plan = switched_on(plan_e())
+  plan = switched_on(accepted_with_switch())
   expect Review(plan.with_choice(1, :amber).cell).jam() == Progress { amber: 0, blue: 0 }
   expect costs(plan.with_choice(1, :blue)) == costs(plan)
 }
