@@ -1,5 +1,5 @@
-import test_tabs { BrowserTab, css, open_blank_tab, open_tab }
-import ./helpers { open_with, point_on, scrub_to, tips }
+import test_tabs { BrowserTab, css, open_tab }
+import ./helpers { open_with, point_on, scrub_to, tips, total, touch_screen }
 import ./rules/examples { Example }
 import ./rules/plan { Plan }
 
@@ -19,13 +19,13 @@ test "a delay that's dragged onto a track shows its cost at once, and is one ste
   pick_up_new_delay(tab)
   point_on(tab, "#track-amber .bars", 10.6)
   point_on(tab, "#track-blue .bars", 4.0)
-  expect tab.texts(css(".total")) == ["13.0 s"]
+  expect total(tab) == "13.0 s"
   tab.pointer_up()
   expect tips(tab, "#track-blue .delayed") == ["Delayed from 3.0 s to 5.0 s"]
   expect tips(tab, "#track-amber .waiting") == ["Waiting for zone 2 from 4.5 s to 5.1 s"]
   expect tab.count(css(".delayed")) == 1
   tab.click("Undo")
-  expect tab.texts(css(".total")) == ["11.0 s"] and tab.is_disabled("Undo")
+  expect total(tab) == "11.0 s" and tab.is_disabled("Undo")
 }
 
 test "a delay that's dropped on a weld goes in front of it" {
@@ -64,13 +64,11 @@ test "a delay can be clicked without moving, moved to the other track, and stret
   point_on(tab, "#track-blue .bars", 14.9)
   tab.pointer_up()
   expect tips(tab, "#track-blue .delayed") == ["Delayed from 4.3 s to 12.3 s"]
-  expect tab.texts(css(".total")) == ["19.0 s"]
+  expect total(tab) == "19.0 s"
 }
 
 test "a touch that the browser takes over leaves the plan as it was" {
-  tab = open_blank_tab()
-  tab.add_touch_screen()
-  tab.visit("/")
+  tab = touch_screen(1280, 800)
   tab.finger_down(css(".delayed"), 10.0, 10.0)
   tab.finger_move(css("#track-blue .bars"), 300.0, 10.0)
   expect tab.count(css("#track-blue .delayed")) == 1
@@ -100,10 +98,10 @@ test "a delay's editor gives its own cost, and changes or removes it" {
   expect tab.attribute(css(".editor .marker"), "d") == "M 20 -6 h 0"
   expect tab.texts(css(".editor .slider b")) == ["10.0 s", "2.0 s"]
   tab.type("Lasts", "30")
-  expect tab.texts(css(".total")) == ["15.1 s"]
+  expect total(tab) == "15.1 s"
   tab.type("Comes at", "15")
   expect tips(tab, "#track-blue .delayed") == ["Delayed from 0.9 s to 3.9 s"]
   expect tab.texts(css(".editor .slider b")) == ["0.9 s", "3.0 s"]
   tab.click("Remove the delay")
-  expect tab.texts(css(".total")) == ["13.5 s"] and tab.count(css(".cost")) == 0
+  expect total(tab) == "13.5 s" and tab.count(css(".cost")) == 0
 }

@@ -1,6 +1,6 @@
 // What a double-click does when its first click closes something.
 import test_tabs { css, open_tab }
-import ./helpers { open_example, open_with, saved_plan }
+import ./helpers { open_example, open_with, saved_plan, switch, total }
 import ./plans { switched_on }
 import ./rules/examples { Example }
 import ./rules/plan { Plan }
@@ -10,18 +10,18 @@ with test_tabs
 test "double-clicking a dialog's button does just what the button says" {
   tab = open_tab("/")
   tab.resize(1440, 900)
-  tab.click("Stop only at keyframes")
+  tab.click(switch)
   tab.click("Keyframe 1")
   mine = saved_plan(tab)
   tab.click("Robot programs")
   tab.double_click("Close")
-  expect tab.count(css(".keyframe")) == 8 and tab.texts(css(".total")) == ["13.5 s"]
+  expect tab.count(css(".keyframe")) == 8 and total(tab) == "13.5 s"
   open_example(tab, "Crowded roof")
   tab.double_click("Keep it")
   expect saved_plan(tab) == mine
   open_example(tab, "Crowded roof")
   tab.double_click("Replace it")
-  expect tab.count(css(".keyframe")) == 9 and tab.texts(css(".total")) == ["16.2 s"]
+  expect tab.count(css(".keyframe")) == 9 and total(tab) == "16.2 s"
   expect saved_plan(tab) == Example.crowded.plan()
 }
 
@@ -83,7 +83,7 @@ test "a double-click that closes a dialog changes nothing, whatever is behind it
   tab.resize(1800, 1400)
   tab.click("Keyframe 1")
   for behind in [
-    css("#floor"), "Clearance", "Stop only at keyframes", "Add keyframe", "Flip elbow", "Travel",
+    css("#floor"), "Clearance", switch, "Add keyframe", "Flip elbow", "Travel",
     "Spot weld", "Weld a seam on the way here", "Remove the keyframe", "Delay Blue at the playhead",
   ] {
     box = tab.bounding_box(behind)

@@ -1,6 +1,6 @@
 // What a finger drags, and where it scrolls the page instead.
 import test_tabs { BrowserTab, css, wait }
-import ./helpers { saved_plan, sliders, touch_screen }
+import ./helpers { saved_plan, sliders, total, touch_screen, warnings, zones_shown }
 import ./rules/arm { Spot }
 import ./rules/examples { Example }
 import ./rules/geometry { Point, polar }
@@ -50,14 +50,12 @@ fn with_amber_at(take plan: Plan, index: Int, x: Int, y: Int) -> Plan {
 }
 
 fn near_miss() -> Plan { Example.near_miss.plan() }
-fn zone_count(tab: BrowserTab) -> Int { tab.count(css(".zones select:has(option[value=either])")) }
-fn total(tab: BrowserTab) -> Text { tab.texts(css(".total")).join("") }
 
 test "a finger drags a keyframe on the car, as one step to undo, and it's saved" {
   tab = touch_screen(1440, 900)
   drag_circle(tab, amber_7, -60.0, 0.0)
   expect saved_plan(tab) == with_amber_at(near_miss(), 6, 1130, -700)
-  expect zone_count(tab) == 2 and total(tab) == "13.5 s"
+  expect zones_shown(tab) == 2 and total(tab) == "13.5 s"
   tab.tap("Undo")
   expect saved_plan(tab) == near_miss() and tab.is_disabled("Undo")
   tab.tap("Redo")
@@ -76,17 +74,13 @@ test "a finger drags a home" {
   tab = touch_screen(390, 844)
   drag_circle(tab, "#handle-amber-7", 30.0, 0.0)
   expect saved_plan(tab) == with_amber_at(near_miss(), 7, 390, -1050)
-  expect zone_count(tab) == 3 and total(tab) == "13.5 s"
+  expect zones_shown(tab) == 3 and total(tab) == "13.5 s"
 }
 
 test "a finger's keyframe stops at the edge of reach" {
   tab = touch_screen(1440, 900)
   drag_circle(tab, amber_7, 60.0, 200.0)
-  expect saved_plan(tab) == with_amber_at(near_miss(), 6, 1491, 116) and zone_count(tab) == 4
-}
-
-fn warnings(tab: BrowserTab) -> Int {
-  tab.count(css(".toast"), showing: "The zones may have new numbers.")
+  expect saved_plan(tab) == with_amber_at(near_miss(), 6, 1491, 116) and zones_shown(tab) == 4
 }
 
 test "the arm and the zones follow a finger, and only lifting it saves the plan and warns" {
@@ -97,11 +91,11 @@ test "the arm and the zones follow a finger, and only lifting it saves the plan 
   chosen = saved_plan(tab)
   slide(tab, middle_of(tab, amber_7), -100.0, 100.0)
   expect (tab.attribute(css(".robot.amber .shadow"), "d") else "").ends_with("L 850 0")
-  expect zone_count(tab) == 3 and warnings(tab) == 0 and saved_plan(tab) == chosen
+  expect zones_shown(tab) == 3 and warnings(tab) == 0 and saved_plan(tab) == chosen
   if is_canceled {
     tab.cancel_touch()
     expect tab.attribute(css(amber_7), "transform") == "translate(1550 -700)"
-    expect zone_count(tab) == 2 and warnings(tab) == 0 and saved_plan(tab) == chosen
+    expect zones_shown(tab) == 2 and warnings(tab) == 0 and saved_plan(tab) == chosen
   } else {
     tab.finger_up()
     expect saved_plan(tab) == with_amber_at(chosen, 6, 850, 0)

@@ -1,5 +1,5 @@
 import test_tabs { BrowserTab, css, open_tab }
-import ./helpers { are_apart, boxes, is_inside, open_example, open_with, scrub_to, windows }
+import ./helpers { are_apart, boxes, is_inside, open_example, open_with, scrub_to, total, windows }
 import ./plans { busy_plans, close_waits, twelve_together }
 import ./rules/arm { Side }
 import ./rules/plan { Plan }
@@ -76,7 +76,7 @@ fn left_out(tab: BrowserTab) -> Int {
 test "tags for places that are close together are all shown, and all clear" {
   tab = open_with(close_waits())
   tab.resize(1440, 900)
-  expect tab.texts(css(".total")) == ["7.4 s"]
+  expect total(tab) == "7.4 s"
   expect tab.texts(css(".gate")) == ["Z1", "Z2", "Z3", "Z4", "Z5", "Z1 Z3 Z5", "Z2", "Z4"]
   expect_clear_tags(tab)
   expect tab.count(css(".left-out")) == 0

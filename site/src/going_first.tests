@@ -1,7 +1,10 @@
 // "Goes first", as the page shows it.
 import json
 import test_tabs { BrowserTab, css, open_tab }
-import ./helpers { boxes, is_inside, open_example, open_with, saved_plan, scrub_to, tips, windows }
+import ./helpers {
+  boxes, is_inside, open_after, open_example, open_with, programs, saved_plan, scrub_to, switch,
+  tips, total, windows,
+}
 import ./plans { close_waits, close_waits_file, longest_plan, switched_on, three_together }
 import ./rules/delay { Delay }
 import ./rules/examples { Example }
@@ -10,23 +13,13 @@ import ./zone_table { is_all_readable }
 
 with test_tabs
 
-const switch = "Stop only at keyframes"
-
 fn choose(tab: BrowserTab, zone: Int, first: Str) { tab.type("Goes first in Z{zone}", first) }
-fn total(tab: BrowserTab) -> Text { tab.texts(css(".total")).join("") }
 
 fn rows(tab: BrowserTab) -> List<List<Text>> {
   tab.texts(css(".zones td")).chunks(7).map(row => row.map(it => it))
 }
 
 fn choices(tab: BrowserTab) -> List<Text> { rows(tab).map(row => row[3]) }
-
-fn programs(tab: BrowserTab) -> Text {
-  tab.click("Robot programs")
-  tab.click("Download programs.txt")
-  tab.click("Close")
-  tab.downloads().last()?.text() else panic("nothing was downloaded")
-}
 
 test "with Blue first in the near miss, Amber waits for it, and one Undo takes that back" {
   tab = open_tab("/")
@@ -98,9 +91,7 @@ test "the examples have no choices, and nor does a plan from before there were a
   expect Example.all.all(example => example.plan().cell.goes_first.is_empty())
   older = json.encode(three_together()).replace(`,"goes_first":[]`, "")
   expect older != json.encode(three_together())
-  tab = open_tab("/")
-  tab.store(:unsent, "plan", older, is_heard: false)
-  tab.reload()
+  tab = open_after(:unsent, "plan", older)
   expect choices(tab) == ["Either", "Either", "Either", "Either"] and total(tab) == "9.5 s"
 }
 

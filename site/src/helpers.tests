@@ -1,8 +1,37 @@
-// Steps and questions that the page's tests share.
+// Steps and questions that the page's tests share. Their plans are in plans.tests.
 import json
-import test_tabs { BoundingBox, BrowserTab, css, open_blank_tab, open_tab }
+import test_tabs { BoundingBox, BrowserTab, TabStorageArea, css, open_blank_tab, open_tab }
 import ./rules/examples { Example }
 import ./rules/plan { Plan }
+
+// Opening the page
+
+// Opens the page with this text already in the browser's storage.
+pub fn open_after(area: TabStorageArea, key: Str, text: Str) -> BrowserTab {
+  tab = open_tab("/")
+  tab.store(area, key, text, is_heard: false)
+  tab.reload()
+  tab
+}
+
+pub fn open_with(plan: Plan) -> BrowserTab { open_after(:unsent, "plan", json.encode(plan)) }
+
+pub fn touch_screen(width: Int, height: Int) -> BrowserTab {
+  tab = open_blank_tab()
+  tab.add_touch_screen()
+  tab.resize(width, height)
+  tab.visit("/")
+  tab
+}
+
+// Working its controls
+
+pub const switch = "Stop only at keyframes"
+
+pub fn open_example(tab: BrowserTab, title: Str) {
+  tab.click("Examples")
+  tab.click(title)
+}
 
 // Puts the pointer on one of the timeline's rows, at a time in seconds. The timeline has to be 15
 // seconds across, as it is for the first example.
@@ -15,42 +44,6 @@ pub fn scrub_to(tab: BrowserTab, seconds: F64) {
   point_on(tab, ".ruler", seconds + 0.05)
   tab.pointer_down()
   tab.pointer_up()
-}
-
-// The tooltip of each element that matches, in order.
-pub fn tips(tab: BrowserTab, selector: Str) -> List<Text> {
-  var found = List<Text>()
-  for position in 1..=tab.count(css(selector)) {
-    found.push(tab.attribute(css(":nth-child({position} of {selector})"), "data-tip") else "")
-  }
-
-  found
-}
-
-pub fn open_example(tab: BrowserTab, title: Str) {
-  tab.click("Examples")
-  tab.click(title)
-}
-
-// Opens the page with this plan already saved in the browser.
-pub fn open_with(plan: Plan) -> BrowserTab {
-  tab = open_tab("/")
-  tab.store(:unsent, "plan", json.encode(plan), is_heard: false)
-  tab.reload()
-  tab
-}
-
-pub fn touch_screen(width: Int, height: Int) -> BrowserTab {
-  tab = open_blank_tab()
-  tab.add_touch_screen()
-  tab.resize(width, height)
-  tab.visit("/")
-  tab
-}
-
-// The plan that a reload would open.
-pub fn saved_plan(tab: BrowserTab) -> Plan {
-  json.decode<Plan>(tab.stored(:unsent, "plan") else return Example.near_miss.plan())
 }
 
 // What to pick for each slider to show, and its label.
@@ -69,6 +62,57 @@ pub fn hold_slider(tab: BrowserTab, label: Str) {
   tab.pointer_down()
   tab.point_at(label, box.width * 0.6, box.height / 2.0)
 }
+
+// Reading it back
+
+// The plan that a reload would open.
+pub fn saved_plan(tab: BrowserTab) -> Plan {
+  json.decode<Plan>(tab.stored(:unsent, "plan") else return Example.near_miss.plan())
+}
+
+// The cycle time, as in "13.5 s". A rejected plan has none.
+pub fn total(tab: BrowserTab) -> Text { tab.texts(css(".total")).join(" | ") }
+
+// How many warnings there are that an edit may have moved a choice.
+pub fn warnings(tab: BrowserTab) -> Int {
+  tab.count(css(".toast"), showing: "The zones may have new numbers. Check who goes first.")
+}
+
+// The tooltip of each element that matches, in order.
+pub fn tips(tab: BrowserTab, selector: Str) -> List<Text> {
+  var found = List<Text>()
+  for position in 1..=tab.count(css(selector)) {
+    found.push(tab.attribute(css(":nth-child({position} of {selector})"), "data-tip") else "")
+  }
+
+  found
+}
+
+// How many zones the table has. `zones_found`, in plans.tests, asks the rules instead.
+pub fn zones_shown(tab: BrowserTab) -> Int {
+  tab.count(css(".zones select:has(option[value=either])"))
+}
+
+pub const download_button = "Download programs.txt"
+
+// Downloads the programs from the open dialog, which has to show the same words.
+pub fn download_programs(tab: BrowserTab) -> Text {
+  tab.click(download_button)
+  file = tab.downloads().last() else panic("nothing was downloaded")
+  expect file.name == "programs.txt" and tab.count(css(".why-none")) == 0
+  expect tab.texts(css(".listing > :not(h3)")).join(" ") == file.text().lines().join(" ")
+  file.text()
+}
+
+// The same, but it opens the dialog first, and closes it afterward.
+pub fn programs(tab: BrowserTab) -> Text {
+  tab.click("Robot programs")
+  text = download_programs(tab)
+  tab.click("Close")
+  text
+}
+
+// Measuring its layout
 
 // These are a small phone, a laptop, and a window on each side of each change of layout.
 pub const windows: List<(Int, Int)> = [

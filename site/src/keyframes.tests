@@ -1,5 +1,5 @@
-import test_tabs { BrowserTab, css, open_blank_tab, open_tab, role }
-import ./helpers { open_example, open_with, point_on, saved_plan, tips }
+import test_tabs { BrowserTab, css, open_tab, role }
+import ./helpers { open_example, open_with, point_on, saved_plan, tips, total, touch_screen }
 import ./rules/arm { Spot }
 import ./rules/examples { Example }
 import ./rules/plan { Cell }
@@ -177,9 +177,7 @@ const draggable: List<(Text, Text)> = [
 test "a place that's half typed is kept whatever is pressed or dragged next, by mouse or finger" {
   set_time_limit(120s)
   gesture = each(Gesture.click, :tap, :mouse_drag, :finger_drag)
-  tab = open_blank_tab()
-  tab.add_touch_screen()
-  tab.visit("/")
+  tab = touch_screen(1280, 800)
   for (target, heading) in draggable {
     tab.click(role(:tab, "Amber"))
     tab.click("Keyframe 3")
@@ -211,5 +209,5 @@ test "a program can't grow past its limits, and the page says so" {
   tab.click("Keyframe 1")
   tab.type("Travel", "21")
   expect tab.value("Travel") == "20" and tab.is_visible("An arm's program can take at most 60.0 s.")
-  expect tab.texts(css(".total")) == ["60.0 s"] and tab.is_disabled("Undo")
+  expect total(tab) == "60.0 s" and tab.is_disabled("Undo")
 }

@@ -1,5 +1,5 @@
 import test_tabs { css, open_tab, wait }
-import ./helpers { hold_slider, open_example, point_on, tips }
+import ./helpers { hold_slider, open_example, point_on, tips, total }
 
 with test_tabs
 
@@ -57,10 +57,10 @@ test "Escape cancels the drag of a slider too" {
   tab = open_tab("/")
   tab.click("Keyframe 1")
   hold_slider(tab, "Travel")
-  expect tab.texts(css(".total")) != ["13.5 s"]
+  expect total(tab) != "13.5 s"
   tab.press("escape")
   tab.pointer_up()
-  expect tab.texts(css(".total")) == ["13.5 s"] and tab.is_disabled("Undo")
+  expect total(tab) == "13.5 s" and tab.is_disabled("Undo")
 }
 
 test "space can't play a rejected plan, and one that's rejected while it plays stays stopped" {

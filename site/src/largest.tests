@@ -1,5 +1,5 @@
 import test_tabs { css, wait }
-import ./helpers { open_with, saved_plan }
+import ./helpers { download_button, open_with, saved_plan }
 import ./plans { longest_plan, switched_on, zigzag }
 import ./rules/arm { Side }
 import ./rules/delay { Delay }
@@ -34,7 +34,7 @@ test "the largest plan's programs are shown and downloaded whole" {
   tab = open_with(plan)
   tab.resize(390, 844)
   tab.click("Robot programs")
-  tab.click("Download programs.txt")
+  tab.click(download_button)
   lines = tab.downloads()[0].text().lines().map(line => Text(line))
   expect lines.count(line => line.starts_with("MOVE")) == 60
     and lines.count(line => line == "SPOT 0.6") == 60

@@ -1,21 +1,13 @@
 // The warning that an edit may have left a choice on another space.
 import json
 import test_tabs { BrowserTab, css, open_tab, wait }
-import ./helpers { open_example, open_with, saved_plan }
-import ./plans { close_waits, switched_on }
+import ./helpers { open_example, open_with, saved_plan, switch, total, warnings }
+import ./plans { close_waits, switched_on, zones_found }
 import ./rules/delay { Delay }
 import ./rules/examples { Example }
 import ./rules/plan { Plan }
-import ./rules/review { Review }
 
 with test_tabs
-
-const switch = "Stop only at keyframes"
-const warning = "The zones may have new numbers. Check who goes first."
-
-fn warnings(tab: BrowserTab) -> Int { tab.count(css(".toast"), showing: warning) }
-fn total(tab: BrowserTab) -> Text { tab.texts(css(".total")).join("") }
-fn zone_count(plan: Plan) -> Int { Review(plan.cell).waits.zones.size }
 
 test "flipping the switch warns if she has made a choice, though there are as many zones" {
   tab = open_with(Plan {
@@ -24,9 +16,9 @@ test "flipping the switch warns if she has made a choice, though there are as ma
   })
 
   tab.type("Goes first in Z2", "Amber")
-  expect zone_count(saved_plan(tab)) == 5 and total(tab) == "9.4 s" and warnings(tab) == 0
+  expect zones_found(saved_plan(tab)) == 5 and total(tab) == "9.4 s" and warnings(tab) == 0
   tab.click(switch)
-  expect zone_count(saved_plan(tab)) == 5 and total(tab) == "8.8 s" and warnings(tab) == 1
+  expect zones_found(saved_plan(tab)) == 5 and total(tab) == "8.8 s" and warnings(tab) == 1
   expect tab.value("Goes first in Z2") == "amber"
   wait(10s)
   tab.click("Undo")
@@ -56,13 +48,13 @@ test "a drag that changes how many zones there are warns once, when it's let go"
   tab = open_tab("/")
   tab.type("Goes first in Z1", "Blue")
   tab.type("Clearance", "110")
-  expect zone_count(saved_plan(tab)) == 2 and total(tab) == "16.3 s" and warnings(tab) == 0
+  expect zones_found(saved_plan(tab)) == 2 and total(tab) == "16.3 s" and warnings(tab) == 0
   point_at_clearance(tab, 110.0)
   tab.pointer_down()
   for millimeters in [150.0, 190.0, 180.0] { point_at_clearance(tab, millimeters) }
   expect tab.value("Clearance") == "180" and warnings(tab) == 0
   tab.pointer_up()
-  expect zone_count(saved_plan(tab)) == 4 and total(tab) == "16.5 s" and warnings(tab) == 1
+  expect zones_found(saved_plan(tab)) == 4 and total(tab) == "16.5 s" and warnings(tab) == 1
 }
 
 // Every way to edit a plan. Joining needs the standoff, and the others are made on the near miss.
@@ -125,7 +117,7 @@ test "every edit warns just if it may have moved a choice in the table, and its 
     before = saved_plan(tab)
     make(tab, change)
     after = saved_plan(tab)
-    counts = [zone_count(before), zone_count(after)]
+    counts = [zones_found(before), zones_found(after)]
     is_due = (change == :flip_switch or counts[0] != counts[1]) and counts.any(it => it >= chosen)
     expect after != before and warnings(tab) == if is_due { 1 } else { 0 }
     if is_due { warned.push(change) }

@@ -1,4 +1,4 @@
-// The plans that the tests share, and the robots' programs for two of them.
+// The plans that the tests share, and what the rules make of them with no page.
 import random
 import ./robot_text { robot_text }
 import ./rules/arm { Side, Spot }
@@ -145,6 +145,8 @@ pub fn mixed_plan(seed: Int) -> Plan {
 
   Plan { cell, delays }
 }
+
+pub fn zones_found(plan: Plan) -> Int { Review(plan.cell).waits.zones.size }
 
 // What programs.txt has for this cell, which is nothing if there are no programs.
 pub fn file_for(cell: Cell) -> Text {

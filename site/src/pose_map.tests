@@ -1,7 +1,6 @@
 import test_tabs { BrowserTab, css, open_tab }
 import ./helpers { are_apart, boxes, is_inside, open_example, open_with, windows }
-import ./plans { busy_plans, three_together }
-import ./rules/review { Review }
+import ./plans { busy_plans, three_together, zones_found }
 
 with test_tabs
 
@@ -85,7 +84,7 @@ test "a name that would lie over another is left out, and its zone keeps its out
 test "whatever the plan and the window, each name that's on the map is whole, and at its own zone" {
   set_time_limit(120s)
   plan = busy_plans()[each(0..busy_plans().size)]
-  (tab, zones) = (open_with(plan), Review(plan.cell).waits.zones.size)
+  (tab, zones) = (open_with(plan), zones_found(plan))
   for (width, height) in windows {
     tab.resize(width, height)
     (names, plot) = (boxes(tab, ".zone-name"), tab.bounding_box(css(".plot")))

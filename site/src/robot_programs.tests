@@ -1,5 +1,8 @@
 import test_tabs { BrowserTab, css, open_tab }
-import ./helpers { boxes, is_inside, open_example, open_with, saved_plan, windows }
+import ./helpers {
+  boxes, download_button, download_programs, is_inside, open_example, open_with, programs,
+  saved_plan, switch, windows,
+}
 import ./plans {
   accepted_with_switch, accepted_with_switch_file, close_waits, close_waits_file, file_for,
   rejected_with_switch, switched_on, three_together, twelve_together,
@@ -10,28 +13,9 @@ import ./rules/plan { Plan }
 
 with test_tabs
 
-const switch = "Stop only at keyframes"
-const download = "Download programs.txt"
-
-// Downloads the programs from the open dialog, which has to show the same words.
-fn downloaded(tab: BrowserTab) -> Text {
-  tab.click(download)
-  file = tab.downloads().last() else panic("nothing was downloaded")
-  expect file.name == "programs.txt" and tab.count(css(".why-none")) == 0
-  expect tab.texts(css(".listing > :not(h3)")).join(" ") == file.text().lines().join(" ")
-  file.text()
-}
-
-fn programs(tab: BrowserTab) -> Text {
-  tab.click("Robot programs")
-  text = downloaded(tab)
-  tab.click("Close")
-  text
-}
-
 fn why_none(tab: BrowserTab) -> Text {
   tab.click("Robot programs")
-  expect tab.is_disabled(download) and tab.count(css(".listing")) == 0
+  expect tab.is_disabled(download_button) and tab.count(css(".listing")) == 0
   reasons = tab.texts(css(".why-none")).join(" ")
   tab.click("Close")
   reasons
@@ -68,10 +52,10 @@ test "the programs follow the plan while they're open, even if another tab chang
   one.click("Robot programs")
   other.click("Keyframe 1")
   other.type("Travel", "12")
-  expect downloaded(one) == file_for(saved_plan(other).cell)
-  expect downloaded(one).contains("MOVE 1 -600 -400 1.2\n")
+  expect download_programs(one) == file_for(saved_plan(other).cell)
+  expect download_programs(one).contains("MOVE 1 -600 -400 1.2\n")
   other.click(switch)
-  expect one.is_disabled(download) and one.count(css(".listing")) == 0
+  expect one.is_disabled(download_button) and one.count(css(".listing")) == 0
 }
 
 test "downloading the programs doesn't count as downloading the plan" {
@@ -98,7 +82,7 @@ test "a key that's pressed while she reads the programs doesn't change the plan 
   tab.click("Keyframe 1")
   tab.click("Robot programs")
   tab.press("backspace")
-  expect downloaded(tab) == close_waits_file
+  expect download_programs(tab) == close_waits_file
 }
 
 // In the second plan, one line takes twelve zones.

@@ -1,6 +1,6 @@
 import json
 import test_tabs { BrowserTab, TabStorageArea, css, open_blank_tab, open_tab, wait }
-import ./helpers { hold_slider, open_example, saved_plan, sliders }
+import ./helpers { hold_slider, open_after, open_example, saved_plan, sliders, switch, total }
 import ./rules/examples { Example }
 import ./rules/plan { Plan }
 import ./state/commands
@@ -101,7 +101,7 @@ test "whatever happens after a plan is replaced, Undo brings it back unless the 
   question = tab.texts(css("dialog")).join("")
   tab.click("Replace it")
   match meanwhile {
-    :edit_here => tab.click("Stop only at keyframes")
+    :edit_here => tab.click(switch)
     :look_away => {
       tab.hide()
       tab.show()
@@ -110,7 +110,7 @@ test "whatever happens after a plan is replaced, Undo brings it back unless the 
     :other_tab_downloads => other.click("Download the plan")
     :other_tab_closes => other.close()
     :reload => tab.reload()
-    :other_tab_edits => other.click("Stop only at keyframes")
+    :other_tab_edits => other.click(switch)
     :other_tab_opens_one => open_example(other, "Empty cell")
   }
 
@@ -230,10 +230,8 @@ test "a file that's damaged, or that asks the impossible, is refused" {
 }
 
 test "a saved plan that's damaged gives way to the example, and the page says so" {
-  tab = open_tab("/")
-  tab.store(each(TabStorageArea.unsent, :local), "plan", "nonsense", is_heard: false)
-  tab.reload()
-  expect tab.texts(css(".total")) == ["13.5 s"]
+  tab = open_after(each(TabStorageArea.unsent, :local), "plan", "nonsense")
+  expect total(tab) == "13.5 s"
   expect tab.is_visible(
     "The plan that this browser had saved can't be read, so this is an example."
   )

@@ -1,7 +1,9 @@
 // "Stop only at keyframes", as the page shows it.
 import json
 import test_tabs { BrowserTab, css, open_tab }
-import ./helpers { open_example, open_with, point_on, saved_plan, scrub_to, tips }
+import ./helpers {
+  open_after, open_example, open_with, point_on, saved_plan, scrub_to, switch, tips, total,
+}
 import ./plans {
   accepted_with_switch, close_waits, rejected_with_switch, switched_on, three_together,
 }
@@ -11,10 +13,6 @@ import ./rules/plan { Plan }
 
 with test_tabs
 
-const switch = "Stop only at keyframes"
-
-fn total(tab: BrowserTab) -> Text { tab.texts(css(".total")).join("") }
-
 fn rows(tab: BrowserTab) -> List<Text> {
   tab.texts(css(".zones td")).chunks(7).map(row => row[..3].join(" | "))
 }
@@ -22,9 +20,7 @@ fn rows(tab: BrowserTab) -> List<Text> {
 test "a plan from before the switch opens with it off, and the switch is saved and downloaded" {
   older = json.encode(three_together()).replace(`,"stops_only_at_keyframes":false`, "")
   expect older != json.encode(three_together())
-  tab = open_tab("/")
-  tab.store(:unsent, "plan", older, is_heard: false)
-  tab.reload()
+  tab = open_after(:unsent, "plan", older)
   expect not tab.is_checked(switch) and rows(tab).size == 4 and total(tab) == "9.5 s"
 
   tab.click(switch)

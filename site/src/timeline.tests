@@ -2,12 +2,12 @@ import test_tabs { BrowserTab, css, open_tab, role, wait }
 import ./helpers { are_apart, boxes, is_inside, open_with, point_on, scrub_to, tips, windows }
 import ./plans {
   busy_plans, longest_plan, rejected_with_switch, scattered, switched_on, three_together,
+  zones_found,
 }
 import ./rules/arm { Side }
 import ./rules/delay { Delay }
 import ./rules/examples { Example }
 import ./rules/plan { Plan }
-import ./rules/review { Review }
 
 with test_tabs
 
@@ -126,7 +126,7 @@ test "bands that are three deep show their names, and one that's too narrow has 
 test "whatever the plan and the window, each zone has its bands, with all of its name or none" {
   set_time_limit(120s)
   plan = busy_plans()[each(0..busy_plans().size)]
-  (tab, zones) = (open_with(plan), Review(plan.cell).waits.zones.size)
+  (tab, zones) = (open_with(plan), zones_found(plan))
   tracks = ["#track-amber .band", "#track-blue .band"]
 
   // A tooltip begins as in "Amber is in zone 4".

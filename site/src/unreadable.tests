@@ -1,7 +1,7 @@
 import json
 import random
 import test_tabs { BrowserTab, TabStorageArea, css, open_tab }
-import ./helpers { open_example, open_with, saved_plan }
+import ./helpers { open_after, open_example, open_with, saved_plan, total }
 import ./plans { three_together }
 import ./rules/examples { Example }
 import ./rules/plan { Plan }
@@ -9,13 +9,6 @@ import ./rules/plan { Plan }
 with test_tabs
 
 const warning = "The plan that this browser had saved can't be read, so this is an example."
-
-fn open_after(area: TabStorageArea, key: Str, text: Str) -> BrowserTab {
-  tab = open_tab("/")
-  tab.store(area, key, text, is_heard: false)
-  tab.reload()
-  tab
-}
 
 fn has_offer(tab: BrowserTab) -> Bool {
   expect tab.is_visible("Download it") == tab.is_visible("Discard it")
@@ -29,7 +22,7 @@ test "a plan with one wrong number is on offer through an edit, until it's downl
   flipped = Example.near_miss.plan().with_elbow_flipped(:amber)
 
   tab = open_after(:unsent, "plan", damaged)
-  expect tab.texts(css(".total")) == ["13.5 s"] and has_offer(tab)
+  expect total(tab) == "13.5 s" and has_offer(tab)
   tab.click("Flip elbow")
   tab.reload()
   expect saved_plan(tab) == flipped and has_offer(tab) and not tab.is_visible(warning)
@@ -49,7 +42,7 @@ test "what an older version left is on offer through an example, until it's disc
   tab.click("Discard it")
   tab.reload()
   expect not has_offer(tab) and not tab.has_text(css("body"), "can't be read")
-  expect tab.texts(css(".total")) == ["1.0 s"] and tab.downloads().is_empty()
+  expect total(tab) == "1.0 s" and tab.downloads().is_empty()
 }
 
 test "a browser with a good plan, or with none, has no offer" {

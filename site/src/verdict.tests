@@ -1,5 +1,5 @@
 import test_tabs { css, open_tab }
-import ./helpers { open_example, open_with, scrub_to }
+import ./helpers { download_button, open_example, open_with, scrub_to, total }
 import ./plans { accepted_with_switch, mixed_plan, switched_on }
 import ./rules/arm { Side, Spot }
 import ./rules/examples { Example }
@@ -10,7 +10,7 @@ with test_tabs
 
 test "the cycle time is broken down, and the collision that was avoided can be seen" {
   tab = open_tab("/")
-  expect tab.texts(css(".total")) == ["13.5 s"]
+  expect total(tab) == "13.5 s"
   expect tab.texts(css(".figures dd")) == ["11.0 s", "+0.0 s", "+2.5 s"]
   expect tab.count(css(".outline")) == 0
   tab.click("Show me")
@@ -120,7 +120,7 @@ test "a delay that saves time is shown as a saving" {
   expect waits != "+0.0 s"
   tab.click("Back to the start")
   tab.click("Delay Amber at the playhead")
-  expect tab.texts(css(".total")) == ["10.0 s"]
+  expect total(tab) == "10.0 s"
   expect tab.texts(css(".figures dd")) == ["10.0 s", waits, waits.replace("+", "−")]
   expect tab.has_text(css(".verdict"), "Running late saves time here")
 }
@@ -140,7 +140,7 @@ test "choices that leave each arm waiting are named, and can be taken back but n
   expect not tab.is_visible("Join the two zones")
   expect tab.is_disabled("Play") and tab.texts(css(".zones td"))[10] == "Amber"
   tab.click("Let either go first in zone 2")
-  expect tab.texts(css(".total")) == ["16.3 s"]
+  expect total(tab) == "16.3 s"
 }
 
 test "an arm that's chosen for a zone that the other starts in is told so, and has no program" {
@@ -148,10 +148,10 @@ test "an arm that's chosen for a zone that the other starts in is told so, and h
   expect tab.texts(css(".verdict p"))
     == ["Amber can't go first in zone 1, since Blue starts inside it. Let either"]
   tab.click("Robot programs")
-  expect tab.is_disabled("Download programs.txt")
+  expect tab.is_disabled(download_button)
   tab.click("Close")
   tab.click("Let either go first in zone 1")
-  expect tab.texts(css(".total")) == ["9.0 s"]
+  expect total(tab) == "9.0 s"
 }
 
 test "a deadlock that a choice has no part in can still be joined, and the choice stays" {

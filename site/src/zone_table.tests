@@ -1,6 +1,6 @@
 import test_tabs { BrowserTab, css, open_tab }
 import ./by_the_table { Rules, cells_of, follow, read_rules }
-import ./helpers { open_example, open_with, windows }
+import ./helpers { open_example, open_with, total, windows }
 import ./plans { amber_starts_inside, busy_plans, three_together, twelve_together }
 import ./rules/helpers as rule_helpers { route, zone }
 import ./rules/review { Review }
@@ -121,13 +121,13 @@ pub fn is_all_readable(tab: BrowserTab) -> Bool {
 test "a cell that names the zones that go together is shown in full" {
   tab = open_with(three_together())
   tab.resize(1440, 900)
-  expect tab.texts(css(".total")) == ["9.5 s"]
+  expect total(tab) == "9.5 s"
   expect cells_on(tab)[1].0 == "1.0 s to 5.4 s, with Z3 and Z4" and is_all_readable(tab)
 }
 
 test "a cell that names eleven other zones is shown in full on a laptop, a tablet and a phone" {
   tab = open_with(twelve_together())
-  expect tab.texts(css(".total")) == ["26.2 s"] and tab.count(css(".plot .zone")) == 12
+  expect total(tab) == "26.2 s" and tab.count(css(".plot .zone")) == 12
   for (width, height) in [(1440, 900), (1024, 768), (390, 844)] {
     tab.resize(width, height)
     tab.hover(css(".zones aside p:last-child"))
