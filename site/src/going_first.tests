@@ -2,31 +2,26 @@
 import json
 import test_tabs { BrowserTab, css, open_tab }
 import ./helpers {
-  boxes, is_inside, open_after, open_example, open_with, programs, saved_plan, scrub_to, switch,
-  tips, total, windows,
+  boxes, is_all_readable, is_inside, open_after, open_example, open_with, programs, saved_plan,
+  scroll_to_table, scrub_to, switch, tips, total, windows, zone_rows,
 }
 import ./plans { close_waits, close_waits_file, longest_plan, switched_on, three_together }
 import ./rules/delay { Delay }
 import ./rules/examples { Example }
 import ./rules/plan { Plan }
-import ./zone_table { is_all_readable }
 
 with test_tabs
 
 fn choose(tab: BrowserTab, zone: Int, first: Str) { tab.type("Goes first in Z{zone}", first) }
 
-fn rows(tab: BrowserTab) -> List<List<Text>> {
-  tab.texts(css(".zones td")).chunks(7).map(row => row.map(it => it))
-}
-
-fn choices(tab: BrowserTab) -> List<Text> { rows(tab).map(row => row[3]) }
+fn choices(tab: BrowserTab) -> List<Text> { zone_rows(tab).map(row => row.goes_first) }
 
 test "with Blue first in the near miss, Amber waits for it, and one Undo takes that back" {
   tab = open_tab("/")
   expect choices(tab) == ["Either", "Either"] and total(tab) == "13.5 s"
   choose(tab, 1, "Blue")
-  expect rows(tab)[0]
-    == ["Z1", "0.9 s to 3.1 s", "The start to 6.2 s", "Blue", "Blue", "2.8 s", "0.0 s"]
+  expect zone_rows(tab)[0].line()
+    == "Z1 | 0.9 s to 3.1 s | The start to 6.2 s | Blue | Blue | 2.8 s | 0.0 s"
   expect tips(tab, "#track-amber .delayed") == ["Delayed from 0.9 s to 3.4 s"]
   expect tips(tab, "#track-amber .waiting") == ["Waiting for zone 1 from 3.4 s to 6.2 s"]
   expect total(tab) == "16.3 s" and tab.texts(css(".figures dd")) == ["11.0 s", "+5.3 s", "+0.0 s"]
@@ -65,7 +60,8 @@ test "the chosen arm starts with its zone, and doesn't take it with any other" {
   tab = open_with(switched_on(close_waits()))
   expect total(tab) == "8.8 s"
   choose(tab, 4, "Blue")
-  expect total(tab) == "7.8 s" and rows(tab)[1][2] == "3.2 s (after 2) to 4.2 s (at 3), with Z5"
+  expect total(tab) == "7.8 s"
+    and zone_rows(tab)[1].blue == "3.2 s (after 2) to 4.2 s (at 3), with Z5"
   expect programs(tab) == close_waits_file.cut_text("ARM Blue").0 + blue_first_in_z4
   choose(tab, 1, "Amber")
   expect total(tab) == "7.8 s" and programs(tab).lines()[1..3] == ["START Z1", "TAKE Z2"]
@@ -98,7 +94,7 @@ test "the examples have no choices, and nor does a plan from before there were a
 test "Blue stays home until a late Amber is done" {
   delays = [Delay { id: 1, side: :amber, at: 5, length: 20 }]
   tab = open_with(Plan { ..switched_on(three_together()), delays })
-  expect total(tab) == "10.0 s" and rows(tab)[0][4] == "Blue"
+  expect total(tab) == "10.0 s" and zone_rows(tab)[0].first_in == "Blue"
   choose(tab, 1, "Amber")
   expect total(tab) == "13.0 s" and tab.texts(css(".figures dd")) == ["6.0 s", "+5.0 s", "+2.0 s"]
   expect tips(tab, "#track-blue .waiting")
@@ -111,7 +107,7 @@ test "a zone stays even if a choice leaves it inside another" {
   expect total(tab) == "11.0 s"
   choose(tab, 3, "Blue")
   expect total(tab) == "10.0 s"
-  expect rows(tab).map(row => row[..3].join(" | ")) == [
+  expect zone_rows(tab).map(row => row.times()) == [
     "Z1 | 0.0 s (at H) to 1.0 s (at 1) | 0.0 s (at H) to 4.0 s (at 3), with Z2",
     "Z2 | 1.0 s (at 1) to 6.0 s (at H), with Z3 | 0.0 s (at H) to 1.0 s (at 1), with Z1",
     "Z3 | 1.0 s (at 1) to 6.0 s (at H), with Z2 | The start to 4.0 s (at 3)",
@@ -121,7 +117,7 @@ test "a zone stays even if a choice leaves it inside another" {
 test "a choice does nothing while there's no zone of its number, and then comes back" {
   tab = open_with(three_together())
   choose(tab, 4, "Amber")
-  expect total(tab) == "9.6 s" and rows(tab)[3][1] == "The start to 5.1 s"
+  expect total(tab) == "9.6 s" and zone_rows(tab)[3].amber == "The start to 5.1 s"
   tab.click(switch)
   expect choices(tab) == ["Either", "Either", "Either"] and total(tab) == "11.0 s"
   tab.click(switch)
@@ -144,7 +140,7 @@ test "the focus stays with a zone whose choice moves its row" {
   tab = open_tab("/")
   tab.click("Goes first")
   tab.press_in("Goes first in Z2", "down")
-  expect rows(tab).map(row => row[0]) == ["Z2", "Z1"] and tab.is_focused("Goes first in Z2")
+  expect zone_rows(tab).map(row => row.zone) == ["Z2", "Z1"] and tab.is_focused("Goes first in Z2")
   tab.press("down")
   expect saved_plan(tab) == Example.near_miss.plan().with_choice(2, :blue)
 }
@@ -162,7 +158,7 @@ test "Tab gets to the last of over a hundred zones" {
 test "a choice can be made on a phone" {
   tab = open_with(three_together())
   tab.resize(390, 844)
-  tab.hover(css(".zones aside p:last-child"))
+  scroll_to_table(tab)
   choose(tab, 2, "Blue")
   expect total(tab) == "7.7 s" and is_all_readable(tab)
   choose(tab, 2, "Either")
@@ -176,7 +172,7 @@ test "each choice can be read in full, whatever the window" {
   tab = open_with(three_together().with_choice(2, :blue).with_choice(4, :amber))
   for (width, height) in windows + [(769, 900)] {
     tab.resize(width, height)
-    tab.hover(css(".zones aside p:last-child"))
+    scroll_to_table(tab)
     cells = boxes(tab, ".zones td:has(> select)")
     expect cells.size == 4 and is_all_readable(tab)
     for index, box in boxes(tab, ".zones td > select") {

@@ -46,6 +46,8 @@ pub fn scrub_to(tab: BrowserTab, seconds: F64) {
   tab.pointer_up()
 }
 
+pub fn scroll_to_table(tab: BrowserTab) { tab.hover(css(".zones aside p:last-child")) }
+
 // What to pick for each slider to show, and its label.
 pub const sliders: List<(Text, Text)> = [
   ("Keyframe 3", "Travel"),
@@ -86,6 +88,33 @@ pub fn tips(tab: BrowserTab, selector: Str) -> List<Text> {
   }
 
   found
+}
+
+// A row of "Zones and waits", as it's written.
+pub data ZoneRow {
+  zone: Text,
+  amber: Text,
+  blue: Text,
+  goes_first: Text,
+  first_in: Text,
+  waited: Text,
+  to_spare: Text,
+}
+
+// The table only draws the rows that are in view.
+pub fn zone_rows(tab: BrowserTab) -> List<ZoneRow> {
+  tab.texts(css(".zones td")).chunks(7).map(cells => {
+    [zone, amber, blue, goes_first, first_in, waited, to_spare] =
+      cells else panic("a row has seven cells")
+    ZoneRow { zone, amber, blue, goes_first, first_in, waited, to_spare }
+  })
+}
+
+// A row's zone, and when each arm reserves it.
+pub fn ZoneRow.times(self) -> Text { "{@zone} | {@amber} | {@blue}" }
+
+pub fn ZoneRow.line(self) -> Text {
+  "{@times()} | {@goes_first} | {@first_in} | {@waited} | {@to_spare}"
 }
 
 // How many zones the table has. `zones_found`, in plans.tests, asks the rules instead.
@@ -135,4 +164,9 @@ pub fn is_inside(box: BoundingBox, frame: BoundingBox) -> Bool {
     and box.y >= frame.y - slack
     and box.x + box.width <= frame.x + frame.width + slack
     and box.y + box.height <= frame.y + frame.height + slack
+}
+
+// A cell that holds more than it has room for ends in "…", or else has to be scrolled to.
+pub fn is_all_readable(tab: BrowserTab) -> Bool {
+  not tab.overflows_horizontally(css("html, .zones, .zones :is(div, td, th span)"))
 }

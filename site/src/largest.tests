@@ -1,5 +1,5 @@
 import test_tabs { css, wait }
-import ./helpers { download_button, open_with, saved_plan }
+import ./helpers { download_button, open_with, saved_plan, scroll_to_table }
 import ./plans { longest_plan, switched_on, zigzag }
 import ./rules/arm { Side }
 import ./rules/delay { Delay }
@@ -47,7 +47,7 @@ test "the largest plan runs with a choice for every zone, and is rejected for on
   plan.cell.goes_first = Map.of(List.filled_by(114, it => it + 1), zone => (zone, Side.amber))
   tab = open_with(plan)
   expect tab.is_visible("Safe for any delay")
-  tab.hover(css(".zones aside p:last-child"))
+  scroll_to_table(tab)
   tab.type("Goes first in Z2", "Blue")
   expect tab.is_visible("Let either go first in zone 2")
 }

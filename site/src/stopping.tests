@@ -1,8 +1,9 @@
 // "Stop only at keyframes", as the page shows it.
 import json
-import test_tabs { BrowserTab, css, open_tab }
+import test_tabs { css, open_tab }
 import ./helpers {
   open_after, open_example, open_with, point_on, saved_plan, scrub_to, switch, tips, total,
+  zone_rows,
 }
 import ./plans {
   accepted_with_switch, close_waits, rejected_with_switch, switched_on, three_together,
@@ -13,19 +14,15 @@ import ./rules/plan { Plan }
 
 with test_tabs
 
-fn rows(tab: BrowserTab) -> List<Text> {
-  tab.texts(css(".zones td")).chunks(7).map(row => row[..3].join(" | "))
-}
-
 test "a plan from before the switch opens with it off, and the switch is saved and downloaded" {
   older = json.encode(three_together()).replace(`,"stops_only_at_keyframes":false`, "")
   expect older != json.encode(three_together())
   tab = open_after(:unsent, "plan", older)
-  expect not tab.is_checked(switch) and rows(tab).size == 4 and total(tab) == "9.5 s"
+  expect not tab.is_checked(switch) and zone_rows(tab).size == 4 and total(tab) == "9.5 s"
 
   tab.click(switch)
   expect total(tab) == "11.0 s"
-  expect rows(tab) == [
+  expect zone_rows(tab).map(row => row.times()) == [
     "Z1 | 0.0 s (at H) to 1.0 s (at 1) | 0.0 s (at H) to 4.0 s (at 3), with Z2",
     "Z2 | 1.0 s (at 1) to 6.0 s (at H), with Z3 | 0.0 s (at H) to 1.0 s (at 1), with Z1",
     "Z3 | 1.0 s (at 1) to 6.0 s (at H), with Z2 | 1.0 s (at 1) to 4.0 s (at 3)",
@@ -52,7 +49,7 @@ test "a delay is served at the keyframe before it, and Undo or switching off put
   tab.click(switch)
   expect total(tab) == "10.0 s" and tab.texts(css(".figures dd")) == ["6.0 s", "+5.0 s", "−1.0 s"]
   expect tips(tab, ".delayed") == ["Delayed from 0.0 s to 2.0 s"]
-  expect tab.texts(css(".zones td"))[4] == "Blue"
+  expect zone_rows(tab)[0].first_in == "Blue"
 
   match each(0..3) {
     0 => tab.click("Undo")
@@ -83,7 +80,7 @@ test "a delay that's added or dragged with the switch on keeps the time where it
 test "a zone can be asked for after a spot weld" {
   tab = open_with(switched_on(close_waits()))
   expect total(tab) == "8.8 s"
-  expect rows(tab)[0]
+  expect zone_rows(tab)[0].times()
     == "Z1 | 0.0 s (at H) to 2.6 s (at 2), with Z2 | 1.6 s (after 1) to 2.6 s (at 2), with Z3"
 }
 
@@ -99,7 +96,8 @@ test "the switch can get a plan rejected, and joining works on the grown zones" 
   expect tab.attribute(css(":nth-child(1 of .stuck)"), "transform") == "translate(-1200 300)"
   expect tab.attribute(css(":nth-child(2 of .stuck)"), "transform") == "translate(-600 0)"
   tab.click("Join the two zones")
-  expect rows(tab) == ["Z1 | 0.0 s (at H) to 3.0 s (at H) | 0.0 s (at H) to 2.0 s (at 2)"]
+  expect zone_rows(tab).map(row => row.times())
+    == ["Z1 | 0.0 s (at H) to 3.0 s (at H) | 0.0 s (at H) to 2.0 s (at 2)"]
   expect total(tab) == "6.0 s"
 }
 
@@ -107,7 +105,7 @@ test "the switch can get a plan accepted" {
   tab = open_with(accepted_with_switch())
   expect tab.is_visible("Plan rejected")
   tab.click(switch)
-  expect total(tab) == "9.0 s" and rows(tab)[0].ends_with("| The start to 2.0 s (at 1)")
+  expect total(tab) == "9.0 s" and zone_rows(tab)[0].blue == "The start to 2.0 s (at 1)"
 }
 
 test "in the near miss, Blue waits at a keyframe and not on its way to the next" {
@@ -116,7 +114,7 @@ test "in the near miss, Blue waits at a keyframe and not on its way to the next"
   tab.click(switch)
   expect total(tab) == "13.5 s"
   expect tips(tab, "#track-blue .waiting") == ["Waiting for zone 1 from 4.1 s to 6.0 s"]
-  expect rows(tab)[0].ends_with("| 4.1 s (after 3) to 6.7 s (at 5)")
+  expect zone_rows(tab)[0].blue == "4.1 s (after 3) to 6.7 s (at 5)"
   expect tab.attribute(css(":nth-child(3 of .gate)"), "transform") == "translate(-350 800)"
 }
 
@@ -124,5 +122,5 @@ test "the crowded roof takes longer" {
   tab = open_with(Example.crowded.plan())
   expect total(tab) == "16.2 s"
   tab.click(switch)
-  expect total(tab) == "19.1 s" and rows(tab).size == 8
+  expect total(tab) == "19.1 s" and zone_rows(tab).size == 8
 }

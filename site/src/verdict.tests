@@ -1,5 +1,5 @@
 import test_tabs { css, open_tab }
-import ./helpers { download_button, open_example, open_with, scrub_to, total }
+import ./helpers { download_button, open_example, open_with, scrub_to, total, zone_rows }
 import ./plans { accepted_with_switch, mixed_plan, switched_on }
 import ./rules/arm { Side, Spot }
 import ./rules/examples { Example }
@@ -138,7 +138,7 @@ test "choices that leave each arm waiting are named, and can be taken back but n
   ]
 
   expect not tab.is_visible("Join the two zones")
-  expect tab.is_disabled("Play") and tab.texts(css(".zones td"))[10] == "Amber"
+  expect tab.is_disabled("Play") and zone_rows(tab)[1].goes_first == "Amber"
   tab.click("Let either go first in zone 2")
   expect total(tab) == "16.3 s"
 }
@@ -157,8 +157,9 @@ test "an arm that's chosen for a zone that the other starts in is told so, and h
 test "a deadlock that a choice has no part in can still be joined, and the choice stays" {
   tab = open_with(Example.standoff.plan().with_choice(1, :amber))
   tab.click("Join the two zones")
+  joined = zone_rows(tab)[0]
   expect tab.is_visible("Safe for any delay")
-    and tab.texts(css(".zones td"))[3..5] == ["Amber", "Amber"]
+  expect joined.goes_first == "Amber" and joined.first_in == "Amber"
 }
 
 // With no choice this plan is rejected for a home that's in the way, and joining stops there.

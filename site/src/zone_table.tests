@@ -1,6 +1,8 @@
 import test_tabs { BrowserTab, css, open_tab }
 import ./by_the_table { Rules, cells_of, follow, read_rules }
-import ./helpers { open_example, open_with, total, windows }
+import ./helpers {
+  is_all_readable, open_example, open_with, scroll_to_table, total, windows, zone_rows,
+}
 import ./plans { amber_starts_inside, busy_plans, three_together, twelve_together }
 import ./rules/helpers as rule_helpers { route, zone }
 import ./rules/review { Review }
@@ -10,17 +12,16 @@ with test_tabs
 
 // Blue is out of zone 2 at 3.1 s, and Amber, 2.5 s late, is at its gate at 7.0 s.
 test "the table gives each zone's stretches, and how it went in this cycle" {
-  expect open_tab("/").texts(css(".zones td")) == [
-    "Z1", "0.9 s to 3.1 s", "4.5 s to 6.2 s", "Either", "Amber", "1.1 s", "0.0 s",
-    "Z2", "4.5 s to 6.2 s", "0.9 s to 3.1 s", "Either", "Blue", "0.0 s", "3.9 s",
+  expect zone_rows(open_tab("/")).map(row => row.line()) == [
+    "Z1 | 0.9 s to 3.1 s | 4.5 s to 6.2 s | Either | Amber | 1.1 s | 0.0 s",
+    "Z2 | 4.5 s to 6.2 s | 0.9 s to 3.1 s | Either | Blue | 0.0 s | 3.9 s",
   ]
 }
 
 test "a rejected plan's zones have no figures, and an empty cell has no zones" {
   tab = open_tab("/")
   open_example(tab, "Sunroof standoff")
-  expect tab.texts(css(".zones td"))[..7]
-    == ["Z1", "0.8 s to 2.3 s", "1.4 s to 6.7 s", "Either", "–", "–", "–"]
+  expect zone_rows(tab)[0].line() == "Z1 | 0.8 s to 2.3 s | 1.4 s to 6.7 s | Either | – | – | –"
   open_example(tab, "Empty cell")
   expect tab.is_visible("The arms never come near each other, so they need no waits.")
 }
@@ -35,7 +36,7 @@ test "the table warns against using a rejected plan's waits" {
 }
 
 fn cells_on(tab: BrowserTab) -> List<(Text, Text)> {
-  tab.texts(css(".zones td")).chunks(7).map(row => (row[1], row[2]))
+  zone_rows(tab).map(row => (row.amber, row.blue))
 }
 
 fn rules_on(tab: BrowserTab) -> Rules { read_rules(tab.texts(css(".zones aside p")).join(" ")) }
@@ -68,7 +69,7 @@ test "the table says which zones are taken together, and robots need that not to
 // it.
 test "robots that follow the table are safe when an arm's home is in a zone" {
   tab = open_with(amber_starts_inside())
-  expect tab.is_visible("Safe for any delay") and cells_on(tab)[0].0.starts_with("The start")
+  expect tab.is_visible("Safe for any delay") and zone_rows(tab)[0].amber.starts_with("The start")
   waits = Review(amber_starts_inside().cell).waits
   expect follow(waits, cells_on(tab), rules: rules_on(tab)) == :safe
 }
@@ -105,24 +106,18 @@ test "robots that go without any one of the table's rules aren't safe" {
 
 test "more clearance makes the arms reserve more, and is one step to undo" {
   tab = open_tab("/")
-  before = tab.texts(css(".zones td"))
+  before = zone_rows(tab)
   tab.type("Clearance", "400")
-  expect tab.texts(css(".options .slider b")) == ["400 mm"]
-    and tab.texts(css(".zones td")) != before
+  expect tab.texts(css(".options .slider b")) == ["400 mm"] and zone_rows(tab) != before
   tab.click("Undo")
-  expect tab.texts(css(".zones td")) == before and tab.value("Clearance") == "100"
-}
-
-// A cell that holds more than it has room for ends in "…", or else has to be scrolled to.
-pub fn is_all_readable(tab: BrowserTab) -> Bool {
-  not tab.overflows_horizontally(css("html, .zones, .zones :is(div, td, th span)"))
+  expect zone_rows(tab) == before and tab.value("Clearance") == "100"
 }
 
 test "a cell that names the zones that go together is shown in full" {
   tab = open_with(three_together())
   tab.resize(1440, 900)
   expect total(tab) == "9.5 s"
-  expect cells_on(tab)[1].0 == "1.0 s to 5.4 s, with Z3 and Z4" and is_all_readable(tab)
+  expect zone_rows(tab)[1].amber == "1.0 s to 5.4 s, with Z3 and Z4" and is_all_readable(tab)
 }
 
 test "a cell that names eleven other zones is shown in full on a laptop, a tablet and a phone" {
@@ -130,8 +125,8 @@ test "a cell that names eleven other zones is shown in full on a laptop, a table
   expect total(tab) == "26.2 s" and tab.count(css(".plot .zone")) == 12
   for (width, height) in [(1440, 900), (1024, 768), (390, 844)] {
     tab.resize(width, height)
-    tab.hover(css(".zones aside p:last-child"))
-    expect cells_on(tab)[0].0
+    scroll_to_table(tab)
+    expect zone_rows(tab)[0].amber
       == "1.0 s to 3.5 s, with Z2, Z3, Z4, Z5, Z6, Z7, Z8, Z9, Z10, Z11 and Z12"
     expect is_all_readable(tab)
   }
@@ -142,7 +137,7 @@ test "every cell is shown in full, whatever the plan and the window" {
   tab = open_with(busy_plans()[each(0..busy_plans().size)])
   for (width, height) in windows {
     tab.resize(width, height)
-    tab.hover(css(".zones aside p:last-child"))
-    expect tab.count(css(".zones td")) >= 7 and is_all_readable(tab)
+    scroll_to_table(tab)
+    expect not zone_rows(tab).is_empty() and is_all_readable(tab)
   }
 }
