@@ -1,5 +1,7 @@
 import test_tabs { BrowserTab, css, open_tab }
-import ./helpers { open_with, point_on, scrub_to, tips, total, touch_screen }
+import ./helpers {
+  open_example, open_with, point_on, saved_plan, scrub_to, tips, total, touch_screen, zone_rows,
+}
 import ./rules/examples { Example }
 import ./rules/plan { Plan }
 
@@ -104,4 +106,42 @@ test "a delay's editor gives its own cost, and changes or removes it" {
   expect tab.texts(css(".editor .slider b")) == ["0.9 s", "3.0 s"]
   tab.click("Remove the delay")
   expect total(tab) == "13.5 s" and tab.count(css(".cost")) == 0
+}
+
+test "removing the near miss's delay shows the rehearsal, and a new edit ends Redo" {
+  tab = open_tab("/")
+  tab.click("Amber's delay at 0.9 s")
+  expect tab.texts(css(".cost")) == ["It changes the cycle by +2.5 s."]
+  expect tab.texts(css(".free")) == ["Its cost at each length. None of it is free."]
+  tab.click("Remove the delay")
+  expect total(tab) == "11.0 s"
+  expect tab.is_visible("With no waits, they'd miss by 382 mm this time.")
+  tab.click("Undo")
+  expect total(tab) == "13.5 s" and tab.is_enabled("Redo")
+  tab.click("Flip elbow")
+  expect tab.is_disabled("Redo")
+}
+
+test "a delay can be added to a rejected plan, and has a cost once the plan is accepted" {
+  tab = open_tab("/")
+  open_example(tab, "Sunroof standoff")
+  tab.click("Delay Blue at the playhead")
+  expect tips(tab, "#track-blue .delayed") == ["Delayed from 0.0 s to 2.0 s"]
+  expect tab.is_visible("Plan rejected") and tab.is_visible("Blue's delay")
+  expect tab.count(css(".cost")) == 0
+  tab.click("Join the two zones")
+  expect total(tab) == "13.6 s" and zone_rows(tab).map(row => row.first_in) == ["Amber"]
+  expect tab.texts(css(".cost")) == ["It changes the cycle by +0.1 s."]
+}
+
+test "a thirteenth delay that's dragged onto a track is refused, and leaves nothing to undo" {
+  tab = open_tab("/")
+  for _ in 0..11 { tab.click("Delay Blue at the playhead") }
+  tab.reload()
+  full = saved_plan(tab)
+  pick_up_new_delay(tab)
+  tab.hover(css("#track-amber .bars"))
+  tab.pointer_up()
+  expect tab.is_visible("A plan can have at most 12 delays.") and tab.count(css(".delayed")) == 12
+  expect saved_plan(tab) == full and tab.is_disabled("Undo")
 }

@@ -33,11 +33,11 @@ pub fn open_example(tab: BrowserTab, title: Str) {
   tab.click(title)
 }
 
-// Puts the pointer on one of the timeline's rows, at a time in seconds. The timeline has to be 15
-// seconds across, as it is for the first example.
-pub fn point_on(tab: BrowserTab, row: Str, seconds: F64) {
+// Puts the pointer on one of the timeline's rows, at a time in seconds. The timeline is 15 seconds
+// across for the first example.
+pub fn point_on(tab: BrowserTab, row: Str, seconds: F64, across: F64 = 15.0) {
   box = tab.bounding_box(css(row))
-  tab.point_at(css(row), box.width * seconds / 15.0, box.height / 2.0)
+  tab.point_at(css(row), box.width * seconds / across, box.height / 2.0)
 }
 
 pub fn scrub_to(tab: BrowserTab, seconds: F64) {

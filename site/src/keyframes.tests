@@ -211,3 +211,23 @@ test "a program can't grow past its limits, and the page says so" {
   expect tab.value("Travel") == "20" and tab.is_visible("An arm's program can take at most 60.0 s.")
   expect total(tab) == "60.0 s" and tab.is_disabled("Undo")
 }
+
+// The timeline is 60 seconds across, and Amber's program takes 59.
+test "a drag that goes past the limit keeps the last time that fitted, and says why when it's let go" {
+  refusal = "An arm's program can take at most 60.0 s."
+  var plan = Example.empty.plan()
+  home = Keyframe { spot: Spot { x: 0, y: -1050 }, travel: 30 }
+  plan.cell.amber.keyframes = List.filled(7, Keyframe { ..home, travel: 80 }) + [home]
+  tab = open_with(plan)
+  point_on(tab, "#track-amber .bars", 59.0, across: 60.0)
+  tab.pointer_down()
+  for (seconds, shown) in [(59.5, "59.5 s"), (60.0, "60.0 s"), (60.5, "60.0 s")] {
+    point_on(tab, "#track-amber .bars", seconds, across: 60.0)
+    expect total(tab) == shown and tab.count(css(".toast")) == 0
+  }
+
+  tab.pointer_up()
+  expect saved_cell(tab).amber.keyframes[7].travel == 40 and tab.is_visible(refusal)
+  tab.click("Undo")
+  expect total(tab) == "59.0 s" and tab.is_disabled("Undo")
+}

@@ -3,7 +3,7 @@ import json
 import test_tabs { css, open_tab }
 import ./helpers {
   open_after, open_example, open_with, point_on, saved_plan, scrub_to, switch, tips, total,
-  zone_rows,
+  zone_rows, zones_shown,
 }
 import ./plans {
   accepted_with_switch, close_waits, rejected_with_switch, switched_on, three_together,
@@ -123,4 +123,19 @@ test "the crowded roof takes longer" {
   expect total(tab) == "16.2 s"
   tab.click(switch)
   expect total(tab) == "19.1 s" and zone_rows(tab).size == 8
+}
+
+test "joined zones stay joined when the switch is turned on, until they're separated" {
+  joined = "Zones that could jam are joined."
+  tab = open_tab("/")
+  open_example(tab, "Sunroof standoff")
+  tab.click("Join the two zones")
+  expect total(tab) == "13.5 s" and tab.is_visible(joined)
+  tab.click(switch)
+  expect total(tab) == "15.2 s" and tab.is_visible(joined)
+  expect zone_rows(tab).map(row => row.times())
+    == ["Z1 | 0.0 s (at H) to 7.6 s (at H) | 0.0 s (at H) to 7.6 s (at H)"]
+  tab.click("Separate them")
+  expect tab.is_visible("Plan rejected") and zones_shown(tab) == 2 and not tab.is_visible(joined)
+  expect tab.is_visible("Join the two zones")
 }

@@ -80,6 +80,15 @@ test "whatever is typed, and however she finishes, the fields show what the plan
   }
 }
 
+test "a place with a comma that could be read in two ways changes nothing" {
+  tab = open_tab("/")
+  tab.click("Keyframe 7")
+  tab.type("x in mm", "1,200")
+  tab.press("enter")
+  expect_place(tab, 1550, -700)
+  expect tab.is_disabled("Undo")
+}
+
 test "the arrow keys still move a place by a millimeter" {
   tab = open_tab("/")
   tab.click("Keyframe 7")

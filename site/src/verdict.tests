@@ -1,6 +1,6 @@
 import test_tabs { css, open_tab }
 import ./helpers { download_button, open_example, open_with, scrub_to, total, zone_rows }
-import ./plans { accepted_with_switch, mixed_plan, switched_on }
+import ./plans { accepted_with_switch, amber_starts_inside, mixed_plan, switched_on }
 import ./rules/arm { Side, Spot }
 import ./rules/examples { Example }
 import ./rules/plan { Cell, Plan }
@@ -99,6 +99,21 @@ test "a home that's in the other arm's way is rejected" {
   expect tab.texts(css(".arm-status")) == ["Amber Waiting for zone 1", "Blue Home"]
 }
 
+test "so is Amber's home, and joining isn't offered for it" {
+  var plan = Example.empty.plan()
+  middle = Keyframe { spot: Spot { x: 0, y: 0 }, travel: 10 }
+  plan.cell.amber.keyframes = [middle]
+  plan.cell.blue.keyframes.insert(0, middle)
+  tab = open_with(plan)
+  expect tab.texts(css(".verdict :is(h2, p)")) == [
+    "Plan rejected",
+    "Amber's home is inside zone 1. If it finishes first, Blue waits for ever, 0.5 s into its program, in the pose shown.",
+    "Move Amber's home out of Blue's way.",
+  ]
+
+  expect tab.count(css(".verdict button")) == 0
+}
+
 test "arms that start on top of each other are rejected" {
   var plan = Example.empty.plan()
   plan.cell.amber.keyframes[0].spot = Spot { x: 0, y: 0 }
@@ -152,6 +167,16 @@ test "an arm that's chosen for a zone that the other starts in is told so, and h
   tab.click("Close")
   tab.click("Let either go first in zone 1")
   expect total(tab) == "9.0 s"
+}
+
+test "nor can Blue go first in a zone that Amber starts in" {
+  tab = open_with(amber_starts_inside())
+  expect total(tab) == "5.3 s"
+  tab.type("Goes first in Z1", "Blue")
+  expect tab.texts(css(".verdict :is(h2, p)"))
+    == ["Plan rejected", "Blue can't go first in zone 1, since Amber starts inside it. Let either"]
+  tab.click("Let either go first in zone 1")
+  expect total(tab) == "5.3 s"
 }
 
 test "a deadlock that a choice has no part in can still be joined, and the choice stays" {
