@@ -2,8 +2,8 @@ import widgets/dialog
 import widgets/toasts
 import widgets/tooltips
 import ./state/commands
-import ./state/document
 import ./state/presses
+import ./state/saved
 import ./state/unreadable
 import ./views/editor { Editor }
 import ./views/floor { Floor }
@@ -19,7 +19,7 @@ import ./views/zone_table { ZoneTable }
 
 // Only a download or a discard erases a plan that can't be read. The one other thing that writes to
 // the browser is the plan's slot, which sets such a text aside first.
-claim never uses Storage.set except [unreadable.download, unreadable.discard, document.save]
+claim never uses Storage.set except [unreadable.download, unreadable.discard, saved.store]
 
 view Page() {
   <div class="app dark" on.mount={presses.watch()} on.keydown={commands.press(event)}>

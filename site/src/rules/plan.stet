@@ -83,6 +83,18 @@ pub fn Plan.without_delay(self, id: Int) -> Plan {
   Plan { ..self, delays: @delays.filter(delay => delay.id != id) }
 }
 
+pub fn Plan.with_clearance(self, clearance: Clearance) -> Plan {
+  Plan { ..self, cell: Cell { ..@cell, clearance } }
+}
+
+pub fn Plan.with_switch(self, stops_only_at_keyframes: Bool) -> Plan {
+  Plan { ..self, cell: Cell { ..@cell, stops_only_at_keyframes } }
+}
+
+pub fn Plan.with_joining(self, joins_tangled_zones: Bool) -> Plan {
+  Plan { ..self, cell: Cell { ..@cell, joins_tangled_zones } }
+}
+
 // Says which arm goes first in the zone that has this number, or with none that either may.
 pub fn Plan.with_choice(self, number: Int, first: Side?) -> Plan {
   claim result.cell.goes_first.get(number) == first

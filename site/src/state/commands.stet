@@ -1,8 +1,9 @@
 // The keyboard's shortcuts.
 import page
 import widgets/shortcuts { Command, Listener }
-import ./document
+import ./delays
 import ./drag
+import ./edits
 import ./keyframes
 import ./playback
 import ./selection
@@ -36,8 +37,8 @@ pub fn press(key: KeyEvent) {
     :play => playback.play_or_pause()
     :step(ticks) => playback.seek(playback.moment.floor() + F64(ticks))
     :remove => remove_picked()
-    :undo => document.undo()
-    :redo => document.redo()
+    :undo => edits.undo()
+    :redo => edits.redo()
     :escape => escape()
     :help => @shows_help = true
   }
@@ -60,14 +61,10 @@ fn escape() {
   if drag.is_active { return drag.cancel() }
 
   // A slider that's being held goes with its editor, and will never say that it was let go.
-  document.drop_draft()
+  edits.drop_draft()
   selection.clear()
 }
 
 fn remove_picked() {
-  if selection.delay is some(delay) {
-    document.change(document.settled.without_delay(delay.id))
-  } else {
-    keyframes.remove_picked()
-  }
+  if selection.delay is some(delay) { delays.remove(delay.id) } else { keyframes.remove_picked() }
 }

@@ -7,9 +7,11 @@ import ../rules/delay { Delay, longest_delay }
 import ../rules/geometry { Point }
 import ../rules/program { Keyframe, longest_travel, shortest_travel }
 import ./delays
-import ./document
+import ./draft
+import ./edits
 import ./keyframes
 import ./playback
+import ./saved
 import ./scale
 import ./selection
 import ./viewport { place_of }
@@ -36,7 +38,7 @@ pub live is_active = @drag is not none
 
 // Where the pointer is, while it has a new delay that isn't over a track.
 pub live loose_delay = match @drag {
-  some(it) if it.held is :new_delay(_) and it.has_moved and not document.has_draft => some(it.at)
+  some(it) if it.held is :new_delay(_) and it.has_moved and draft.current is none => some(it.at)
   else => none
 }
 
@@ -78,7 +80,7 @@ fn show_move(moved: Drag) {
     :delay(delay, grip) => carry(delay, moment - grip, moved.at)
     :end_of_delay(delay) => {
       length = (delay.length + ticks_moved).clamp(1, longest_delay)
-      document.preview(plan => plan.with_delay(Delay { ..delay, length }))
+      delays.preview(Delay { ..delay, length })
     }
     :spot(side, index) => {
       keyframe = saved_keyframe(side, index) else return
@@ -98,7 +100,7 @@ fn show_move(moved: Drag) {
 
 // Another tab may have removed it during the drag.
 fn saved_keyframe(side: Side, index: Int) -> Keyframe? {
-  document.settled.cell.program(side).keyframes.get(index)
+  saved.plan.cell.program(side).keyframes.get(index)
 }
 
 pub fn release(pointer: PointerEvent) {
@@ -108,13 +110,13 @@ pub fn release(pointer: PointerEvent) {
     toasts.show("Drag the delay onto Amber's track or Blue's.")
   }
 
-  document.keep_draft()
+  edits.keep_draft()
   cancel()
 }
 
 pub fn cancel() {
   @drag = none
-  document.drop_draft()
+  edits.drop_draft()
   scale.let_go()
 }
 
@@ -126,16 +128,15 @@ task cancel_on_leaving {
   cancel()
 }
 
-task cancel_on_renumbering {
-  restart on document.renumberings
+task cancel_on_reordering {
+  restart on keyframes.order_changes
 
   cancel()
 }
 
 fn carry(delay: Delay, start: F64, pointer: Point) {
-  side = track_under(pointer) else return document.drop_draft()
-  placed = delays.placed(delay, side, start.round())
-  document.preview(plan => plan.with_delay(placed))
+  side = track_under(pointer) else return edits.drop_draft()
+  delays.preview(delays.placed(delay, side, start.round()))
 }
 
 // A drop that's a little above or below the tracks still counts.

@@ -7,6 +7,7 @@ import ../robot_text { robot_text }
 import ../rules/examples { Example }
 import ../rules/plan { Plan }
 import ./document
+import ./edits
 import ./playback
 import ./selection
 
@@ -61,7 +62,7 @@ fn open(take plan: Plan, name: Str) {
     toasts.show("Opened {name}. Undo brings back your last plan.")
   }
 
-  document.replace_with(plan)
+  edits.open(plan)
   selection.clear()
   playback.seek_first_wait()
 }

@@ -1,12 +1,20 @@
-// Picking, adding, changing and removing keyframes.
+// Picking, adding, changing, reordering and removing keyframes, and flipping an arm's elbow.
 import browser
 import page
 import ../rules/arm { Side }
 import ../rules/geometry { Point }
 import ../rules/program { Keyframe, keyframe_between }
 import ./document
+import ./edits
 import ./playback
+import ./saved
 import ./selection
+
+var reorders = 0
+
+// How often the keyframes have been put in another order here, or may have been by another tab. An
+// edit knows its keyframe by its position, so one that's under way can't go on past that.
+pub live order_changes = @reorders + saved.outside_changes
 
 // Picking a keyframe takes the playhead to it, so that the arm is in that pose.
 pub fn pick(side: Side, index: Int) {
@@ -20,13 +28,13 @@ pub fn arrival(side: Side, index: Int) -> Int {
 }
 
 pub fn preview(side: Side, index: Int, keyframe: Keyframe) {
-  document.preview(plan => plan.with_keyframe(side, index, keyframe))
+  edits.preview(plan => plan.with_keyframe(side, index, keyframe))
   pick(side, index)
 }
 
 pub fn change(side: Side, index: Int, keyframe: Keyframe) {
-  preview(side, index, keyframe)
-  document.keep_draft()
+  edits.apply(plan => plan.with_keyframe(side, index, keyframe))
+  pick(side, index)
 }
 
 // A finger that drags doesn't take the focus. So before it picks or moves a keyframe, this has to
@@ -44,7 +52,7 @@ live program = document.cell.program(selection.side)
 pub fn add_at(point: Point) {
   (side, index) = (selection.side, @next_index)
   keyframe = keyframe_between(@program.spot_before(index), side.spot_near(point))
-  if document.attempt(plan => plan.with_new_keyframe(side, index, keyframe)) { pick(side, index) }
+  if edits.apply(plan => plan.with_new_keyframe(side, index, keyframe)) { pick(side, index) }
 }
 
 // Adds one a little way on from the last, toward the middle of the car, ready to be dragged.
@@ -61,7 +69,7 @@ pub fn add_nearby() {
 pub fn remove_picked() {
   index = selection.keyframe else return
   if index == @program.home() { return }
-  document.change(document.settled.without_keyframe(selection.side, index))
+  edits.apply(plan => plan.without_keyframe(selection.side, index))
   selection.clear()
 }
 
@@ -70,10 +78,9 @@ pub action reorder(from: Int, to: Int) {
 
   side = selection.side
   await finish_typing()
-  document.reorder(side, from, to)
+  edits.apply(plan => plan.with_keyframe_moved(side, from, to))
+  @reorders += 1
   pick(side, to)
 }
 
-pub fn flip_elbow() {
-  document.change(document.settled.with_elbow_flipped(selection.side))
-}
+pub fn flip_elbow() { edits.apply(plan => plan.with_elbow_flipped(selection.side)) }

@@ -2,6 +2,7 @@
 import icons { Icon }
 import ../rules/costs { cost_by_length, longest_free }
 import ../rules/delay { Delay, longest_delay }
+import ../state/delays
 import ../state/document
 import ../words { seconds, signed_seconds }
 import ./fields { Slider }
@@ -10,15 +11,13 @@ pub view DelayEditor(delay: Delay) {
   live route = document.review.waits.route(delay.side)
   live bar = document.track_of(delay.side).first_where(span => span.activity == :delayed(delay.id))
 
-  fn preview(changed: Delay) { document.preview(plan => plan.with_delay(changed)) }
-
   <header class={delay.side.name}>
     <h2>"{delay.side.label}'s delay"</h2>
     <button
       class="ghost icon small"
       aria-label="Remove the delay"
       data-tip="Remove the delay"
-      on.click={document.change(document.settled.without_delay(delay.id))}
+      on.click={delays.remove(delay.id)}
     >
       <Icon name={icons.trash_2}/>
     </button>
@@ -29,7 +28,7 @@ pub view DelayEditor(delay: Delay) {
     shown={seconds(@bar?.start else 0)}
     least={0}
     most={@route.last_pose() - 1}
-    on.slide={preview(Delay { ..delay, at: value })}
+    on.slide={delays.preview(Delay { ..delay, at: value })}
   />
   <Slider
     label="Lasts"
@@ -37,7 +36,7 @@ pub view DelayEditor(delay: Delay) {
     shown={seconds(delay.length)}
     least={1}
     most={longest_delay}
-    on.slide={preview(Delay { ..delay, length: value })}
+    on.slide={delays.preview(Delay { ..delay, length: value })}
   />
   if cost_by_length(document.review, document.plan.delays, delay) is some(costs) {
     <CostCurve costs={costs} length={delay.length}/>

@@ -1,5 +1,6 @@
 // The panel for whatever is picked.
 import ../state/document
+import ../state/keyframes
 import ../state/selection
 import ./delay_editor { DelayEditor }
 import ./keyframe_editor { KeyframeEditor }
@@ -11,7 +12,7 @@ pub view Editor() {
     } else if selection.keyframe is some(index) {
       keyframe = document.cell.program(selection.side).keyframes[index]
       <KeyframeEditor
-        key={(selection.side, index, document.renumberings)}
+        key={(selection.side, index, keyframes.order_changes)}
         side={selection.side}
         index={index}
         keyframe={keyframe}

@@ -1,5 +1,5 @@
 // The controls that the editors share.
-import ../state/document
+import ../state/edits
 import ../state/presses
 
 // The plan follows the slider as it moves, through `on.slide`, and is saved when it's let go. It
@@ -21,7 +21,7 @@ pub view Slider(
   }
 
   fn end_touch(is_kept: Bool) {
-    if not is_kept { document.drop_draft() }
+    if not is_kept { edits.drop_draft() }
     @is_touch_meant = false
   }
 
@@ -39,7 +39,7 @@ pub view Slider(
       on.pointerdown={begin_touch(event)}
       on.touchstart={if presses.is_stray_touch() { event.prevent_default() }}
       on.input={on.slide(value)}
-      on.change={document.keep_draft()}
+      on.change={edits.keep_draft()}
       on.pointercancel={end_touch(is_kept: false)}
       on.touchend={end_touch(is_kept: @is_touch_meant)}
     />

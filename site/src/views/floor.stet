@@ -1,12 +1,13 @@
 // The cell in plan view.
 import ../rules/arm { Side }
-import ../rules/plan { Cell, Plan, widest_clearance }
+import ../rules/plan { widest_clearance }
 import ../state/document
 import ../state/keyframes
 import ../state/outlines
 import ../state/playback
 import ../state/presses
 import ../state/selection
+import ../state/settings
 import ../state/viewport { place_of, view_box }
 import ../words
 import ./car { Car }
@@ -88,17 +89,14 @@ view Options() {
       least={0}
       most={widest_clearance}
       step={10}
-      on.slide={document.preview(plan => Plan {
-        ..plan,
-        cell: Cell { ..plan.cell, clearance: value },
-      })}
+      on.slide={settings.preview_clearance(value)}
     />
     <label>
       <input
         type="checkbox"
         role="switch"
         checked={document.cell.stops_only_at_keyframes}
-        on.change={document.change_cell(cell => cell.stops_only_at_keyframes = checked)}
+        on.change={settings.stop_only_at_keyframes(checked)}
       />
       "Stop only at keyframes"
     </label>

@@ -4,8 +4,9 @@ import uploads
 import widgets/menus
 import ../rules/examples { Example }
 import ../state/commands
-import ../state/document
+import ../state/edits
 import ../state/files
+import ../state/saved
 
 pub view Toolbar() {
   <div class="toolbar">
@@ -21,8 +22,8 @@ pub view Toolbar() {
       class="ghost icon"
       aria-label="Undo"
       data-tip="Undo"
-      disabled={not document.can_undo}
-      on.click={document.undo()}
+      disabled={not saved.can_undo}
+      on.click={edits.undo()}
     >
       <Icon name={icons.undo_2}/>
     </button>
@@ -30,8 +31,8 @@ pub view Toolbar() {
       class="ghost icon"
       aria-label="Redo"
       data-tip="Redo"
-      disabled={not document.can_redo}
-      on.click={document.redo()}
+      disabled={not saved.can_redo}
+      on.click={edits.redo()}
     >
       <Icon name={icons.redo_2}/>
     </button>

@@ -1,5 +1,5 @@
 // Offers the text of a saved plan that can't be read, one plan at a time.
-import ../state/document
+import ../state/saved
 import ../state/unreadable
 
 pub view UnreadableOffer() {
@@ -10,7 +10,7 @@ pub view UnreadableOffer() {
   <div class="offer panel" key={text}>
     <p role="alert">
       <span>
-        if document.has_saved_plan {
+        if saved.was_found {
           "A plan that this browser had saved can't be read. It's kept until you download or discard it."
         } else {
           "The plan that this browser had saved can't be read, so this is an example."

@@ -7,6 +7,7 @@ import ../rules/costs { Costs, costs_of }
 import ../rules/zones { is_free }
 import ../state/document
 import ../state/outlines
+import ../state/settings
 import ../words { seconds, signed_seconds }
 
 pub view Verdict() {
@@ -20,12 +21,7 @@ pub view Verdict() {
     if document.cell.joins_tangled_zones {
       <p class="note">
         <span>"Zones that could jam are joined."</span>
-        <button
-          class="link"
-          on.click={document.change_cell(cell => cell.joins_tangled_zones = false)}
-        >
-          "Separate them"
-        </button>
+        <button class="link" on.click={settings.join_zones(false)}>"Separate them"</button>
       </p>
     }
   </section>
@@ -119,7 +115,7 @@ view Deadlock(jam: Progress, for_amber: Int, for_blue: Int) {
       }
     </div>
   } else if document.cell.goes_first.is_empty() or has_zones_to_join(document.review) {
-    <button on.click={document.change_cell(cell => cell.joins_tangled_zones = true)}>
+    <button on.click={settings.join_zones(true)}>
       <Icon name={icons.combine}/>"Join the two zones"
     </button>
   } else {
@@ -131,7 +127,7 @@ view TakeBack(culprit: Culprit) {
   <button
     class="link"
     aria-label="Let either go first in zone {culprit.zone + 1}"
-    on.click={document.choose(culprit.zone + 1, none)}
+    on.click={settings.choose(culprit.zone + 1, none)}
   >
     "Let either"
   </button>

@@ -4,6 +4,7 @@ import extra/data_table
 import ../rules/arm { Side }
 import ../rules/costs { handover, time_waited }
 import ../state/document
+import ../state/settings
 import ../words { reserved, seconds }
 
 // Times are in ticks, so that the columns sort by them. The last three are none in a rejected plan.
@@ -82,7 +83,7 @@ view GoesFirst(number: Int) {
   <select
     aria-label="Goes first in Z{number}"
     value={document.cell.goes_first.get(number)?.name else "either"}
-    on.change={document.choose(number, Side.from_name(value))}
+    on.change={settings.choose(number, Side.from_name(value))}
   >
     <option value="either">"Either"</option>
     for side in Side.all { <option value={side.name}>{side.label}</option> }
