@@ -13,10 +13,8 @@ import ./words { reserved }
 // The table's cells, and then either the stuck poses or the figures.
 fn summary(plan: Plan) -> Text {
   review = Review(plan.cell)
-  var parts = List.filled_by(
-    review.waits.zones.size,
-    zone => Side.all.map(side => reserved(review.waits, side, zone)).join(" / "),
-  )
+  var parts = review.waits.numbers()
+    .map(zone => Side.all.map(side => reserved(review.waits, side, zone)).join(" / "))
 
   if review.jam() is some(jam) { parts.push("stuck at {jam.amber} {jam.blue}") }
   if costs_of(review, plan.delays) is some(costs)

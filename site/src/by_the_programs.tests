@@ -7,6 +7,7 @@ import ./rules/helpers { Sketch }
 import ./rules/plan { Cell, Clearance }
 import ./rules/program { Keyframe, Program }
 import ./rules/turns { Choices }
+import ./rules/zone_number { ZoneNumber }
 
 // `has` is the zones that the robot has until it's done with the line, and `shapes` is where it can
 // be meanwhile.
@@ -154,7 +155,7 @@ test "so they are with choices, and the chosen robot always goes first" {
   set_time_limit(120s)
   plans = List.filled_by(150, seed => {
     plan = mixed_plan(seed).with_choice(1, Side.all[seed % 2])
-    plan.with_choice(2 + seed % 3, Side.all[seed / 2 % 2])
+    plan.with_choice(ZoneNumber(2 + seed % 3), Side.all[seed / 2 % 2])
   })
 
   expect plans.sum(plan => expect_safe_programs(plan.cell)) > 60

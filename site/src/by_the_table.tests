@@ -49,7 +49,7 @@ pub type Outcome = safe | shared_a_zone | stopped_in_a_weld | stuck
 
 // The table's cells for Amber and for Blue, for each zone.
 pub fn cells_of(waits: Waits) -> List<(Text, Text)> {
-  List.filled_by(waits.zones.size, it => (reserved(waits, :amber, it), reserved(waits, :blue, it)))
+  waits.numbers().map(it => (reserved(waits, :amber, it), reserved(waits, :blue, it)))
 }
 
 // Tries every order in which things could happen. `cells` has Amber's and Blue's for each zone.

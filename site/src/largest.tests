@@ -4,6 +4,7 @@ import ./plans { longest_plan, switched_on, zigzag }
 import ./rules/arm { Side }
 import ./rules/delay { Delay }
 import ./rules/plan { Cell, Plan }
+import ./rules/zone_number { number_at }
 
 with test_tabs
 
@@ -44,7 +45,7 @@ test "the largest plan's programs are shown and downloaded whole" {
 test "the largest plan runs with a choice for every zone, and is rejected for one that's changed" {
   set_time_limit(120s)
   var plan = longest_plan()
-  plan.cell.goes_first = Map.of(List.filled_by(114, it => it + 1), zone => (zone, Side.amber))
+  plan.cell.goes_first = Map.of(List.filled_by(114, number_at), zone => (zone, Side.amber))
   tab = open_with(plan)
   expect tab.is_visible("Safe for any delay")
   scroll_to_table(tab)

@@ -6,6 +6,7 @@ import ./plans { close_waits, switched_on, zones_found }
 import ./rules/delay { Delay }
 import ./rules/examples { Example }
 import ./rules/plan { Plan }
+import ./rules/zone_number { ZoneNumber }
 
 with test_tabs
 
@@ -100,13 +101,15 @@ fn make(tab: BrowserTab, change: Edit) {
   }
 }
 
-fn with_blue_first(example: Example, zone: Int) -> Plan { example.plan().with_choice(zone, :blue) }
+fn with_blue_first(example: Example, zone: ZoneNumber) -> Plan {
+  example.plan().with_choice(zone, :blue)
+}
 
 // Both plans have two zones. So the table shows a choice for Z2 at first, may come to show one for
 // Z3, and never shows one for Z99.
 test "every edit warns just if it may have moved a choice in the table, and its Undo never does" {
   set_time_limit(120s)
-  chosen = each(2, 3, 99)
+  chosen = ZoneNumber(each(2, 3, 99))
   tab = open_with(with_blue_first(:near_miss, chosen))
   var warned = List<Edit>()
   for change in Edit.all {
@@ -118,7 +121,8 @@ test "every edit warns just if it may have moved a choice in the table, and its 
     make(tab, change)
     after = saved_plan(tab)
     counts = [zones_found(before), zones_found(after)]
-    is_due = (change == :flip_switch or counts[0] != counts[1]) and counts.any(it => it >= chosen)
+    is_due =
+      (change == :flip_switch or counts[0] != counts[1]) and counts.any(it => it >= Int(chosen))
     expect after != before and warnings(tab) == if is_due { 1 } else { 0 }
     if is_due { warned.push(change) }
     wait(10s)

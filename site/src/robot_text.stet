@@ -1,6 +1,7 @@
 // How an arm's program is written for its robot, as in programs.txt.
 import ./rules/listing { Leg, Listing }
 import ./rules/program { Program }
+import ./rules/zone_number { ZoneNumber }
 import ./words { in_seconds, keyframe_mark }
 
 // Every line ends in a newline, the last one included.
@@ -18,8 +19,8 @@ pub fn robot_text(listing: Listing) -> Text {
   text + "END\n"
 }
 
-fn with_zones(word: Str, zones: [Int]) -> Text {
-  "{word}{zones.map(zone => " Z{zone + 1}").join("")}\n"
+fn with_zones(word: Str, zones: [ZoneNumber]) -> Text {
+  "{word}{zones.map(zone => " {zone.name()}").join("")}\n"
 }
 
 fn motion_line(program: Program, leg: Leg) -> Text {

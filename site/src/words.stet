@@ -5,6 +5,7 @@ import ./rules/program { Program, longest_program, most_keyframes, ticks_a_secon
 import ./rules/sheet { reservation, taken_with }
 import ./rules/spans { Activity, Span }
 import ./rules/waits { Waits }
+import ./rules/zone_number { ZoneNumber }
 
 pub fn in_seconds(ticks: Int) -> F64 { F64(ticks) / F64(ticks_a_second) }
 
@@ -22,7 +23,7 @@ pub fn doing(activity: Activity?) -> Text {
     some(:moving) => "Moving"
     some(:welding) => "Welding"
     some(:delayed(_)) => "Delayed"
-    some(:waiting(zone)) => "Waiting for zone {zone + 1}"
+    some(:waiting(zone)) => "Waiting for zone {zone}"
     none => "Home"
   }
 }
@@ -35,11 +36,11 @@ pub fn span(bar: Span) -> Text { "{doing(bar.activity)} {from_to(bar.start, bar.
 
 // When an arm has a zone, as in "1.0 s to 3.1 s, with Z3 and Z4". If it stops only at the keyframes
 // of a program that it's `taught`, each time has its place.
-pub fn reserved(waits: Waits, side: Side, zone: Int, taught: Program? = none) -> Text {
-  times = reservation(waits, side, waits.zones[zone])
+pub fn reserved(waits: Waits, side: Side, zone: ZoneNumber, taught: Program? = none) -> Text {
+  times = reservation(waits, side, waits.zone(zone))
   from = times.asks_at.map(tick => time_and_place(tick, taught)) else "The start"
   to = times.gives_back_at.map(tick => time_and_place(tick, taught)) else "the end"
-  others = taken_with(waits, side, zone).map(other => "Z{other + 1}")
+  others = taken_with(waits, side, zone).map(other => other.name())
   if others.is_empty() { "{from} to {to}" } else { "{from} to {to}, with {listed(others)}" }
 }
 

@@ -141,3 +141,10 @@ test "every cell is shown in full, whatever the plan and the window" {
     expect not zone_rows(tab).is_empty() and is_all_readable(tab)
   }
 }
+
+test "the zones sort by their numbers, and not as text" {
+  tab = open_with(twelve_together())
+  scroll_to_table(tab)
+  for _ in 0..2 { tab.click("Zone") }
+  expect zone_rows(tab).map(row => row.zone)[..5] == ["Z12", "Z11", "Z10", "Z9", "Z8"]
+}

@@ -2,20 +2,21 @@
 import ./arm { Side }
 import ./review { Review }
 import ./waits { Waits }
-import ./zones { is_free }
+import ./zone_number { ZoneNumber }
+import ./zones { is_free, shared_zone }
 
 fn without_choices(review: Review) -> Waits { Waits { ..review.waits, zones: review.unchosen } }
 
-// `first` is chosen to go first in the zone at this position.
-pub data Culprit { key zone: Int, first: Side }
+// `first` is chosen to go first in this zone.
+pub data Culprit { key zone: ZoneNumber, first: Side }
 
 // If the arms wouldn't be stuck in the rejection's poses but for the choices, these are one or two
 // that keep them there.
 pub fn culprits(review: Review) -> List<Culprit> {
-  claim every culprit in result { review.goes_first.get(culprit.zone + 1) == culprit.first }
+  claim every culprit in result { review.goes_first.get(culprit.zone) == culprit.first }
 
   jam = review.jam() else return []
-  if review.waits.zones.find_where(zone => zone.holds_both(0, 0)) is some(zone) {
+  if shared_zone(review.waits.zones, 0, 0) is some(zone) {
     return if is_free(review.unchosen, 0, 0) { [culprit(review, zone)] } else { [] }
   }
 
@@ -25,8 +26,8 @@ pub fn culprits(review: Review) -> List<Culprit> {
     .filter_map(side => culprit(review, try review.waits.zone_ahead(side, jam)))
 }
 
-fn culprit(review: Review, zone: Int) -> Culprit {
-  first = review.goes_first.get(zone + 1) else panic("only a choice makes a zone bigger")
+fn culprit(review: Review, zone: ZoneNumber) -> Culprit {
+  first = review.goes_first.get(zone) else panic("only a choice makes a zone bigger")
   Culprit { zone, first }
 }
 

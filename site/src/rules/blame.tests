@@ -2,8 +2,8 @@ import ../plans { accepted_with_switch, mixed_plan, switched_on }
 import ./examples { Example }
 import ./plan { Cell, Plan }
 
-fn blamed(plan: Plan) -> List<(Int, Side)> {
-  culprits(Review(plan.cell)).map(it => (it.zone + 1, it.first))
+fn blamed(plan: Plan) -> List<(ZoneNumber, Side)> {
+  culprits(Review(plan.cell)).map(it => (it.zone, it.first))
 }
 
 test "a choice is blamed for a start or a deadlock that it brings about, and for no other" {
@@ -21,7 +21,8 @@ test "a plan that's only rejected for its choices always has one to blame, and n
     plan = if seed % 2 == 0 { mixed_plan(seed) } else { switched_on(mixed_plan(seed)) }
     before = Review(plan.cell)
     joined = Review(Cell { ..plan.cell, joins_tangled_zones: true })
-    review = Review(plan.with_choice(1 + seed % 3, :blue).with_choice(1 + seed % 5, :amber).cell)
+    (for_blue, for_amber) = (ZoneNumber(1 + seed % 3), ZoneNumber(1 + seed % 5))
+    review = Review(plan.with_choice(for_blue, :blue).with_choice(for_amber, :amber).cell)
     expect has_zones_to_join(review) == (joined.waits.zones != before.waits.zones)
     expect culprits(before).is_empty()
     if review.jam() == before.jam() { continue }

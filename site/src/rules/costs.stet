@@ -4,6 +4,7 @@ import ./delay { Delay, longest_delay }
 import ./film { Film, with_waits }
 import ./review { Review }
 import ./spans { Span }
+import ./zone_number { ZoneNumber }
 import ./zones { Zone }
 
 // A cycle's time in ticks, in three parts. `programs` is the longer of the two as they're written.
@@ -61,6 +62,6 @@ pub fn handover(film: Film, zone: Zone) -> Handover {
   }
 }
 
-pub fn time_waited(track: [Span], zone: Int) -> Int {
+pub fn time_waited(track: [Span], zone: ZoneNumber) -> Int {
   track.sum(span => if span.activity == :waiting(zone) { span.length } else { 0 })
 }

@@ -4,6 +4,7 @@ import ./geometry { Point }
 import ./program { Keyframe, Program, SpotWeld, Travel, fits }
 import ./route { Route }
 import ./turns { Choices }
+import ./zone_number { ZoneNumber }
 import ./zones { Stretch, Zone }
 
 type Along = Int where -5 <= it <= 5
@@ -55,7 +56,9 @@ type LowZone = Int where 1 <= it <= 6
 // A choice for a zone that a generated plan is likely to have.
 pub data Pick { zone: LowZone, first: Side }
 
-pub fn choices_of(picks: [Pick]) -> Choices { Map.of(picks, pick => (Int(pick.zone), pick.first)) }
+pub fn choices_of(picks: [Pick]) -> Choices {
+  Map.of(picks, pick => (ZoneNumber(pick.zone), pick.first))
+}
 
 // Reads a route such as "..ww.", which has a "w" for each step that welds.
 pub fn route(steps: Str) -> Route { Route { welds: steps.bytes.map(step => step == 'w') } }

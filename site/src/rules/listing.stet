@@ -5,19 +5,20 @@ import ./program { Program }
 import ./review { Review }
 import ./sheet { reservation }
 import ./waits { Waits }
+import ./zone_number { ZoneNumber, number_at }
 
 // A leg goes from one place to the next: to a keyframe, or through its spot weld. The arm takes
-// some zones before it, and gives some back after it. A zone is its position in the list of zones.
+// some zones before it, and gives some back after it.
 pub data Leg {
   keyframe: Int,
   is_spot_weld: Bool,
   from: Int,
   to: Int,
-  takes: List<Int>,
-  gives: List<Int>,
+  takes: List<ZoneNumber>,
+  gives: List<ZoneNumber>,
 }
 
-pub data Listing { side: Side, program: Program, starts_with: List<Int>, legs: List<Leg> }
+pub data Listing { side: Side, program: Program, starts_with: List<ZoneNumber>, legs: List<Leg> }
 
 // The leg is the way to its keyframe, or else that keyframe's spot weld.
 pub spec fn Leg.is_part_of(self, program: Program) -> Bool {
@@ -39,19 +40,18 @@ pub spec fn lead_to(legs: [Leg], end: Int) -> Bool {
 }
 
 // These are just the zones that the table has the arm ask for at this pose, or have from the start.
-pub spec fn are_asked_at(zones: [Int], waits: Waits, side: Side, pose: Int?) -> Bool {
-  every zone: Int {
-    zones.has(zone)
-      == (0 <= zone < waits.zones.size
-        and reservation(waits, side, waits.zones[zone]).asks_at == pose)
+pub spec fn are_asked_at(numbers: [ZoneNumber], waits: Waits, side: Side, pose: Int?) -> Bool {
+  every number: ZoneNumber {
+    numbers.has(number)
+      == (waits.has_zone(number) and reservation(waits, side, waits.zone(number)).asks_at == pose)
   }
 }
 
-pub spec fn are_given_back_at(zones: [Int], waits: Waits, side: Side, pose: Int) -> Bool {
-  every zone: Int {
-    zones.has(zone)
-      == (0 <= zone < waits.zones.size
-        and reservation(waits, side, waits.zones[zone]).gives_back_at == pose)
+pub spec fn are_given_back_at(numbers: [ZoneNumber], waits: Waits, side: Side, pose: Int) -> Bool {
+  every number: ZoneNumber {
+    numbers.has(number)
+      == (waits.has_zone(number)
+        and reservation(waits, side, waits.zone(number)).gives_back_at == pose)
   }
 }
 
@@ -108,23 +108,23 @@ fn leg_of(waits: Waits, side: Side, program: Program, keyframe: Int, is_spot_wel
   Leg { keyframe, is_spot_weld, from, to, takes, gives }
 }
 
-fn asked_at(waits: Waits, side: Side, pose: Int?) -> List<Int> {
+fn asked_at(waits: Waits, side: Side, pose: Int?) -> List<ZoneNumber> {
   claim are_asked_at(result, waits, side, pose)
 
-  var found = List<Int>()
+  var found = List<ZoneNumber>()
   for index, zone in waits.zones {
-    if reservation(waits, side, zone).asks_at == pose { found.push(index) }
+    if reservation(waits, side, zone).asks_at == pose { found.push(number_at(index)) }
   }
 
   found
 }
 
-fn given_back_at(waits: Waits, side: Side, pose: Int) -> List<Int> {
+fn given_back_at(waits: Waits, side: Side, pose: Int) -> List<ZoneNumber> {
   claim are_given_back_at(result, waits, side, pose)
 
-  var found = List<Int>()
+  var found = List<ZoneNumber>()
   for index, zone in waits.zones {
-    if reservation(waits, side, zone).gives_back_at == pose { found.push(index) }
+    if reservation(waits, side, zone).gives_back_at == pose { found.push(number_at(index)) }
   }
 
   found

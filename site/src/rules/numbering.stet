@@ -3,6 +3,7 @@
 import ./arm { Side }
 import ./review { Review }
 import ./turns { Choices }
+import ./zone_number { ZoneNumber }
 
 pub data Numbering { zone_count: Int, stops_only_at_keyframes: Bool, goes_first: Choices }
 
@@ -16,29 +17,29 @@ pub fn numbering_of(review: Review) -> Numbering {
 
 // A choice for a number that no zone has isn't in the table.
 fn Numbering.shows_a_choice(self) -> Bool {
-  @goes_first.any((number, _) => 1 <= number <= @zone_count)
+  @goes_first.any((number, _) => number.is_among(@zone_count))
 }
 
-spec fn Numbering.shown(self, number: Int) -> Side? {
-  if 1 <= number <= @zone_count { @goes_first.get(number) } else { none }
+spec fn Numbering.shown(self, number: ZoneNumber) -> Side? {
+  if 1 <= Int(number) <= @zone_count { @goes_first.get(number) } else { none }
 }
 
 pub fn needs_warning(before: Numbering, after: Numbering) -> Bool {
   // A choice that she hasn't changed never drops out of the table, or turns up in it, unannounced.
-  claim every number: Int {
+  claim every number: ZoneNumber {
     result
       or before.shown(number) == after.shown(number)
       or before.goes_first.get(number) != after.goes_first.get(number)
   }
 
-  claim every number: Int {
+  claim every number: ZoneNumber {
     result
       or before.stops_only_at_keyframes == after.stops_only_at_keyframes
       or (before.shown(number) is none and after.shown(number) is none)
   }
 
   claim if result {
-    any number: Int {
+    any number: ZoneNumber {
       before.shown(number) is not none or after.shown(number) is not none
     }
   }

@@ -4,6 +4,7 @@ import ./arm { Side }
 import ./delay { Delay }
 import ./program { Keyframe, Program, fits, most_keyframes }
 import ./turns { Choices }
+import ./zone_number { ZoneNumber }
 
 // The air to keep between the arms, in millimeters.
 pub const widest_clearance = 400
@@ -96,9 +97,9 @@ pub fn Plan.with_joining(self, joins_tangled_zones: Bool) -> Plan {
 }
 
 // Says which arm goes first in the zone that has this number, or with none that either may.
-pub fn Plan.with_choice(self, number: Int, first: Side?) -> Plan {
+pub fn Plan.with_choice(self, number: ZoneNumber, first: Side?) -> Plan {
   claim result.cell.goes_first.get(number) == first
-  claim every other: Int {
+  claim every other: ZoneNumber {
     other == number or result.cell.goes_first.get(other) == @cell.goes_first.get(other)
   }
 

@@ -7,11 +7,12 @@ import ./motion { Motion, welds_as_marked }
 import ./review { Review }
 import ./turns { keeps_turns, turns_are_kept }
 import ./waits { Waits, can_reach }
+import ./zone_number { ZoneNumber }
 import ./zones { Stretch, Zone, is_free, keeps_to_places }
 
 // A robot is under way on a leg from when its TAKE is done until its GIVE is, and `zones` are those
 // that it has. Once it has done every leg, it waits at START for the other.
-spec data Robot { leg: Size, is_under_way: Bool, zones: List<Int> }
+spec data Robot { leg: Size, is_under_way: Bool, zones: List<ZoneNumber> }
 spec data Robots { amber: Robot, blue: Robot }
 
 spec fn at_start(listing: Listing) -> Robot {
@@ -30,11 +31,11 @@ spec fn Robot.goes_on_to(self, after: Robot, listing: Listing, other: Robot) -> 
   @can_go_on(listing, other)
     and after.is_under_way != @is_under_way
     and if @is_under_way {
-      after.leg == @leg + 1 and every zone: Int {
+      after.leg == @leg + 1 and every zone: ZoneNumber {
         after.zones.has(zone) == (@zones.has(zone) and not listing.legs[@leg].gives.has(zone))
       }
     } else {
-      after.leg == @leg and every zone: Int {
+      after.leg == @leg and every zone: ZoneNumber {
         after.zones.has(zone) == (@zones.has(zone) or listing.legs[@leg].takes.has(zone))
       }
     }
@@ -75,7 +76,7 @@ pub proof fn the_programs_are_safe(
   require runs_the_programs(amber, blue, history)
 
   spec now = history[history.size - 1]
-  claim every zone: Int { not (now.amber.zones.has(zone) and now.blue.zones.has(zone)) }
+  claim every zone: ZoneNumber { not (now.amber.zones.has(zone) and now.blue.zones.has(zone)) }
   claim every i in now.amber.place(amber)..=now.amber.furthest(amber) {
     every j in now.blue.place(blue)..=now.blue.furthest(blue) {
       is_free(review.waits.zones, i, j)
@@ -123,7 +124,7 @@ pub proof fn no_weld_waits(review: Review, side: Side, listing: Listing, index: 
   is_welding(review.motion(side), listing, leg)
   prove leg.from == listing.legs[index - 1].to and leg.keeps_to(review.waits, side)
   prove review.waits.route(side).is_mid_weld(leg.from)
-  prove every zone: Int { not leg.takes.has(zone) }
+  prove every zone: ZoneNumber { not leg.takes.has(zone) }
 }
 
 // The rest is the proof.
@@ -156,10 +157,9 @@ spec fn Robot.is_inside(self, listing: Listing, stretch: Stretch) -> Bool {
 // The robot has just the zones that it could be inside.
 spec fn Robot.has_its_zones(self, listing: Listing, waits: Waits) -> Bool {
   (@leg < listing.legs.size or (@leg == listing.legs.size and not @is_under_way))
-    and every zone: Int {
+    and every zone: ZoneNumber {
       @zones.has(zone)
-        == (0 <= zone < waits.zones.size
-          and @is_inside(listing, waits.zones[zone].stretch(listing.side)))
+        == (waits.has_zone(zone) and @is_inside(listing, waits.zone(zone).stretch(listing.side)))
     }
 }
 
@@ -167,7 +167,7 @@ spec fn is_on_course(waits: Waits, amber: Listing, blue: Listing, now: Robots) -
   now.amber.has_its_zones(amber, waits)
     and now.blue.has_its_zones(blue, waits)
     and can_reach(waits.zones, now.amber.place(amber), now.blue.place(blue))
-    and every zone: Int { not (now.amber.zones.has(zone) and now.blue.zones.has(zone)) }
+    and every zone: ZoneNumber { not (now.amber.zones.has(zone) and now.blue.zones.has(zone)) }
 }
 
 proof fn stays_on_course(waits: Waits, amber: Listing, blue: Listing, history: [Robots]) {

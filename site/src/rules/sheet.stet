@@ -1,6 +1,7 @@
 // The waits as a sheet to type into the robots, and the proof that robots which follow it are safe.
 import ./arm { Side }
 import ./waits { Interlock, Waits, can_reach }
+import ./zone_number { ZoneNumber, number_at }
 import ./zones { Zone, is_free }
 
 // The poses at which an arm asks for a zone and gives it back. It doesn't ask for one that it
@@ -19,22 +20,23 @@ pub fn reservation(waits: Waits, side: Side, zone: Zone) -> Reservation {
   }
 }
 
-// The positions of the other zones that an arm has to take together with this one.
-pub fn taken_with(waits: Waits, side: Side, index: Int) -> List<Int> {
-  require 0 <= index < waits.zones.size
-  spec asks_at = reservation(waits, side, waits.zones[index]).asks_at
-  claim every other: Int {
+// The other zones that an arm has to take together with this one.
+pub fn taken_with(waits: Waits, side: Side, number: ZoneNumber) -> List<ZoneNumber> {
+  require waits.has_zone(number)
+  spec asks_at = reservation(waits, side, waits.zone(number)).asks_at
+  claim every other: ZoneNumber {
     result.has(other)
-      == (0 <= other < waits.zones.size
-        and other != index
+      == (waits.has_zone(other)
+        and other != number
         and asks_at is not none
-        and reservation(waits, side, waits.zones[other]).asks_at == asks_at)
+        and reservation(waits, side, waits.zone(other)).asks_at == asks_at)
   }
 
-  gate = reservation(waits, side, waits.zones[index]).asks_at else return []
-  var others = List<Int>()
-  for other, zone in waits.zones {
-    if other != index and reservation(waits, side, zone).asks_at == gate { others.push(other) }
+  gate = reservation(waits, side, waits.zone(number)).asks_at else return []
+  var others = List<ZoneNumber>()
+  for index, zone in waits.zones {
+    other = number_at(index)
+    if other != number and reservation(waits, side, zone).asks_at == gate { others.push(other) }
   }
 
   others

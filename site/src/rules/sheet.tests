@@ -22,6 +22,6 @@ test "zones are taken together if they have the same gate, on that arm's own sid
   waits = with_zones([
     zone((2, 2), (0, 0)), zone((2, 4), (3, 3)), zone((3, 5), (3, 3)), zone((2, 5), (0, 1)),
   ])
-  expect [0, 1, 2, 3].map(index => taken_with(waits, :amber, index)) == [[1, 3], [0, 3], [], [0, 1]]
-  expect [0, 1, 2, 3].map(index => taken_with(waits, :blue, index)) == [[], [2], [1], []]
+  expect waits.numbers().map(it => taken_with(waits, :amber, it)) == [[2, 4], [1, 4], [], [1, 2]]
+  expect waits.numbers().map(it => taken_with(waits, :blue, it)) == [[], [3], [2], []]
 }

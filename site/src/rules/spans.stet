@@ -3,9 +3,9 @@ import ./arm { Side }
 import ./delay { Delay }
 import ./film { Film }
 import ./waits { Waits }
+import ./zone_number { ZoneNumber }
 
-// A wait names its zone by its position in the list of zones.
-pub type Activity = moving | welding | delayed(id: Int) | waiting(zone: Int)
+pub type Activity = moving | welding | delayed(id: Int) | waiting(ZoneNumber)
 
 pub data Span { activity: Activity, start: Int, length: Int }
 
@@ -45,21 +45,19 @@ fn extend(edit spans: List<Span>, activity: Activity, length: Int) {
 }
 
 // The other arm is in the zone already, or else it wins the zone during this very tick.
-fn zone_awaited(film: Film, waits: Waits, side: Side, tick: Int) -> Int {
+fn zone_awaited(film: Film, waits: Waits, side: Side, tick: Int) -> ZoneNumber {
   waits.zone_ahead(side, film.frames[tick])
     else waits.zone_ahead(side, film.frames[tick + 1])
     else panic("an arm that isn't delayed only stands still for a zone")
 }
 
 // The time for which an arm is inside a zone. Bands that overlap are on different rows.
-pub data Band { key zone: Int, start: Int, length: Int, row: Int }
+pub data Band { key zone: ZoneNumber, start: Int, length: Int, row: Int }
 
 pub fn bands(film: Film, waits: Waits, side: Side) -> List<Band> {
   var placed = List<Band>()
-  for zone in List
-      .filled_by(waits.zones.size, it => it)
-      .sorted_by(it => waits.zones[it].stretch(side).first) {
-    (start, end) = film.time_inside(side, waits.zones[zone].stretch(side))
+  for zone in waits.numbers().sorted_by(it => waits.zone(it).stretch(side).first) {
+    (start, end) = film.time_inside(side, waits.zone(zone).stretch(side))
     var row = 0
     while placed.any(band => band.row == row and band.start + band.length > start) { row += 1 }
     placed.push(Band { zone, start, length: end - start, row })

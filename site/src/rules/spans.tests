@@ -14,7 +14,7 @@ test "a track has a bar for each move, weld, delay and wait" {
   expect track(film, waits, delays, :amber).map(span => (span.activity, span.start, span.length))
     == [(:moving, 0, 1), (:delayed(7), 1, 2), (:welding, 3, 2), (:moving, 5, 2)]
   expect track(film, waits, delays, :blue).map(span => (span.activity, span.start, span.length))
-    == [(:moving, 0, 2), (:waiting(0), 2, 4), (:moving, 6, 1), (:welding, 7, 1), (:moving, 8, 1)]
+    == [(:moving, 0, 2), (:waiting(1), 2, 4), (:moving, 6, 1), (:welding, 7, 1), (:moving, 8, 1)]
 }
 
 type Early = Int where 0 <= it <= 60
@@ -49,8 +49,8 @@ test "the bars agree with the film, each delay is served in full, and no wait is
       (start, end) = (film.frames[span.start], film.frames[span.start + span.length])
       expect end.of(side) - start.of(side)
         == if span.activity is :moving | :welding { span.length } else { 0 }
-      if span.activity is :waiting(index) {
-        awaited = review.waits.zones[index]
+      if span.activity is :waiting(number) {
+        awaited = review.waits.zones[Int(number) - 1]
         expect awaited.stretch(side).gate() == start.of(side)
         expect awaited.stretch(side.other())
             .has(film.frames[span.start + span.length - 1].of(side.other()))
@@ -68,6 +68,6 @@ test "zones that an arm is in together are on different rows" {
   film = Film { frames: List.filled_by(6, tick => Progress { amber: tick, blue: tick }) }
   waits = Waits { amber: route("....."), blue: route("....."), zones }
   expect bands(film, waits, :amber).map(band => (band.zone, band.start, band.length, band.row))
-    == [(0, 1, 3, 0), (1, 2, 1, 1), (2, 4, 1, 0)]
-  expect bands(film, waits, :blue).map(band => (band.zone, band.row)) == [(1, 0), (2, 0), (0, 0)]
+    == [(1, 1, 3, 0), (2, 2, 1, 1), (3, 4, 1, 0)]
+  expect bands(film, waits, :blue).map(band => (band.zone, band.row)) == [(2, 0), (3, 0), (1, 0)]
 }

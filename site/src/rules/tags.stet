@@ -2,6 +2,7 @@
 import ./arm { Side }
 import ./labels { Box, Label, Line, box_around, lay_out }
 import ./review { Review }
+import ./zone_number { number_at }
 
 // The gun waits at x and y, in millimeters.
 pub data Gate { side: Side, pose: Int, x: Int, y: Int, names: Text }
@@ -55,7 +56,8 @@ fn gates_of(review: Review) -> List<Gate> {
       gun = review.motion(side).samples.get(pose)?.shape.gun else continue
       (x, y) = (gun.x.round().to_int_clamped(), gun.y.round().to_int_clamped())
       edit gate = gates.get_or_insert((side, pose), Gate { side, pose, x, y, names: "" })
-      gate.names += if gate.names.is_empty() { "Z{index + 1}" } else { " Z{index + 1}" }
+      if not gate.names.is_empty() { gate.names += " " }
+      gate.names += number_at(index).name()
     }
   }
 

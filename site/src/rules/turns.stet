@@ -1,19 +1,20 @@
 // Lets a chosen arm go first in a zone, by giving it that zone from the start of the cycle.
 import ./arm { Side }
 import ./waits { can_reach }
+import ./zone_number { ZoneNumber, number_at }
 import ./zones { Stretch, Zone, is_free }
 
-// The arm that goes first, by zone number, which counts from 1. In any other zone, either may.
-pub type Choices = Map<Int, Side>
+// The arm that goes first, by zone number. In any other zone, either may.
+pub type Choices = Map<ZoneNumber, Side>
 
 // The zones are the same ones in the same order. A chosen arm's stretch begins at the start, and
-// nothing else about them differs.
+// nothing else about them differs. This counts the zones for itself, so it checks `number_at` too.
 pub spec fn follow_choices(zones: [Zone], unchosen: [Zone], choices: Choices) -> Bool {
   zones.size == unchosen.size and every index in 0..zones.size {
     every side: Side {
       (stretch, was) = (zones[index].stretch(side), unchosen[index].stretch(side))
       stretch.last == was.last
-        and stretch.first == if choices.get(index + 1) == side { 0 } else { was.first }
+        and stretch.first == if choices.get(ZoneNumber(index + 1)) == side { 0 } else { was.first }
     }
   }
 }
@@ -26,7 +27,7 @@ pub fn with_choices(zones: [Zone], choices: Choices) -> List<Zone> {
 
   List.filled_by(zones.size, index => {
     zone = zones[index]
-    match choices.get(index + 1) {
+    match choices.get(number_at(index)) {
       some(:amber) => Zone { ..zone, amber: Stretch { ..zone.amber, first: 0 } }
       some(:blue) => Zone { ..zone, blue: Stretch { ..zone.blue, first: 0 } }
       none => zone
@@ -38,7 +39,7 @@ pub fn with_choices(zones: [Zone], choices: Choices) -> List<Zone> {
 // unless the other is through it.
 pub spec fn keeps_turns(unchosen: [Zone], choices: Choices, amber: Int, blue: Int) -> Bool {
   every index, zone in unchosen {
-    match choices.get(index + 1) {
+    match choices.get(ZoneNumber(index + 1)) {
       some(:amber) => blue < zone.blue.first or amber > zone.amber.last
       some(:blue) => amber < zone.amber.first or blue > zone.blue.last
       none => true

@@ -61,7 +61,7 @@ test "the chosen arm is through before the other sets out, however late it is" {
     if zones.is_empty() { continue }
     index = seed % zones.size
     for first in Side.all {
-      review = Review(plan.with_choice(index + 1, first).cell)
+      review = Review(plan.with_choice(ZoneNumber(index + 1), first).cell)
       expect review.unchosen == zones
       late = List.filled_by(9, id => Delay { id, side: first, at: seed % 7 * id, length: 80 })
       frames = review.frames(plan.delays + late) else continue

@@ -2,7 +2,8 @@
 import ./arm { Side }
 import ./clashes { Progress }
 import ./route { Route }
-import ./zones { Zone, add, is_free, keeps_to_places }
+import ./zone_number { ZoneNumber, number_at }
+import ./zones { Zone, add, is_free, keeps_to_places, shared_zone }
 
 // Each arm waits at the gate of a zone for as long as the other is inside it.
 pub data Waits { amber: Route, blue: Route, zones: List<Zone> }
@@ -10,6 +11,10 @@ pub data Waits { amber: Route, blue: Route, zones: List<Zone> }
 pub fn Waits.route(self, side: Side) -> read Route {
   if side == :amber { @amber } else { @blue }
 }
+
+pub fn Waits.numbers(self) -> List<ZoneNumber> { List.filled_by(@zones.size, number_at) }
+pub fn Waits.has_zone(self, number: ZoneNumber) -> Bool { number.is_among(@zones.size) }
+pub fn Waits.zone(self, number: ZoneNumber) -> Zone { @zones[number.index()] }
 
 pub fn Waits.is_finished(self, amber: Int, blue: Int) -> Bool {
   amber == @amber.last_pose() and blue == @blue.last_pose()
@@ -80,17 +85,17 @@ fn next_row(zones: [Zone], amber: Size, previous: [Bool]) -> List<Bool> {
   row
 }
 
-// The position in `zones` of one that keeps this arm from its next pose.
-pub fn Waits.zone_ahead(self, side: Side, at: Progress) -> Int? {
+// A zone that keeps this arm from its next pose.
+pub fn Waits.zone_ahead(self, side: Side, at: Progress) -> ZoneNumber? {
   spec next_amber = if side == :amber { at.amber + 1 } else { at.amber }
   spec next_blue = if side == :blue { at.blue + 1 } else { at.blue }
   claim (result is none) == is_free(@zones, next_amber, next_blue)
-  claim if result is some(index) {
-    0 <= index < @zones.size and @zones[index].holds_both(next_amber, next_blue)
+  claim if result is some(number) {
+    @has_zone(number) and @zone(number).holds_both(next_amber, next_blue)
   }
 
   (amber, blue) = if side == :amber { (at.amber + 1, at.blue) } else { (at.amber, at.blue + 1) }
-  @zones.find_where(zone => zone.holds_both(amber, blue))
+  shared_zone(@zones, amber, blue)
 }
 
 // Wherever each arm could hold a zone that the other needs, this makes those two zones into one.
@@ -110,7 +115,7 @@ pub fn Waits.join_tangled_zones(edit self) {
 
     one = @zone_ahead(:amber, jam) else return
     other = @zone_ahead(:blue, jam) else return
-    add(edit @zones, @zones[one].joined(@zones[other]))
+    add(edit @zones, @zone(one).joined(@zone(other)))
   }
 }
 

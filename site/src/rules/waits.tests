@@ -17,7 +17,7 @@ test "zones that are taken in opposite orders, with no gap between them, are rej
   waits = with_zones([zone((2, 3), (4, 6)), zone((4, 6), (2, 3))])
   jam = Progress { amber: 3, blue: 3 }
   expect check(waits) == :rejected(jam)
-  expect waits.zone_ahead(:amber, jam) == 1 and waits.zone_ahead(:blue, jam) == 0
+  expect waits.zone_ahead(:amber, jam) == 2 and waits.zone_ahead(:blue, jam) == 1
 }
 
 test "a trap that no delay can lead into is no reason to reject a plan" {

@@ -2,6 +2,7 @@
 import ./arm { Side }
 import ./clashes { Clashes, Progress }
 import ./route { Route }
+import ./zone_number { ZoneNumber, number_at }
 
 // The poses from `first` to `last`, including both.
 pub data Stretch { first: Size, last: Size } where first <= last
@@ -34,6 +35,11 @@ pub fn Zone.joined(self, other: Zone) -> Zone {
 // Whether the arms can be in these two poses without sharing a zone.
 pub fn is_free(zones: [Zone], amber: Int, blue: Int) -> Bool {
   not zones.any(zone => zone.holds_both(amber, blue))
+}
+
+// The first zone that the arms would share in these two poses.
+pub fn shared_zone(zones: [Zone], amber: Int, blue: Int) -> ZoneNumber? {
+  number_at(try zones.find_where(zone => zone.holds_both(amber, blue)))
 }
 
 pub spec fn covers(zones: [Zone], clashes: Clashes) -> Bool {

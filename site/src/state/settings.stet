@@ -1,6 +1,7 @@
 // Changing the clearance, the switch, the joining of zones and who goes first.
 import ../rules/arm { Side }
 import ../rules/plan { Clearance }
+import ../rules/zone_number { ZoneNumber }
 import ./edits
 
 pub fn preview_clearance(clearance: Clearance) {
@@ -9,4 +10,4 @@ pub fn preview_clearance(clearance: Clearance) {
 
 pub fn stop_only_at_keyframes(is_on: Bool) { edits.apply(plan => plan.with_switch(is_on)) }
 pub fn join_zones(is_on: Bool) { edits.apply(plan => plan.with_joining(is_on)) }
-pub fn choose(number: Int, first: Side?) { edits.apply(plan => plan.with_choice(number, first)) }
+pub fn choose(zone: ZoneNumber, first: Side?) { edits.apply(plan => plan.with_choice(zone, first)) }

@@ -5,6 +5,7 @@ import ../rules/clashes { Clashes, Progress }
 import ../rules/film { Film }
 import ../rules/labels { Box, Label, lay_out }
 import ../rules/program { ticks_a_second }
+import ../rules/zone_number { number_at }
 import ../rules/zones { Zone }
 import ../state/document
 import ../state/outlines
@@ -63,7 +64,7 @@ view Names() {
   var area = Box { left: 0, top: 0, right: 0, bottom: 0 }
   live zones = document.review.waits.zones
   live choices: List<List<Label>> =
-    List.filled_by(@zones.size, index => [label_for(@zones[index], "Z{index + 1}", @area)])
+    List.filled_by(@zones.size, index => [label_for(@zones[index], number_at(index).name(), @area)])
 
   fn measure(element: HTMLElement) {
     ResizeObserver(_ => @area = Box {
@@ -78,7 +79,7 @@ view Names() {
     for index, label in lay_out(@choices, @area, []) key index {
       box = label?.box else continue
       <span class="zone-name" style.left="{box.left}px" style.top="{box.top}px">
-        "Z{index + 1}"
+        {number_at(index).name()}
       </span>
     }
   </div>

@@ -105,14 +105,14 @@ view Bands(side: Side) {
 
   <div class="bands" style.height="{min(@rows, most_named_rows) * row_height}px">
     for band in @all {
-      name = "Z{band.zone + 1}"
+      name = band.zone.name()
       <div
         class="band"
         style.left="{percent(band.start)}%"
         style.width="{percent(band.length)}%"
         style.top="{(if side == :amber { band.row } else { @rows - 1 - band.row }) * 100 / @rows}%"
         style.height="{90.0 / F64(@rows)}%"
-        data-tip="{side.label} is in zone {band.zone + 1} {words.from_to(band.start, band.length)}"
+        data-tip="{side.label} is in zone {band.zone} {words.from_to(band.start, band.length)}"
       >
         if @rows <= most_named_rows { <span class="band-name letters-{name.size}">{name}</span> }
       </div>

@@ -4,7 +4,8 @@ import ../rules/arm { Side }
 import ../rules/blame { Culprit, culprits, has_zones_to_join }
 import ../rules/clashes { Progress }
 import ../rules/costs { Costs, costs_of }
-import ../rules/zones { is_free }
+import ../rules/zone_number { ZoneNumber }
+import ../rules/zones { is_free, shared_zone }
 import ../state/document
 import ../state/outlines
 import ../state/settings
@@ -71,17 +72,17 @@ live blamed = culprits(document.review)
 
 view Rejection(jam: Progress) {
   live waits = document.review.waits
-  live shared = document.review.unchosen.find_where(zone => zone.holds_both(jam.amber, jam.blue))
+  live shared = shared_zone(document.review.unchosen, jam.amber, jam.blue)
 
   <h2 role="alert"><Icon name={icons.octagon_x}/>"Plan rejected"</h2>
   if @shared is some(zone) {
     <p>
-      "Both arms start inside zone {zone + 1}, so neither has anywhere to wait. Move their homes, or what's next to them, apart."
+      "Both arms start inside zone {zone}, so neither has anywhere to wait. Move their homes, or what's next to them, apart."
     </p>
   } else if not is_free(@waits.zones, 0, 0) {
     for culprit in @blamed {
       <p>
-        "{culprit.first.label} can't go first in zone {culprit.zone + 1}, since {culprit.first.other().label} starts inside it. "
+        "{culprit.first.label} can't go first in zone {culprit.zone}, since {culprit.first.other().label} starts inside it. "
         <TakeBack culprit={culprit}/>
       </p>
     }
@@ -99,7 +100,7 @@ view Rejection(jam: Progress) {
   }
 }
 
-view Deadlock(jam: Progress, for_amber: Int, for_blue: Int) {
+view Deadlock(jam: Progress, for_amber: ZoneNumber, for_blue: ZoneNumber) {
   <p>"Each arm could be left waiting for the other, in the poses shown."</p>
   <ul>
     <Stuck side={:amber} jam={jam} holds={for_blue} needs={for_amber}/>
@@ -109,7 +110,7 @@ view Deadlock(jam: Progress, for_amber: Int, for_blue: Int) {
     <div class="note">
       for culprit in @blamed {
         <div>
-          "{culprit.first.label} has to go first in zone {culprit.zone + 1}. "
+          "{culprit.first.label} has to go first in zone {culprit.zone}. "
           <TakeBack culprit={culprit}/>
         </div>
       }
@@ -126,25 +127,25 @@ view Deadlock(jam: Progress, for_amber: Int, for_blue: Int) {
 view TakeBack(culprit: Culprit) {
   <button
     class="link"
-    aria-label="Let either go first in zone {culprit.zone + 1}"
-    on.click={settings.choose(culprit.zone + 1, none)}
+    aria-label="Let either go first in zone {culprit.zone}"
+    on.click={settings.choose(culprit.zone, none)}
   >
     "Let either"
   </button>
 }
 
-view Stuck(side: Side, jam: Progress, holds: Int, needs: Int) {
+view Stuck(side: Side, jam: Progress, holds: ZoneNumber, needs: ZoneNumber) {
   <li class={side.name}>
     <b>{side.label}</b>
-    ", {seconds(jam.of(side))} into its program, holds zone {holds + 1} and needs zone {needs + 1}."
+    ", {seconds(jam.of(side))} into its program, holds zone {holds} and needs zone {needs}."
   </li>
 }
 
-view BlockedByHome(jam: Progress, waiting: Side, zone: Int) {
+view BlockedByHome(jam: Progress, waiting: Side, zone: ZoneNumber) {
   live parked = waiting.other().label
 
   <p>
-    "{@parked}'s home is inside zone {zone + 1}. If it finishes first, {waiting.label} waits for ever, "
+    "{@parked}'s home is inside zone {zone}. If it finishes first, {waiting.label} waits for ever, "
     "{seconds(jam.of(waiting))} into its program, in the pose shown."
   </p>
   <p>"Move {@parked}'s home out of {waiting.label}'s way."</p>

@@ -3,13 +3,14 @@ import fields
 import extra/data_table
 import ../rules/arm { Side }
 import ../rules/costs { handover, time_waited }
+import ../rules/zone_number { ZoneNumber }
 import ../state/document
 import ../state/settings
 import ../words { reserved, seconds }
 
 // Times are in ticks, so that the columns sort by them. The last three are none in a rejected plan.
 data Row {
-  zone: Int,
+  zone: ZoneNumber,
   amber: Size,
   blue: Size,
   choice: Text,
@@ -20,21 +21,21 @@ data Row {
 
 Row is fields.Fields
 
-fn row_for(index: Int) -> Row {
-  zone = document.review.waits.zones[index]
-  choice = document.cell.goes_first.get(index + 1)?.label else "Either"
-  row = Row { zone: index, amber: zone.amber.first, blue: zone.blue.first, choice }
+fn row_for(number: ZoneNumber) -> Row {
+  zone = document.review.waits.zone(number)
+  choice = document.cell.goes_first.get(number)?.label else "Either"
+  row = Row { zone: number, amber: zone.amber.first, blue: zone.blue.first, choice }
   if document.jam is not none { return row }
   turn = handover(document.film, zone)
   waited =
-    time_waited(document.track_of(:amber), index) + time_waited(document.track_of(:blue), index)
+    time_waited(document.track_of(:amber), number) + time_waited(document.track_of(:blue), number)
   Row { ..row, first: turn.first.label, waited, spare: turn.spare }
 }
 
 fn cell_text(row: Row, field: Str) -> Text {
-  if row.zone >= document.review.waits.zones.size { return "" }
+  if not document.review.waits.has_zone(row.zone) { return "" }
   match field {
-    "zone" => "Z{row.zone + 1}"
+    "zone" => row.zone.name()
     "amber" => reservation_text(:amber, row.zone)
     "blue" => reservation_text(:blue, row.zone)
     "first" => row.first else "–"
@@ -43,14 +44,14 @@ fn cell_text(row: Row, field: Str) -> Text {
   }
 }
 
-fn reservation_text(side: Side, zone: Int) -> Text {
+fn reservation_text(side: Side, zone: ZoneNumber) -> Text {
   review = document.review
   taught = if review.stops_only_at_keyframes { some(review.motion(side).program) } else { none }
   reserved(review.waits, side, zone, taught: taught)
 }
 
 pub view ZoneTable() {
-  live rows = List.filled_by(document.review.waits.zones.size, row_for)
+  live rows = document.review.waits.numbers().map(row_for)
 
   // The reservations can be any length, so they wrap, and share all the room that the rest leave.
   live columns = [
@@ -73,15 +74,15 @@ pub view ZoneTable() {
       empty="The arms never come near each other, so they need no waits."
     >
       view cell(row, field) {
-        if field == "choice" { <GoesFirst number={row.zone + 1}/> } else { {cell_text(row, field)} }
+        if field == "choice" { <GoesFirst number={row.zone}/> } else { {cell_text(row, field)} }
       }
     </data_table.Table>
   </section>
 }
 
-view GoesFirst(number: Int) {
+view GoesFirst(number: ZoneNumber) {
   <select
-    aria-label="Goes first in Z{number}"
+    aria-label="Goes first in {number.name()}"
     value={document.cell.goes_first.get(number)?.name else "either"}
     on.change={settings.choose(number, Side.from_name(value))}
   >
