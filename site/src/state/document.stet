@@ -2,6 +2,7 @@
 import ../rules/arm { Side }
 import ../rules/film { with_waits, without_waits }
 import ../rules/listing { listing_for }
+import ../rules/rejection { rejection_of }
 import ../rules/review { Review }
 import ../rules/spans { Span, track }
 import ./draft
@@ -13,6 +14,7 @@ pub live plan = draft.current?.plan else saved.plan
 pub live cell = @plan.cell
 pub live review = Review(@cell)
 pub live jam = @review.jam()
+pub live rejection = rejection_of(@review)
 
 // Amber's program for its robot and then Blue's, or else neither.
 pub live listings = Side.all.filter_map(side => listing_for(@review, side))

@@ -1,11 +1,8 @@
 // Says whether the plan is accepted, and what its cycle costs or why it can't run.
 import icons { Icon }
-import ../rules/arm { Side }
-import ../rules/blame { Culprit, culprits, has_zones_to_join }
-import ../rules/clashes { Progress }
 import ../rules/costs { Costs, costs_of }
+import ../rules/rejection { Rejection, Remedy, Stuck }
 import ../rules/zone_number { ZoneNumber }
-import ../rules/zones { is_free, shared_zone }
 import ../state/document
 import ../state/outlines
 import ../state/settings
@@ -13,8 +10,8 @@ import ../words { seconds, signed_seconds }
 
 pub view Verdict() {
   <section class="verdict panel" class.rejected={document.jam is not none} aria-label="Verdict">
-    if document.jam is some(jam) {
-      <Rejection jam={jam}/>
+    if document.rejection is some(rejection) {
+      <WhyRejected rejection={rejection}/>
     } else if costs_of(document.review, document.plan.delays) is some(costs) {
       <CycleTime costs={costs}/>
       <WithoutWaits/>
@@ -68,85 +65,66 @@ view WithoutWaits() {
   }
 }
 
-live blamed = culprits(document.review)
-
-view Rejection(jam: Progress) {
-  live waits = document.review.waits
-  live shared = shared_zone(document.review.unchosen, jam.amber, jam.blue)
-
+view WhyRejected(rejection: Rejection) {
   <h2 role="alert"><Icon name={icons.octagon_x}/>"Plan rejected"</h2>
-  if @shared is some(zone) {
-    <p>
+  match rejection {
+    :shared_start(zone) => <p>
       "Both arms start inside zone {zone}, so neither has anywhere to wait. Move their homes, or what's next to them, apart."
     </p>
-  } else if not is_free(@waits.zones, 0, 0) {
-    for culprit in @blamed {
-      <p>
-        "{culprit.first.label} can't go first in zone {culprit.zone}, since {culprit.first.other().label} starts inside it. "
-        <TakeBack culprit={culprit}/>
-      </p>
-    }
-  } else {
-    match (@waits.zone_ahead(:amber, jam), @waits.zone_ahead(:blue, jam)) {
-      (some(for_amber), some(for_blue)) => <Deadlock
-        jam={jam}
-        for_amber={for_amber}
-        for_blue={for_blue}
-      />
-      (some(zone), none) => <BlockedByHome jam={jam} waiting={:amber} zone={zone}/>
-      (none, some(zone)) => <BlockedByHome jam={jam} waiting={:blue} zone={zone}/>
-      (none, none) => {}
-    }
+    :chosen_start(culprit) => <p>
+      "{culprit.first.label} can't go first in zone {culprit.zone}, since {culprit.first.other().label} starts inside it. "
+      <TakeBack zone={culprit.zone}/>
+    </p>
+    :home_in_the_way(arm) => <HomeInTheWay waiting={arm}/>
+    :deadlock(amber, blue, remedy) => <Deadlock amber={amber} blue={blue} remedy={remedy}/>
   }
 }
 
-view Deadlock(jam: Progress, for_amber: ZoneNumber, for_blue: ZoneNumber) {
+view HomeInTheWay(waiting: Stuck) {
+  live parked = waiting.side.other().label
+
+  <p>
+    "{@parked}'s home is inside zone {waiting.needs}. If it finishes first, {waiting.side.label} waits for ever, "
+    "{seconds(waiting.pose)} into its program, in the pose shown."
+  </p>
+  <p>"Move {@parked}'s home out of {waiting.side.label}'s way."</p>
+}
+
+view Deadlock(amber: Stuck, blue: Stuck, remedy: Remedy) {
   <p>"Each arm could be left waiting for the other, in the poses shown."</p>
   <ul>
-    <Stuck side={:amber} jam={jam} holds={for_blue} needs={for_amber}/>
-    <Stuck side={:blue} jam={jam} holds={for_amber} needs={for_blue}/>
+    <StuckArm arm={amber} holds={blue.needs}/>
+    <StuckArm arm={blue} holds={amber.needs}/>
   </ul>
-  if not @blamed.is_empty() {
-    <div class="note">
-      for culprit in @blamed {
+  match remedy {
+    :take_back(culprits) => <div class="note">
+      for culprit in culprits {
         <div>
           "{culprit.first.label} has to go first in zone {culprit.zone}. "
-          <TakeBack culprit={culprit}/>
+          <TakeBack zone={culprit.zone}/>
         </div>
       }
     </div>
-  } else if document.cell.goes_first.is_empty() or has_zones_to_join(document.review) {
-    <button on.click={settings.join_zones(true)}>
+    :join => <button on.click={settings.join_zones(true)}>
       <Icon name={icons.combine}/>"Join the two zones"
     </button>
-  } else {
-    <p>"These two zones can't be joined. Try letting one arm go first in both."</p>
+    :choose => <p>"These two zones can't be joined. Try letting one arm go first in both."</p>
   }
 }
 
-view TakeBack(culprit: Culprit) {
-  <button
-    class="link"
-    aria-label="Let either go first in zone {culprit.zone}"
-    on.click={settings.choose(culprit.zone, none)}
-  >
-    "Let either"
-  </button>
-}
-
-view Stuck(side: Side, jam: Progress, holds: ZoneNumber, needs: ZoneNumber) {
-  <li class={side.name}>
-    <b>{side.label}</b>
-    ", {seconds(jam.of(side))} into its program, holds zone {holds} and needs zone {needs}."
+view StuckArm(arm: Stuck, holds: ZoneNumber) {
+  <li class={arm.side.name}>
+    <b>{arm.side.label}</b>
+    ", {seconds(arm.pose)} into its program, holds zone {holds} and needs zone {arm.needs}."
   </li>
 }
 
-view BlockedByHome(jam: Progress, waiting: Side, zone: ZoneNumber) {
-  live parked = waiting.other().label
-
-  <p>
-    "{@parked}'s home is inside zone {zone}. If it finishes first, {waiting.label} waits for ever, "
-    "{seconds(jam.of(waiting))} into its program, in the pose shown."
-  </p>
-  <p>"Move {@parked}'s home out of {waiting.label}'s way."</p>
+view TakeBack(zone: ZoneNumber) {
+  <button
+    class="link"
+    aria-label="Let either go first in zone {zone}"
+    on.click={settings.choose(zone, none)}
+  >
+    "Let either"
+  </button>
 }
