@@ -2,8 +2,9 @@ import widgets/dialog
 import widgets/toasts
 import widgets/tooltips
 import ./state/commands
-import ./state/presses
+import ./state/double_presses
 import ./state/saved
+import ./state/scrolling
 import ./state/unreadable
 import ./views/editor { Editor }
 import ./views/floor { Floor }
@@ -22,7 +23,7 @@ import ./views/zone_table { ZoneTable }
 claim never uses Storage.set except [unreadable.download, unreadable.discard, saved.store]
 
 view Page() {
-  <div class="app dark" on.mount={presses.watch()} on.keydown={commands.press(event)}>
+  <div class="app dark" on.mount={watch_presses()} on.keydown={commands.press(event)}>
     <header class="masthead">
       <h1>"Robots Sharing One Car"</h1>
       <p>"Waits that still work when either arm runs late."</p>
@@ -42,4 +43,10 @@ view Page() {
     <toasts.ToastList/>
     <tooltips.Tooltips/>
   </div>
+}
+
+// The floor, its circles and the sliders ask these whether a press is meant for them.
+fn watch_presses() {
+  double_presses.watch()
+  scrolling.watch()
 }

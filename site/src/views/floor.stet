@@ -2,10 +2,10 @@
 import ../rules/arm { Side }
 import ../rules/plan { widest_clearance }
 import ../state/document
+import ../state/double_presses
 import ../state/keyframes
 import ../state/outlines
 import ../state/playback
-import ../state/presses
 import ../state/selection
 import ../state/settings
 import ../state/viewport { place_of, view_box }
@@ -19,7 +19,7 @@ import ./robot { Outline, Robot, Sparks, Stuck }
 // The scenery has a layer of its own, so that it isn't painted again each time that an arm moves.
 pub view Floor() {
   <section class="floor" aria-label="Plan view">
-    <div id="floor" on.dblclick={add_keyframe(event)}>
+    <div id="floor" data-press-target="" on.dblclick={add_keyframe(event)}>
       <Scenery/>
       <Arms/>
       for side in Side.all {
@@ -41,7 +41,7 @@ pub view Floor() {
 }
 
 fn add_keyframe(double_click: PointerEvent) {
-  if presses.is_stray(double_click) { return }
+  if double_presses.is_stray_click(double_click) { return }
   keyframes.add_at(viewport.point_at(place_of(double_click)))
 }
 
