@@ -1,7 +1,30 @@
 import test_tabs { css, open_tab, wait }
-import ./helpers { open_example }
+import ./helpers { open_example, programs, switch, total, zone_rows }
 
 with test_tabs
+
+test "the example in README.md runs as it's shown there" {
+  tab = open_tab("/")
+  expect zone_rows(tab).map(row => row.zone) == ["Z1", "Z2"] and total(tab) == "13.5 s"
+  expect tab.texts(css(".figures :is(dt, dd)"))
+    == ["Programs", "11.0 s", "Rehearsal waits", "+0.0 s", "Delays", "+2.5 s"]
+  expect tab.is_visible("With no waits, they'd collide at 4.8 s.")
+  expect tab.texts(css("#track-blue .waiting")) == ["Wait 1.1 s"]
+  tab.click("Amber's delay at 0.9 s")
+  expect tab.texts(css(".cost")) == ["It changes the cycle by +2.5 s."]
+  tab.click(switch)
+  expect tab.texts(css("#track-blue .waiting")) == ["Wait 1.9 s"] and total(tab) == "13.5 s"
+  expect zone_rows(tab)[0].blue == "4.1 s (after 3) to 6.7 s (at 5)"
+  expect programs(tab).lines()[..7] == [
+    "ARM Amber right 0 -1050",
+    "START",
+    "MOVE 1 -1100 -560 0.9",
+    "TAKE Z1",
+    "SEAM 2 -1100 0 1.6",
+    "MOVE 3 -350 -800 1.0",
+    "GIVE Z1",
+  ]
+}
 
 test "the cycle plays in real time, stops at its end, and plays again from the start" {
   tab = open_tab("/")
