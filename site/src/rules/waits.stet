@@ -13,8 +13,19 @@ pub fn Waits.route(self, side: Side) -> read Route {
 }
 
 pub fn Waits.numbers(self) -> List<ZoneNumber> { List.filled_by(@zones.size, number_at) }
-pub fn Waits.has_zone(self, number: ZoneNumber) -> Bool { number.is_among(@zones.size) }
-pub fn Waits.zone(self, number: ZoneNumber) -> Zone { @zones[number.index()] }
+
+// Both the code and its claims look zones up by these two, so each has a claim of its own.
+pub fn Waits.has_zone(self, number: ZoneNumber) -> Bool {
+  claim result == (1 <= Int(number) <= @zones.size)
+
+  number.is_among(@zones.size)
+}
+
+pub fn Waits.zone(self, number: ZoneNumber) -> Zone {
+  claim if @has_zone(number) { result == @zones[Int(number) - 1] }
+
+  @zones[number.index()]
+}
 
 pub fn Waits.is_finished(self, amber: Int, blue: Int) -> Bool {
   amber == @amber.last_pose() and blue == @blue.last_pose()

@@ -1,5 +1,6 @@
 // A zone is known by its number, in the plan, on the page and in the robots' programs. Its position
-// in a list of zones is a plain Int, always called `index`, and only these functions convert.
+// in a list of zones is a plain Int, called `index`. The code converts only by these functions,
+// while a claim that checks them counts for itself.
 
 // The numbers count from 1. A choice may have one that no zone has.
 pub type ZoneNumber = distinct Int
